@@ -1,0 +1,23 @@
+# Notes
+
+## Open questions about the spec
+- **Does a question "change the rating" if its only other answers would be contradictions?** We say
+  no. The developer is trusted, so only ways of finishing the interview that have no contradiction
+  count. A question that other answers already decide is skipped, and isn't asked as a cross-check.
+- **What about a follow-up that's answered although its parent rules it out,** such as "no violence"
+  and "the violence is strong"? We call it a contradiction. Ignoring the follow-up could give a
+  violent app a young rating. So changing a parent to "no" also takes withdrawing its follow-ups.
+- **Are the reasons part of "the outcome"?** The same answers give the same reasons in any order. But
+  two interviews about one app may skip different questions. Their ratings and notices are the same,
+  and their reasons name only the answers that each was given.
+
+## Rules that must always hold
+1. However I finish the interview, my rating is within the range that I was shown, and both ends of
+   that range can really happen.
+2. A rating is final only when no unanswered question could change it, or any of its notices.
+3. The order of my answers never changes the outcome.
+4. If my answers contradict each other, I get no rating, and I'm told which ones clash. If they
+   don't, I'm never blocked.
+5. I'm never asked a question that doesn't apply to my app, or that can't affect a rating or a notice.
+6. For each younger band, I'm shown answers of mine that really keep the app out of it, with no
+   bystanders among them.
