@@ -1,0 +1,3 @@
+# Age Rating Interview
+
+Works out an app's age rating in several regions from one adaptive questionnaire.

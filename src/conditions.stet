@@ -1,0 +1,12 @@
+// Conditions on answers, which follow-ups, contradictions and rating tables are all made of.
+//
+// A way to finish the interview is a list of *picks*, with one for each question. A pick is the
+// position of an option, or `not_asked` for a follow-up that doesn't apply.
+
+pub const not_asked = -1
+
+// Passes if the question's pick is one of `choices`.
+pub data Test { question: Size, choices: List<Int> }
+
+// Holds if all of its tests pass, so one with no tests always holds.
+pub data Condition { tests: List<Test> }

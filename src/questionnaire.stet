@@ -1,0 +1,23 @@
+// What the editors supply: the questions, the answers that can't go together, and each region's
+// table. Everything refers to questions, options and bands by position.
+part questionnaire_json
+
+import ./conditions { Condition, Test }
+
+// Only `parse` makes one, so every position in it is in range.
+pub type Questionnaire {
+  pub readonly questions: List<Question>,
+  pub readonly bans: List<Ban>,
+  pub readonly regions: List<Region>,
+}
+
+// `asked_if` tests only earlier questions, which are this one's parents.
+pub data Question { id: Text, text: Text, options: List<Text>, asked_if: Condition }
+
+// Answers that the editors say can't all be true of one app.
+pub data Ban { when: Condition, why: Text }
+
+// The bands go from youngest to oldest. An app gets the oldest band of all the rows that hold, or
+// the youngest if none does, and it gets the notices of all those rows.
+pub data Region { name: Text, bands: List<Text>, rows: List<Row> }
+pub data Row { when: Condition, band: Size, notice: Text? }

@@ -1,0 +1,65 @@
+const small = `
+  {
+    "questions": [
+      {"id": "fights", "text": "Fights?"},
+      {"id": "force", "text": "How hard?", "options": ["mild", "hard"], "asked_if": {"fights": ["yes"]}},
+      {"id": "calm", "text": "Calm?"}
+    ],
+    "contradictions": [{"when": {"calm": ["yes"], "force": ["hard"]}, "why": "That isn't calm."}],
+    "regions": [{"name": "North", "bands": ["3", "12"], "rows": [
+      {"when": {"force": ["hard", "mild"]}, "band": "12"},
+      {"when": {}, "notice": "Fun"}
+    ]}]
+  }
+  `
+
+test "names become positions" {
+  read = parse(small)
+  expect read.questions.map(question => question.options[1]) == ["yes", "hard", "yes"]
+  expect read.questions[1].asked_if.tests == [Test { question: 0, choices: [1] }]
+  expect read.bans[0].when.tests.map(each => each.question) == [2, 1]
+  expect read.regions[0].rows == [
+    Row {
+      when: Condition { tests: [Test { question: 1, choices: [1, 0] }] },
+      band: 1,
+      notice: none,
+    },
+    Row { when: Condition { tests: [] }, band: 0, notice: "Fun" },
+  ]
+}
+
+// Why the small questionnaire is refused once `right` is replaced by `wrong`.
+fn refusal(right: Str, wrong: Str) -> Text {
+  _ = parse(small.replace(right, wrong)) catch e { return e.message }
+  "accepted"
+}
+
+test "a slip in a question is refused" {
+  expect refusal(`"id": "calm"`, `"id": "fights"`) == `questions: "fights" is listed twice`
+  expect refusal(`"id": "calm"`, `"id": "a=b"`)
+    == `question "a=b": an id can't contain = or start with #`
+  expect refusal(`["mild", "hard"]`, `[]`) == `question "force", options: the list is empty`
+  expect refusal(`Calm?`, `Calm?\n`)
+    == `question "calm": "Calm?\n" has to be one line of text, with no space around it`
+}
+
+test "a follow-up can only follow an earlier question" {
+  parent = each("calm", "force", "nothing")
+  expect refusal(`{"fights":`, "\{\"{parent}\":")
+    == "question \"force\": there's no earlier question \"{parent}\""
+}
+
+test "a slip in a table or a contradiction is refused" {
+  expect refusal(`"band": "12"`, `"band": "13"`) == `region "North", row 1: there's no band "13"`
+  expect refusal(`, "band": "12"`, "") == `region "North", row 1: needs a band or a notice`
+  expect refusal(`["hard", "mild"]`, `[]`) == `region "North", row 1, "force": the list is empty`
+  expect refusal(`["3", "12"]`, `["12", "12"]`) == `region "North", bands: "12" is listed twice`
+  expect refusal(`["hard"]`, `["soft"]`) == `contradiction 1: "force" has no option "soft"`
+}
+
+test "a misspelled or repeated field is refused" {
+  expect refusal(`"asked_if"`, `"ask_if"`)
+    == `"questions[1]": line 4: the name at column 71 isn't allowed here`
+  expect refusal(`{"calm": ["yes"],`, `{"calm": ["yes"], "calm": ["no"],`)
+    == `"contradictions[0].when.*, line 7": appears twice`
+}
