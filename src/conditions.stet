@@ -10,3 +10,9 @@ pub data Test { question: Size, choices: List<Int> }
 
 // Holds if all of its tests pass, so one with no tests always holds.
 pub data Condition { tests: List<Test> }
+
+pub fn Test.passes(self, picks: [Int]) -> Bool {
+  @question < picks.size and @choices.has(picks[@question])
+}
+
+pub fn Condition.holds(self, picks: [Int]) -> Bool { @tests.all(each => each.passes(picks)) }
