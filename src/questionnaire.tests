@@ -63,3 +63,8 @@ test "a misspelled or repeated field is refused" {
   expect refusal(`{"calm": ["yes"],`, `{"calm": ["yes"], "calm": ["no"],`)
     == `"contradictions[0].when.*, line 7": appears twice`
 }
+
+test "a questionnaire that nobody could finish is refused" {
+  expect refusal(`{"calm": ["yes"], "force": ["hard"]}`, `{"calm": ["yes", "no"]}`)
+    == "contradictions: they rule out every way to answer"
+}

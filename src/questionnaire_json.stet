@@ -3,6 +3,7 @@
 part of questionnaire
 
 import json { Json }
+import ./completions
 
 pub data InvalidQuestionnaire { message: Text }
 
@@ -44,7 +45,12 @@ pub fn parse(source: [u8]) -> Questionnaire {
 
   for region in file.regions { regions.push(read_region(region, questions)) }
 
-  Questionnaire { questions, bans, regions }
+  form = Questionnaire { questions, bans, regions }
+  if completions.of(form, []).solve() is none {
+    fail invalid("contradictions", "they rule out every way to answer")
+  }
+
+  form
 }
 
 fn read_question(question: QuestionJson, earlier: [Question]) -> Question {
