@@ -11,6 +11,8 @@ pub data Test { question: Size, choices: List<Int> }
 // Holds if all of its tests pass, so one with no tests always holds.
 pub data Condition { tests: List<Test> }
 
+pub const always = Condition { tests: [] }
+
 pub fn Test.passes(self, picks: [Int]) -> Bool {
   @question < picks.size and @choices.has(picks[@question])
 }

@@ -14,6 +14,7 @@ pub type App = List<Int>
 pub type Reply = (Size, Size)
 
 pub const band_count = 4
+pub const notice_names: List<Text> = ["n0", "n1"]
 
 pub fn matches(clauses: [Clause], app: [Int]) -> Bool {
   clauses.all(clause => clause.options.has(app[clause.question]))
@@ -41,6 +42,14 @@ pub fn World.apps(self, replies: [Reply]) -> List<App> {
   })
 }
 
+pub fn band(rules: [Rule], app: [Int]) -> Int {
+  rules.filter(rule => matches(rule.when, app)).map(rule => rule.band).max() else 0
+}
+
+pub fn notices(rules: [Rule], app: [Int]) -> List<Text> {
+  notice_names.filter(name => rules.any(rule => rule.notice == name and matches(rule.when, app)))
+}
+
 // A questionnaire that at least one app can finish.
 pub fn world(edit rng: random.Rng) -> World {
   loop {
@@ -59,7 +68,7 @@ pub fn world(edit rng: random.Rng) -> World {
       var rules = List<Rule>()
       for _ in 0..rng.below(7) {
         when = clauses(edit rng, made.topics, if rng.chance(0.03) { 0 } else { rng.between(1, 3) })
-        notice: Text? = if rng.chance(0.3) { "n{rng.below(2)}" } else { none }
+        notice: Text? = if rng.chance(0.3) { notice_names[rng.below(2)] } else { none }
         rules.push(Rule { when, band: rng.below(band_count), notice })
       }
 

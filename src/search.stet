@@ -23,43 +23,66 @@ pub fn Problem.requiring(take self, condition: Condition) -> Problem {
     result.allows(picks) == ((old self).allows(picks) and condition.holds(picks))
   }
 
-  for test in condition.tests {
-    @domains[test.question].retain(pick => test.choices.has(pick))
-  }
-
+  narrow(edit @domains, condition)
   self
 }
 
-// The same problem, with only the solutions in which none of `conditions` holds.
-pub fn Problem.avoiding(take self, conditions: [Condition]) -> Problem {
+// The same problem, with only the solutions in which none of `unwanted` holds.
+pub fn Problem.avoiding(take self, unwanted: [Condition]) -> Problem {
   claim every picks: List<Int> {
-    result.allows(picks) == ((old self).allows(picks) and avoids(conditions, picks))
+    result.allows(picks) == ((old self).allows(picks) and avoids(unwanted, picks))
   }
 
-  @forbidden.extend(conditions)
+  @forbidden.extend(unwanted)
   self
 }
 
-pub fn Problem.solve(self) -> List<Int>? {
-  claim if result is some(picks) { @allows(picks) }
-  claim if result is none {
-    every picks: List<Int> { not @allows(picks) }
+// A solution in which `wanted` holds and none of `unwanted` does, if there is one.
+pub fn Problem.solve(
+  self,
+  wanted: Condition = conditions.always,
+  unwanted: [Condition] = [],
+) -> List<Int>? {
+  claim if result is some(picks) {
+    @allows(picks) and wanted.holds(picks) and avoids(unwanted, picks)
   }
 
-  if @domains.any(domain => domain.is_empty()) { return none }
+  claim if result is none {
+    every picks: List<Int> {
+      not (@allows(picks) and wanted.holds(picks) and avoids(unwanted, picks))
+    }
+  }
+
   var domains = copy @domains
-  match search(edit domains, @forbidden) {
+  narrow(edit domains, wanted)
+  if domains.any(domain => domain.is_empty()) { return none }
+  match search(edit domains, @forbidden, unwanted) {
     :found(picks) => picks
     :stuck(_) => none
+  }
+}
+
+fn narrow(edit domains: List<List<Int>>, condition: Condition) {
+  claim every picks: List<Int> {
+    fits(domains, picks) == (fits(old domains, picks) and condition.holds(picks))
+  }
+
+  for test in condition.tests {
+    domains[test.question].retain(pick => test.choices.has(pick))
   }
 }
 
 // `blamed` lists questions whose domains alone leave no solution, whatever the others pick.
 type Outcome = found(List<Int>) | stuck(blamed: List<Size>)
 
-spec fn explains(blamed: [Size], domains: [List<Int>], forbidden: [Condition]) -> Bool {
+spec fn explains(
+  blamed: [Size],
+  domains: [List<Int>],
+  forbidden: [Condition],
+  unwanted: [Condition],
+) -> Bool {
   every picks: List<Int> {
-    if picks.size == domains.size and avoids(forbidden, picks) {
+    if picks.size == domains.size and avoids(forbidden, picks) and avoids(unwanted, picks) {
       any question in blamed {
         question < domains.size and not domains[question].has(picks[question])
       }
@@ -71,25 +94,33 @@ spec fn explains(blamed: [Size], domains: [List<Int>], forbidden: [Condition]) -
 // domain into the picks that escape the condition and the rest, and tries each half. The second
 // half is skipped if the question had no part in the first one's failure. Without that, every
 // unrelated topic would double the time.
-fn search(edit domains: List<List<Int>>, forbidden: [Condition]) -> Outcome {
+fn search(edit domains: List<List<Int>>, forbidden: [Condition], unwanted: [Condition]) -> Outcome {
   claim domains == old domains
-  claim if result is :found(picks) { fits(domains, picks) and avoids(forbidden, picks) }
-  claim if result is :stuck(blamed) { explains(blamed, domains, forbidden) }
+  claim if result is :found(picks) {
+    fits(domains, picks) and avoids(forbidden, picks) and avoids(unwanted, picks)
+  }
+
+  claim if result is :stuck(blamed) { explains(blamed, domains, forbidden, unwanted) }
 
   guess = domains.map(domain => domain[0])
-  broken = tightest_broken(forbidden, domains, guess) else return :found(guess)
+  all_broken = holding(forbidden, guess) + holding(unwanted, guess)
+
+  // The condition with the fewest ways out goes first, which finds dead ends and forced moves
+  // early.
+  broken = all_broken.min_by(condition => condition.tests.count(each => can_fail(each, domains)))
+    else return :found(guess)
   test = broken.tests.first_where(each => can_fail(each, domains))
     else return :stuck(broken.tests.map(each => each.question))
 
   whole = copy domains[test.question]
   domains[test.question] = whole.filter(pick => not test.choices.has(pick))
-  escaping = search(edit domains, forbidden)
+  escaping = search(edit domains, forbidden, unwanted)
   domains[test.question] = whole
   :stuck(first_blamed) = escaping else return escaping
   if not first_blamed.has(test.question) { return escaping }
 
   domains[test.question] = whole.filter(pick => test.choices.has(pick))
-  staying = search(edit domains, forbidden)
+  staying = search(edit domains, forbidden, unwanted)
   domains[test.question] = whole
   :stuck(second_blamed) = staying else return staying
   if not second_blamed.has(test.question) { return staying }
@@ -97,15 +128,8 @@ fn search(edit domains: List<List<Int>>, forbidden: [Condition]) -> Outcome {
   :stuck(first_blamed + second_blamed.filter(question => not first_blamed.has(question)))
 }
 
-// Of the conditions that hold for `guess`, the one with the fewest ways out, so that dead ends and
-// forced moves come first.
-fn tightest_broken(forbidden: [Condition], domains: [List<Int>], guess: [Int]) -> Condition? {
-  claim (result is none) == avoids(forbidden, guess)
-  claim if result is some(broken) { forbidden.has(broken) }
-
-  forbidden
-    .filter(condition => condition.holds(guess))
-    .min_by(condition => condition.tests.count(each => can_fail(each, domains)))
+fn holding(all: [Condition], picks: [Int]) -> List<Condition> {
+  all.filter(condition => condition.holds(picks))
 }
 
 fn can_fail(test: Test, domains: [List<Int>]) -> Bool {
