@@ -4,10 +4,23 @@ import ./conditions { Condition, Test }
 // The positions of a question, and of one of its options.
 pub data Answer { question: Size, option: Size }
 
+pub Answer is Ordered
+
+pub spec fn Answer.is_kept_by(self, picks: [Int]) -> Bool {
+  @question < picks.size and picks[@question] == @option
+}
+
 pub spec fn agrees(given: [Answer], picks: [Int]) -> Bool {
-  every answer in given {
-    answer.question < picks.size and picks[answer.question] == answer.option
-  }
+  every answer in given { answer.is_kept_by(picks) }
+}
+
+// The answers in the order of the questions, without repeats.
+pub fn in_order(given: [Answer]) -> List<Answer> {
+  claim every answer: Answer { result.has(answer) == given.has(answer) }
+
+  var ordered = given.sorted()
+  ordered.dedup()
+  ordered
 }
 
 pub fn as_condition(given: [Answer]) -> Condition {

@@ -42,6 +42,16 @@ pub fn World.apps(self, replies: [Reply]) -> List<App> {
   })
 }
 
+// The replies that are left once the named questions and their follow-ups are withdrawn.
+pub fn World.withdrawing(self, named: [Reply], replies: [Reply]) -> List<Reply> {
+  replies.filter(reply => not named.any(other => @descends(reply.0, other.0)))
+}
+
+fn World.descends(self, question: Size, ancestor: Size) -> Bool {
+  question == ancestor
+    or @topics[question].asked_if.any(clause => @descends(clause.question, ancestor))
+}
+
 pub fn band(rules: [Rule], app: [Int]) -> Int {
   rules.filter(rule => matches(rule.when, app)).map(rule => rule.band).max() else 0
 }

@@ -21,3 +21,32 @@ pub data Ban { when: Condition, why: Text }
 // the youngest if none does, and it gets the notices of all those rows.
 pub data Region { name: Text, bands: List<Text>, rows: List<Row> }
 pub data Row { when: Condition, band: Size, notice: Text? }
+
+// For each question, whether it's one of `chosen`, or a parent of one at any remove.
+pub fn with_parents(questions: [Question], chosen: [Size]) -> List<Bool> {
+  var marked = marking(questions, chosen)
+  for index, question in reverse questions {
+    if not marked[index] { continue }
+    for test in question.asked_if.tests { marked[test.question] = true }
+  }
+
+  marked
+}
+
+// For each question, whether it's one of `chosen`, or a follow-up of one at any remove.
+pub fn with_follow_ups(questions: [Question], chosen: [Size]) -> List<Bool> {
+  claim if chosen.is_empty() { not result.has(true) }
+
+  var marked = marking(questions, chosen)
+  for index, question in questions {
+    if question.asked_if.tests.any(test => marked[test.question]) { marked[index] = true }
+  }
+
+  marked
+}
+
+fn marking(questions: [Question], chosen: [Size]) -> List<Bool> {
+  var marked = List.filled(questions.size, false)
+  for index in chosen { marked[index] = true }
+  marked
+}

@@ -1,0 +1,81 @@
+// Names the particular answers that make something impossible. That may be finishing the interview
+// at all, or finishing it in a young band.
+import ./answers { Answer }
+import ./conditions { Condition }
+import ./questionnaire { Question }
+import ./search { Problem }
+
+pub spec fn rules_out(group: [Answer], goal: Problem) -> Bool {
+  every picks: List<Int> { not (goal.allows(picks) and answers.agrees(group, picks)) }
+}
+
+// Without any one of the answers, the rest of the group would allow the goal.
+pub spec fn has_no_bystander(group: [Answer], goal: Problem) -> Bool {
+  every answer in group { is_needed(answer, group, goal) }
+}
+
+pub spec fn is_needed(answer: Answer, group: [Answer], goal: Problem) -> Bool {
+  any picks: List<Int> {
+    goal.allows(picks) and every other in group { other == answer or other.is_kept_by(picks) }
+  }
+}
+
+pub spec fn is_to_blame(group: [Answer], given: [Answer], goal: Problem) -> Bool {
+  rules_out(group, goal)
+    and has_no_bystander(group, goal)
+    and every answer in group { given.has(answer) }
+}
+
+// Groups of the given answers, each of which is enough to rule out the goal. There can be
+// exponentially many, so this looks for one among the answers behind each of `suspects`. It then
+// adds more until withdrawing all that it has named, with their follow-ups, would allow the goal.
+// `given` has to be in the order of the questions.
+pub fn groups(
+  questions: [Question],
+  given: [Answer],
+  goal: Problem,
+  suspects: [Condition],
+) -> List<List<Answer>> {
+  claim every group in result { is_to_blame(group, given, goal) }
+  claim result.is_empty() == not rules_out(given, goal)
+
+  var found = List<List<Answer>>(), tried = Set<List<Answer>>()
+  for suspect in suspects {
+    involved = questionnaire.with_parents(questions, suspect.tests.map(test => test.question))
+    behind = given.filter(answer => involved[answer.question])
+    if tried.has(behind) { continue }
+    tried.add(behind)
+    if narrow_down(behind, goal) is some(group) { found.push_unique(group) }
+  }
+
+  while not found.any(group => group.is_empty()) {
+    named = found.flat_map(group => group.map(answer => answer.question))
+    withdrawn = questionnaire.with_follow_ups(questions, named)
+    found.push(narrow_down(given.filter(answer => not withdrawn[answer.question]), goal) else break)
+  }
+
+  found.sort()
+  found
+}
+
+// Drops every answer that isn't needed to rule out the goal, or returns none if they don't rule it
+// out. Follow-ups are dropped first. If any violence at all is too much, that names "violence", and
+// not a follow-up that only implies it.
+fn narrow_down(given: [Answer], goal: Problem) -> List<Answer>? {
+  claim (result is none) == not rules_out(given, goal)
+  claim if result is some(group) { is_to_blame(group, given, goal) }
+
+  if goal.solve(answers.as_condition(given)) is not none { return none }
+  var group = copy given
+  for index, answer in reverse given {
+    invariant rules_out(group, goal) and every kept in group { given.has(kept) }
+    invariant every done in given[index..] {
+      if group.has(done) { is_needed(done, group, goal) }
+    }
+
+    others = group.filter(other => other != answer)
+    if goal.solve(answers.as_condition(others)) is none { group = others }
+  }
+
+  group
+}

@@ -1,0 +1,61 @@
+import random
+import ./fixtures { said }
+import ./model
+
+test "each contradiction is named with its cause, and the innocent answers aren't" {
+  form = fixtures.sample()
+  given = said(
+    form,
+    "violence=no violence_intensity=mild fear=no fear=very online=no chat=open nudity=no",
+  )
+  expect among(form, given) == [
+    Contradiction {
+      answers: said(form, "violence=no violence_intensity=mild"),
+      cause: :follow_up_does_not_apply,
+    },
+    Contradiction { answers: said(form, "fear=no fear=very"), cause: :answered_twice },
+    Contradiction {
+      answers: said(form, "online=no chat=open"),
+      cause: :banned(["Chat needs an internet connection."]),
+    },
+  ]
+}
+
+test "answers can clash through questions that are still unanswered" {
+  form = fixtures.sample()
+  expect among(form, said(form, "violence=no blood=no")).map(found => found.cause)
+    == [:follow_up_does_not_apply]
+  expect among(form, said(form, "online=no chat_moderated=yes")) == [
+    Contradiction {
+      answers: said(form, "online=no chat_moderated=yes"),
+      cause: :banned(["Chat needs an internet connection."]),
+    },
+  ]
+}
+
+test "contradictions agree with the model" (seed: u64) {
+  var rng = random.new(seed)
+  world = model.world(edit rng)
+  replies = world.careless_replies(edit rng)
+  found = among(questionnaire.parse(world.json()), answers.in_order(fixtures.from_replies(replies)))
+  expect found.is_empty() == not world.apps(replies).is_empty()
+
+  var named = List<model.Reply>()
+  for contradiction in found {
+    group = fixtures.to_replies(contradiction.answers)
+    named.extend(group)
+    expect group.all(reply => replies.has(reply)) and world.apps(group).is_empty()
+    for dropped in group {
+      expect not world.apps(group.filter(reply => reply != dropped)).is_empty()
+    }
+
+    // The bans that it quotes are enough, and it quotes none if it needs none.
+    whys: List<Text> = if contradiction.cause is :banned(quoted) { quoted } else { [] }
+    bans = whys.map(why => world.bans[why.to_int() else panic("a ban's text is its position")])
+    expect model.World { ..world, bans }.apps(group).is_empty()
+    expect model.World { ..world, bans: [] }.apps(group).is_empty()
+      == (contradiction.cause is not :banned(_))
+  }
+
+  expect not world.apps(world.withdrawing(named, replies)).is_empty()
+}
