@@ -60,6 +60,36 @@ pub fn notices(rules: [Rule], app: [Int]) -> List<Text> {
   notice_names.filter(name => rules.any(rule => rule.notice == name and matches(rule.when, app)))
 }
 
+pub fn World.outcome(self, app: [Int]) -> List<(Int, List<Text>)> {
+  @regions.map(rules => (band(rules, app), notices(rules, app)))
+}
+
+// Whether the question can affect the outcome. If only follow-ups that may not apply can do that,
+// their parents are worth asking too.
+pub fn World.is_worth_asking(self, question: Size, apps: [App]) -> Bool {
+  differences = @smallest_differences(apps)
+  if differences.any(difference => difference.has(question)) { return true }
+  differences.all(difference => difference.any(each => apps.any(app => app[each] < 0)))
+    and differences.any(difference => difference.any(each => @descends(each, question)))
+}
+
+// Each lists the answers in which two apps with different outcomes disagree, where no two such apps
+// disagree in only some of those.
+fn World.smallest_differences(self, apps: [App]) -> List<List<Int>> {
+  outcomes = apps.map(app => @outcome(app))
+  questions = List.filled_by(@topics.size, i => i)
+  var differences = Set<List<Int>>()
+  for i, a in apps {
+    for j, b in apps[..i] {
+      if outcomes[i] == outcomes[j] { continue }
+      differences.add(questions.filter(q => a[q] >= 0 and b[q] >= 0 and a[q] != b[q]))
+    }
+  }
+
+  all = differences.keys()
+  all.filter(whole => not all.any(part => part != whole and part.all(q => whole.has(q))))
+}
+
 // A questionnaire that at least one app can finish.
 pub fn world(edit rng: random.Rng) -> World {
   loop {
