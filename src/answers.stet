@@ -23,6 +23,14 @@ pub fn in_order(given: [Answer]) -> List<Answer> {
   ordered
 }
 
+pub proof fn order_is_forgotten(a: [Answer], b: [Answer]) {
+  require every answer: Answer { a.has(answer) == b.has(answer) }
+
+  claim in_order(a) == in_order(b)
+
+  same_members_sorted(in_order(a), in_order(b), (x, y) => x < y)
+}
+
 pub fn as_condition(given: [Answer]) -> Condition {
   claim every picks: List<Int> { result.holds(picks) == agrees(given, picks) }
 

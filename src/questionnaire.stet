@@ -2,6 +2,7 @@
 // table. Everything refers to questions, options and bands by position.
 part questionnaire_json
 
+import ./answers { Answer }
 import ./conditions { Condition, Test }
 
 // Only `parse` makes one, so every position in it is in range.
@@ -21,6 +22,10 @@ pub data Ban { when: Condition, why: Text }
 // the youngest if none does, and it gets the notices of all those rows.
 pub data Region { name: Text, bands: List<Text>, rows: List<Row> }
 pub data Row { when: Condition, band: Size, notice: Text? }
+
+pub fn Questionnaire.offers(self, answer: Answer) -> Bool {
+  answer.question < @questions.size and answer.option < @questions[answer.question].options.size
+}
 
 // For each question, whether it's one of `chosen`, or a parent of one at any remove.
 pub fn with_parents(questions: [Question], chosen: [Size]) -> List<Bool> {

@@ -1,0 +1,154 @@
+// The library's entry point: where an interview stands after some answers.
+import ./answers { Answer }
+import ./blame
+import ./completions { completes }
+import ./contradictions { Contradiction }
+import ./next_question
+import ./outlook { Outlook, band_of, shows }
+import ./questionnaire { Questionnaire, Row }
+
+// `outlooks` and `ratings` have one item for each region.
+pub type Assessment =
+  | blocked(contradictions: List<Contradiction>)
+  | open(outlooks: List<Outlook>, next_question: Size)
+  | final(ratings: List<Rating>)
+
+// `barriers` has one item for each younger band, from the youngest up.
+pub data Rating { band: Size, notices: List<Text>, barriers: List<Barrier> }
+
+// Each reason is a group of answers that keeps the app out of a band, whatever the other answers
+// are. An empty group means that no app can get that band.
+pub data Barrier { reasons: List<List<Answer>> }
+
+// The answers may come in any order, and may answer questions that haven't been asked yet.
+pub fn assess(form: Questionnaire, given: [Answer]) -> Assessment {
+  require given.all(answer => form.offers(answer))
+
+  claim is_right(result, form, given)
+
+  ordered = answers.in_order(given)
+  prove every picks: List<Int> {
+    completes(form, ordered, picks) == completes(form, given, picks)
+  }
+
+  assess_in_order(form, ordered)
+}
+
+pub proof fn order_never_matters(form: Questionnaire, a: [Answer], b: [Answer]) {
+  require a.all(answer => form.offers(answer)), b.all(answer => form.offers(answer))
+  require every answer: Answer { a.has(answer) == b.has(answer) }
+
+  claim if assess(form, a) returns first and assess(form, b) returns second { first == second }
+
+  answers.order_is_forgotten(a, b)
+}
+
+pub spec fn is_right(assessment: Assessment, form: Questionnaire, given: [Answer]) -> Bool {
+  match assessment {
+    :blocked(found) => not found.is_empty()
+      and every picks: List<Int> { not completes(form, given, picks) }
+    :open(outlooks, next) => outlooks.size == form.regions.size
+      and (every index, region in form.regions {
+        is_exact(outlooks[index], region.rows, form, given)
+      })
+      and (any prospect in outlooks { not prospect.is_final() })
+      and every picks: List<Int> {
+        if completes(form, given, picks) { next_question.applies(next, picks) }
+      }
+    :final(ratings) => ratings.size == form.regions.size
+      and (any picks: List<Int> { completes(form, given, picks) })
+      and every index, region in form.regions {
+        is_certain(ratings[index], region.rows, form, given)
+          and is_explained(ratings[index], region.rows, form, given)
+      }
+  }
+}
+
+// Every way to finish is within the outlook, and some way reaches each end of its range.
+pub spec fn is_exact(prospect: Outlook, rows: [Row], form: Questionnaire, given: [Answer]) -> Bool {
+  (every picks: List<Int> {
+    if completes(form, given, picks) { prospect.covers(rows, picks) }
+  })
+    and (any picks: List<Int> {
+      completes(form, given, picks) and band_of(rows, picks) == prospect.lowest
+    })
+    and any picks: List<Int> {
+      completes(form, given, picks) and band_of(rows, picks) == prospect.highest
+    }
+}
+
+// Every way to finish gives exactly this band and these notices.
+pub spec fn is_certain(rating: Rating, rows: [Row], form: Questionnaire, given: [Answer]) -> Bool {
+  every picks: List<Int> {
+    if completes(form, given, picks) {
+      band_of(rows, picks) == rating.band
+        and every notice: Text { shows(rows, notice, picks) == rating.notices.has(notice) }
+    }
+  }
+}
+
+pub spec fn is_explained(
+  rating: Rating,
+  rows: [Row],
+  form: Questionnaire,
+  given: [Answer],
+) -> Bool {
+  rating.barriers.size == rating.band and every band, barrier in rating.barriers {
+    not barrier.reasons.is_empty()
+      and every reason in barrier.reasons { keeps_out(reason, band, rows, form, given) }
+  }
+}
+
+// The reason is made of given answers, and any app that has them is rated above the band.
+pub spec fn keeps_out(
+  reason: [Answer],
+  band: Int,
+  rows: [Row],
+  form: Questionnaire,
+  given: [Answer],
+) -> Bool {
+  (every answer in reason { given.has(answer) }) and every picks: List<Int> {
+    if completes(form, reason, picks) { band_of(rows, picks) > band }
+  }
+}
+
+fn assess_in_order(form: Questionnaire, given: [Answer]) -> Assessment {
+  claim is_right(result, form, given)
+
+  open = completions.of(form, given)
+  example = open.solve() else return :blocked(contradictions.among(form, given))
+  outlooks = form.regions.map(region => outlook.of(region.rows, open, example))
+  if not outlooks.all(prospect => prospect.is_final()) {
+    return :open(outlooks, next_question.choose(form, open, outlooks))
+  }
+
+  var ratings = List<Rating>()
+  for index, region in form.regions {
+    ratings.push(rating_of(outlooks[index], region.rows, form, given))
+  }
+
+  :final(ratings)
+}
+
+fn rating_of(prospect: Outlook, rows: [Row], form: Questionnaire, given: [Answer]) -> Rating {
+  proved require prospect.is_final(), is_exact(prospect, rows, form, given)
+
+  claim is_certain(result, rows, form, given), is_explained(result, rows, form, given)
+
+  var barriers = List<Barrier>()
+  for band in 0..prospect.lowest { barriers.push(barrier_to(band, rows, form, given)) }
+  Rating { band: prospect.lowest, notices: prospect.certain_notices, barriers }
+}
+
+fn barrier_to(band: Size, rows: [Row], form: Questionnaire, given: [Answer]) -> Barrier {
+  proved require every picks: List<Int> {
+    if completes(form, given, picks) { band_of(rows, picks) > band }
+  }
+
+  claim not result.reasons.is_empty()
+  claim every reason in result.reasons { keeps_out(reason, band, rows, form, given) }
+
+  too_old = outlook.reaching(rows, band + 1)
+  young_enough = completions.of(form, []).avoiding(too_old)
+  Barrier { reasons: blame.groups(form.questions, given, young_enough, too_old) }
+}

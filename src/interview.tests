@@ -1,0 +1,98 @@
+import random
+import ./fixtures { said }
+import ./model
+
+const harmless = "language=none nudity=no fear=no gambling=no online=no purchases=no"
+
+test "a harmless app gets the youngest bands, with nothing to explain" {
+  form = fixtures.sample()
+  youngest = Rating { band: 0, notices: [], barriers: [] }
+  expect assess(form, said(form, "{harmless} violence=no"))
+    == :final([youngest, youngest, youngest])
+}
+
+test "a rating isn't final while a notice is undecided, though every band is" {
+  form = fixtures.sample()
+  words = "{harmless} violence_intensity=graphic violence_frequency=often violence_context=cartoon"
+  :open(outlooks, next) = assess(form, said(form, words)) else panic("it should be open")
+  expect outlooks.all(prospect => prospect.lowest == prospect.highest)
+  expect outlooks[1].undecided_notices == ["Blood"] and form.questions[next].id == "blood"
+}
+
+test "each younger band has the answers that keep the app out of it" {
+  form = fixtures.sample()
+  words =
+    "violence=yes violence_intensity=strong violence_context=realistic violence_frequency=often"
+  rest = "blood=no language=mild nudity=no fear=no gambling=no online=no purchases=no"
+  :final(ratings) = assess(form, said(form, "{words} {rest}")) else panic("it should be final")
+  expect ratings[0].band == 3 and ratings[0].notices == ["Bad language", "Violence"]
+  expect ratings[0].barriers.map(barrier => barrier.reasons) == [
+    [said(form, "violence=yes"), said(form, "language=mild")],
+    [
+      said(form, "violence_intensity=strong"),
+      said(form, "violence_frequency=often violence_context=realistic"),  // even if it were mild
+      said(form, "language=mild"),
+    ],
+    [said(form, "violence_intensity=strong violence_context=realistic")],
+  ]
+}
+
+test "the order of the answers, and repeating one, change nothing" (seed: u64, is_honest: Bool) {
+  var rng = random.new(seed)
+  world = model.world(edit rng)
+  form = questionnaire.parse(world.json())
+  replies = if is_honest {
+    world.honest_replies(edit rng)
+  } else {
+    world.careless_replies(edit rng)
+  }
+
+  var shuffled = replies + replies.first_items(rng.below(3))
+  rng.shuffle(edit shuffled)
+  expect assess(form, fixtures.from_replies(shuffled))
+    == assess(form, fixtures.from_replies(replies))
+}
+
+test "an interview ends with the app's true ratings, and with reasons that hold up" (seed: u64) {
+  var rng = random.new(seed)
+  world = model.world(edit rng)
+  form = questionnaire.parse(world.json())
+  var replies = world.honest_replies(edit rng)
+  truth = rng.choice(world.apps(replies)) else panic("honest replies fit some app")
+  while assess(form, fixtures.from_replies(replies)) is :open(_, question) {
+    replies.push((question, truth[question]))
+  }
+
+  :final(ratings) = assess(form, fixtures.from_replies(replies)) else panic("honest, but blocked")
+  expect ratings.map(rating => (Int(rating.band), rating.notices)) == world.outcome(truth)
+  for index, rating in ratings {
+    expect rating.barriers.size == rating.band
+    for band, barrier in rating.barriers {
+      check_barrier(barrier, band, world.regions[index], world, replies)
+    }
+  }
+}
+
+fn check_barrier(
+  barrier: Barrier,
+  band: Int,
+  rules: [model.Rule],
+  world: model.World,
+  replies: [model.Reply],
+) {
+  reasons = barrier.reasons.map(reason => fixtures.to_replies(reason))
+  for reason in reasons {
+    expect reason.all(reply => replies.has(reply)) and not can_get(band, rules, world, reason)
+    for dropped in reason {
+      expect can_get(band, rules, world, reason.filter(reply => reply != dropped))
+    }
+  }
+
+  // Nothing else stands in the way, unless no app at all can get the band.
+  rest = world.withdrawing(reasons.flat_map(reason => reason), replies)
+  expect can_get(band, rules, world, rest) or reasons == [[]]
+}
+
+fn can_get(band: Int, rules: [model.Rule], world: model.World, replies: [model.Reply]) -> Bool {
+  world.apps(replies).any(app => model.band(rules, app) <= band)
+}
