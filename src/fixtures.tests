@@ -1,4 +1,5 @@
 // Helpers that connect the tests' inputs to the library.
+import ./answer_lines
 import ./answers { Answer }
 import ./model
 import ./questionnaire { Questionnaire }
@@ -9,11 +10,7 @@ pub fn sample() -> Questionnaire { questionnaire.parse(sample_json) }
 
 // Reads answers that are written as in "violence=yes blood=no".
 pub fn said(form: Questionnaire, words: Str) -> List<Answer> {
-  answers.in_order(words.words().map(word => {
-    (id, some(name)) = word.cut('=') else panic("no = in {word}")
-    question = form.questions.find_where(each => each.id == id) else panic("no question {id}")
-    Answer { question, option: form.questions[question].options.find(name) else panic("no {name}") }
-  }))
+  answers.in_order(answer_lines.parse(form, words.replace(" ", "\n")))
 }
 
 pub fn from_replies(replies: [model.Reply]) -> List<Answer> {

@@ -1,11 +1,13 @@
 // These tests run the real main on a simulated machine.
 import server/scenarios { CommandResult, run_command, write_file }
+import ./fixtures
 
-const sample: [u8] = embed "../sample/store.json"
+const brawler: [u8] = embed "../sample/brawler.txt"
 
 fn with_tool(scene: fn()) {
   scenarios.run(main, autostart: false, () => {
-    write_file("store.json", sample)
+    write_file("store.json", fixtures.sample_json)
+    write_file("brawler.txt", brawler)
     scene()
   })
 }
@@ -21,5 +23,103 @@ test "check accepts the sample, and says what's wrong with a bad file" with scen
     write_file("empty.json", `{"questions": [], "regions": []}`)
     expect run_command("check empty.json") == refused("empty.json: questions: the list is empty")
     expect run_command("check x") == refused(`"x": no such file or folder`)
+  })
+}
+
+fn rate(answers: Str) -> CommandResult {
+  write_file("answers.txt", answers)
+  run_command("rate store.json answers.txt")
+}
+
+const brawler_rating = """
+  Northland: 16 (final)
+    Notices: Open chat, Violence
+    Kept out of 3 by:
+      violence = yes
+      chat = open
+    Kept out of 7 by:
+      violence_intensity = strong
+      chat = open
+    Kept out of 12 by:
+      violence_intensity = strong and violence_context = realistic
+  Westmark: Teen (final)
+    Notices: Users interact, Violence
+    Kept out of Everyone by:
+      violence_intensity = strong
+    Kept out of 10+ by:
+      violence_intensity = strong
+  Southport: M (final)
+    Notices: Online chat, Violence
+    Kept out of G by:
+      violence_intensity = strong
+      violence_context = realistic
+      chat = open
+    Kept out of PG by:
+      violence_intensity = strong
+
+  """
+
+test "rate gives ratings, notices and reasons once nothing could change them" with scenarios {
+  with_tool(() => {
+    expect run_command("rate store.json brawler.txt") == CommandResult { stdout: brawler_rating }
+  })
+}
+
+test "rate gives ranges and the next question until then" with scenarios {
+  with_tool(() => {
+    partial =
+      "violence = no\nnudity = no\nfear = no\ngambling = simulated\nchat = no\nloot_boxes = no"
+    expect rate(partial) == CommandResult {
+      exit_code: 3,
+      stdout: """
+        Northland: 18 (not final)
+          Notices: Gambling, In-app purchases
+          Possible notices: Bad language
+        Westmark: Teen to Mature (not final)
+          Notices: Simulated gambling
+          Possible notices: Shares location, Strong language
+        Southport: R18 (final)
+          Notices: Gambling
+        Next question: What is the strongest language in the app? (language = none / mild / strong)
+
+        """,
+    }
+  })
+}
+
+test "rate names contradictory answers together, and gives no rating" with scenarios {
+  with_tool(() => {
+    expect rate("chat = open\nfear = no\nblood = yes\nonline = no\nviolence = no\nfear = very")
+      == CommandResult {
+        exit_code: 1,
+        stdout: """
+          No rating, because these answers contradict each other:
+            violence = no and blood = yes
+              A follow-up is answered, though it doesn't apply.
+            fear = no and fear = very
+              A question can only have one answer.
+            online = no and chat = open
+              Chat needs an internet connection.
+
+          """,
+      }
+  })
+}
+
+test "rate refuses a line that isn't an answer" with scenarios {
+  with_tool(() => {
+    expect rate("\ndread = no") == refused(`answers.txt: line 2: there's no question "dread"`)
+  })
+}
+
+test "a band that no app can get is blamed on the table" with scenarios {
+  with_tool(() => {
+    region = `{"name": "Strict", "bands": ["3", "7"], "rows": [{"when": {}, "band": "7"}]}`
+    write_file(
+      "store.json",
+      "\{\"questions\": [\{\"id\": \"a\", \"text\": \"?\"}], \"regions\": [{region}]}",
+    )
+    expect rate("a = no").stdout
+      == "Strict: 7 (final)\n  Kept out of 3 by:\n    the region's table, whatever the answers\n"
   })
 }
