@@ -14,6 +14,29 @@ pub spec fn agrees(given: [Answer], picks: [Int]) -> Bool {
   every answer in given { answer.is_kept_by(picks) }
 }
 
+// The answers without any to this question.
+pub fn withdrawing(given: [Answer], question: Size) -> List<Answer> {
+  claim every answer: Answer {
+    result.has(answer) == (given.has(answer) and answer.question != question)
+  }
+
+  given.filter(answer => answer.question != question)
+}
+
+// The answers with `correction` as the only one to its question.
+pub fn correcting(given: [Answer], correction: Answer) -> List<Answer> {
+  claim every answer: Answer {
+    result.has(answer)
+      == if answer.question == correction.question {
+        answer == correction
+      } else {
+        given.has(answer)
+      }
+  }
+
+  withdrawing(given, correction.question) + [correction]
+}
+
 // The answers in the order of the questions, without repeats.
 pub fn in_order(given: [Answer]) -> List<Answer> {
   claim every answer: Answer { result.has(answer) == given.has(answer) }

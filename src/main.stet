@@ -4,6 +4,7 @@ import io
 import system
 import ./answer_lines
 import ./answers { Answer }
+import ./dialogue
 import ./interview { Assessment }
 import ./questionnaire { Questionnaire }
 import ./report
@@ -12,8 +13,14 @@ import ./report
 type Command =
   | check(questionnaire: cli.File)                    // look for mistakes in a questionnaire
   | rate(questionnaire: cli.File, answers: cli.File)  // show where some answers stand
+  | ask(questionnaire: cli.File, Start)               // hold the interview on standard input
+
+data Start {
+  answers: cli.File?,  // begin with these answers
+}
 
 Command is cli.Cli
+Start is cli.Cli { answers as "--answers FILE" }
 
 // A mistake in one of the files that the command was given.
 data BadInput { message: Text }
@@ -48,12 +55,37 @@ fn check(form: Questionnaire) -> u8 {
   0
 }
 
+// Asks until the ratings are final or the input ends.
+fn ask(form: Questionnaire, take start: List<Answer>) -> u8 {
+  var input = io.stdin(), given = start, assessment = interview.assess(form, given)
+  while dialogue.prompt(form, assessment) is some(prompt) {
+    Console.print(prompt)
+    line = input.read_line() else break
+    given = dialogue.reply(form, given, assessment, line.utf8_lossy()) catch e {
+      io.print_error(e.message)
+      continue
+    }
+
+    assessment = interview.assess(form, given)
+  }
+
+  Console.print("\n{dialogue.transcript(form, given)}")
+  conclude(form, assessment)
+}
+
 fn run(command: Command) -> u8 {
   match command {
     :check(file) => check(load(file))
     :rate(file, answers_file) => {
       form = load(file)
       conclude(form, interview.assess(form, load_answers(form, answers_file)))
+    }
+    :ask(file, start) => {
+      form = load(file)
+      ask(
+        form,
+        if start.answers is some(answers_file) { load_answers(form, answers_file) } else { [] },
+      )
     }
   }
 }

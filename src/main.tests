@@ -123,3 +123,38 @@ test "a band that no app can get is blamed on the table" with scenarios {
       == "Strict: 7 (final)\n  Kept out of 3 by:\n    the region's table, whatever the answers\n"
   })
 }
+
+test "ask holds a whole interview, and asks again after a typo" with scenarios {
+  with_tool(() => {
+    typed = "no yes strong no realistic no none open no no no"
+    finished = run_command("ask store.json", input: "maybe\n" + typed.replace(" ", "\n"))
+    expect finished.exit_code == 0
+    expect finished.stderr == "gambling takes no / simulated / real_money, and not \"maybe\"\n"
+    expect finished.stdout.starts_with("""
+      [Northland: 3 to 18, Westmark: Everyone to Adults, Southport: G to R18]
+      Can people gamble in the app? (gambling = no / simulated / real_money)
+      """)
+    expect finished.stdout.ends_with(brawler_rating)
+  })
+}
+
+test "a contradiction blocks ask until an answer is corrected" with scenarios {
+  with_tool(() => {
+    write_file("answers.txt", concat([brawler, "online = no"]))
+    expect run_command("ask store.json --answers answers.txt", input: "fear = no\n").exit_code == 1
+
+    corrected = run_command("ask store.json --answers answers.txt", input: "online = yes\n")
+    expect corrected.exit_code == 0 and corrected.stdout.ends_with(brawler_rating)
+    expect corrected.stdout.starts_with("No rating, because these answers contradict each other:")
+  })
+}
+
+test "ask prints the answers so far if the input ends early" with scenarios {
+  with_tool(() => {
+    stopped = run_command("ask store.json", input: "no\nfear = very\n")
+    expect stopped.exit_code == 3
+    expect stopped.stdout.contains(
+      "\n# Your answers\nfear = very\ngambling = no\n\nNorthland: 12 to 18"
+    )
+  })
+}

@@ -25,7 +25,17 @@ pub fn describe(form: Questionnaire, assessment: Assessment) -> Text {
   lines.join("\n")
 }
 
-fn prompt(question: Question) -> Text {
+// Every region's range, on one line.
+pub fn ranges(form: Questionnaire, outlooks: [Outlook]) -> Text {
+  var parts = List<Text>()
+  for index, region in form.regions {
+    parts.push("{region.name}: {range(region, outlooks[index])}")
+  }
+
+  parts.join(", ")
+}
+
+pub fn prompt(question: Question) -> Text {
   "{question.text} ({question.id} = {question.options.join(" / ")})"
 }
 
