@@ -115,7 +115,7 @@ pub spec fn keeps_out(
 fn assess_in_order(form: Questionnaire, given: [Answer]) -> Assessment {
   claim is_right(result, form, given)
 
-  open = completions.of(form, given)
+  open = completions.of(form, given).warmed_up()
   example = open.solve() else return :blocked(contradictions.among(form, given))
   outlooks = form.regions.map(region => outlook.of(region.rows, open, example))
   if not outlooks.all(prospect => prospect.is_final()) {
@@ -149,6 +149,6 @@ fn barrier_to(band: Size, rows: [Row], form: Questionnaire, given: [Answer]) -> 
   claim every reason in result.reasons { keeps_out(reason, band, rows, form, given) }
 
   too_old = outlook.reaching(rows, band + 1)
-  young_enough = completions.of(form, []).avoiding(too_old)
+  young_enough = completions.of(form, []).avoiding(too_old).warmed_up()
   Barrier { reasons: blame.groups(form.questions, given, young_enough, too_old) }
 }

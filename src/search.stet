@@ -37,6 +37,19 @@ pub fn Problem.avoiding(take self, unwanted: [Condition]) -> Problem {
   self
 }
 
+// The same problem, with the picks of one solution put first. Later searches then only have to mend
+// what their own conditions break, which is many times quicker than starting afresh.
+pub fn Problem.warmed_up(take self) -> Problem {
+  claim every picks: List<Int> { result.allows(picks) == (old self).allows(picks) }
+
+  example = @solve() else return self
+  for question, pick in example {
+    if @domains[question].find(pick) is some(place) { @domains[question].swap(0, place) }
+  }
+
+  self
+}
+
 // A solution in which `wanted` holds and none of `unwanted` does, if there is one.
 pub fn Problem.solve(
   self,

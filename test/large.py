@@ -1,0 +1,130 @@
+#!/usr/bin/env python3
+"""Holds whole interviews through the built program, $PROGRAM, on a questionnaire that's larger than
+a real store's, and compares each outcome with a direct reading of the tables.
+
+usage: large.py [TOPICS]
+"""
+import json
+import os
+import random
+import re
+import subprocess
+import sys
+import time
+
+PROGRAM = os.environ["PROGRAM"]
+TOPICS = int(sys.argv[1]) if len(sys.argv) > 1 else 40
+REGIONS = 10
+BANDS = ["3", "7", "12", "16", "18"]
+rng = random.Random(1)
+
+
+def make_questions():
+    questions = [{"id": "audience", "text": "?", "options": ["children", "teens", "anyone"]}]
+    for t in range(TOPICS):
+        present = {f"topic{t}": ["yes"]}
+        for name, options, asked_if in [
+            ("topic", ["yes", "no"], {}),
+            ("intensity", ["mild", "moderate", "strong"], present),
+            ("frequency", ["rarely", "often"], present),
+            ("context", ["realistic", "cartoon", "educational"], present),
+            ("detail", ["yes", "no"], {f"intensity{t}": ["strong"]}),
+        ]:
+            questions.append({"id": f"{name}{t}", "text": "?", "options": options, "asked_if": asked_if})
+    return questions
+
+
+def make_rows():
+    rows = []
+    for t in range(TOPICS):
+        for level, intensity in enumerate(["mild", "moderate", "strong"]):
+            for extra, frequency in enumerate(["rarely", "often"]):
+                when = {f"intensity{t}": [intensity], f"frequency{t}": [frequency]}
+                if rng.random() < 0.5:
+                    when[f"context{t}"] = rng.sample(["realistic", "cartoon", "educational"], 2)
+                rows.append({"when": when, "band": BANDS[level + extra + rng.randrange(2)]})
+        other = (t + rng.randrange(1, TOPICS)) % TOPICS
+        rows += [
+            {"when": {f"intensity{t}": ["moderate", "strong"]}, "notice": f"Notice {t}"},
+            {"when": {f"detail{t}": ["yes"]}, "band": "18"},
+            {"when": {f"topic{t}": ["yes"], f"frequency{other}": ["often"]}, "band": "16"},
+            {"when": {f"topic{t}": ["yes"], "audience": ["children"]}, "band": rng.choice(BANDS[1:3])},
+        ]
+    return rows
+
+
+def holds(condition, app):
+    return all(app.get(question) in options for question, options in condition.items())
+
+
+def make_app(share_of_topics):
+    app = {}
+    for question in form["questions"]:
+        if question["id"].startswith("topic"):
+            app[question["id"]] = "yes" if rng.random() < share_of_topics else "no"
+        elif holds(question.get("asked_if", {}), app):
+            app[question["id"]] = rng.choice(question["options"])
+    for ban in form["contradictions"]:
+        if holds(ban["when"], app):
+            app[next(id for id in ban["when"] if id.startswith("context"))] = "cartoon"
+    return app
+
+
+def expected_lines(app):
+    lines = []
+    for region in form["regions"]:
+        rows = [row for row in region["rows"] if holds(row["when"], app)]
+        band = max([row.get("band", "3") for row in rows], key=int, default="3")
+        notices = sorted({row["notice"] for row in rows if "notice" in row})
+        lines.append(f"{region['name']}: {band} (final)")
+        lines += ["  Notices: " + ", ".join(notices)] if notices else []
+    return lines
+
+
+def interview(app):
+    child = subprocess.Popen([PROGRAM, "ask", "form.json"], stdin=-1, stdout=-1, text=True)
+    asked, lines = 0, []
+    for line in child.stdout:
+        if question := re.match(r"\? \((\w+) = ", line):
+            asked += 1
+            print(app[question[1]], file=child.stdin, flush=True)
+        elif line.startswith(("Region", "  Notices")):
+            lines.append(line.rstrip("\n"))
+    assert child.wait() == 0
+    assert lines == expected_lines(app), lines
+    return asked
+
+
+def rate(app):
+    with open("answers.txt", "w") as file:
+        file.writelines(f"{question} = {option}\n" for question, option in app.items())
+    return subprocess.run([PROGRAM, "rate", "form.json", "answers.txt"], stdout=-1, text=True)
+
+
+form = {
+    "questions": make_questions(),
+    "contradictions": [
+        {"when": {f"context{t}": ["educational"], f"topic{t + 1}": ["no"]}, "why": f"Rule {t}."}
+        for t in range(TOPICS - 1)
+    ],
+    "regions": [{"name": f"Region {r}", "bands": BANDS, "rows": make_rows()} for r in range(REGIONS)],
+}
+with open("form.json", "w") as file:
+    json.dump(form, file)
+
+for share in [0, 0.1, 1]:
+    app, start = make_app(share), time.time()
+    asked = interview(app)
+    print(f"asked {asked} of {len(app)} questions in {time.time() - start:.2f} s")
+
+start = time.time()
+everything = rate(app)
+assert everything.returncode == 0
+assert [line for line in everything.stdout.splitlines() if not line.startswith(("    ", "  Kept"))] == expected_lines(app)
+print(f"rated {len(app)} answers in {time.time() - start:.2f} s")
+
+start = time.time()
+denial = rate({question: "no" if question.startswith("topic") else option for question, option in app.items()})
+assert denial.returncode == 1
+assert all(f"  topic{t} = no and intensity{t} = " in denial.stdout for t in range(TOPICS))
+print(f"named the contradictions in {time.time() - start:.2f} s")
