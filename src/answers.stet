@@ -6,12 +6,16 @@ pub data Answer { question: Size, option: Size }
 
 pub Answer is Ordered
 
-pub spec fn Answer.is_kept_by(self, picks: [Int]) -> Bool {
+spec fn Answer.is_kept_by(self, picks: [Int]) -> Bool {
   @question < picks.size and picks[@question] == @option
 }
 
 pub spec fn agrees(given: [Answer], picks: [Int]) -> Bool {
   every answer in given { answer.is_kept_by(picks) }
+}
+
+pub spec fn agrees_except(dropped: Answer, given: [Answer], picks: [Int]) -> Bool {
+  every answer in given { answer == dropped or answer.is_kept_by(picks) }
 }
 
 // The answers without any to this question.

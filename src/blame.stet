@@ -16,7 +16,7 @@ pub spec fn has_no_bystander(group: [Answer], goal: Problem) -> Bool {
 
 pub spec fn is_needed(answer: Answer, group: [Answer], goal: Problem) -> Bool {
   any picks: List<Int> {
-    goal.allows(picks) and every other in group { other == answer or other.is_kept_by(picks) }
+    goal.allows(picks) and answers.agrees_except(answer, group, picks)
   }
 }
 

@@ -68,7 +68,7 @@ fn misplaced(index: Size, question: Question, domains: [List<Int>]) -> List<Cond
     + question.asked_if.tests.map(test => Condition { tests: [answered, opposite(test, domains)] })
 }
 
-pub fn opposite(test: Test, domains: [List<Int>]) -> Test {
+fn opposite(test: Test, domains: [List<Int>]) -> Test {
   claim every picks: List<Int> {
     if search.fits(domains, picks) { result.passes(picks) != test.passes(picks) }
   }

@@ -15,13 +15,22 @@ pub type Cause =
 // `given` has to be in the order of the questions.
 pub fn among(form: Questionnaire, given: [Answer]) -> List<Contradiction> {
   claim result.is_empty() == any picks: List<Int> { completions.completes(form, given, picks) }
-  claim every found in result {
-    blame.is_to_blame(found.answers, given, completions.of(form, []))
-  }
+  claim every found in result { clash(found.answers, form, given) }
 
   finishing = completions.of(form, [])
   blame.groups(form.questions, given, finishing, finishing.forbidden)
     .map(group => Contradiction { answers: group, cause: cause_of(form, group) })
+}
+
+// The group is made of given answers, and is a contradiction with no bystanders.
+pub spec fn clash(group: [Answer], form: Questionnaire, given: [Answer]) -> Bool {
+  (every answer in group { given.has(answer) })
+    and (every picks: List<Int> { not completions.completes(form, group, picks) })
+    and every answer in group {
+      any picks: List<Int> {
+        completions.is_complete(form, picks) and answers.agrees_except(answer, group, picks)
+      }
+    }
 }
 
 fn cause_of(form: Questionnaire, group: [Answer]) -> Cause {

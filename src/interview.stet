@@ -46,7 +46,8 @@ pub proof fn order_never_matters(form: Questionnaire, a: [Answer], b: [Answer]) 
 pub spec fn is_right(assessment: Assessment, form: Questionnaire, given: [Answer]) -> Bool {
   match assessment {
     :blocked(found) => not found.is_empty()
-      and every picks: List<Int> { not completes(form, given, picks) }
+      and (every picks: List<Int> { not completes(form, given, picks) })
+      and every contradiction in found { contradictions.clash(contradiction.answers, form, given) }
     :open(outlooks, next) => outlooks.size == form.regions.size
       and (every index, region in form.regions {
         is_exact(outlooks[index], region.rows, form, given)
@@ -99,7 +100,8 @@ pub spec fn is_explained(
   }
 }
 
-// The reason is made of given answers, and any app that has them is rated above the band.
+// The reason is made of given answers, and any app that has them is rated above the band. An app
+// that had all but any one of them could get it.
 pub spec fn keeps_out(
   reason: [Answer],
   band: Int,
@@ -107,9 +109,17 @@ pub spec fn keeps_out(
   form: Questionnaire,
   given: [Answer],
 ) -> Bool {
-  (every answer in reason { given.has(answer) }) and every picks: List<Int> {
-    if completes(form, reason, picks) { band_of(rows, picks) > band }
-  }
+  (every answer in reason { given.has(answer) })
+    and (every picks: List<Int> {
+      if completes(form, reason, picks) { band_of(rows, picks) > band }
+    })
+    and every answer in reason {
+      any picks: List<Int> {
+        completions.is_complete(form, picks)
+          and band_of(rows, picks) <= band
+          and answers.agrees_except(answer, reason, picks)
+      }
+    }
 }
 
 fn assess_in_order(form: Questionnaire, given: [Answer]) -> Assessment {
