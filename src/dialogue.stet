@@ -5,7 +5,8 @@ import ./interview { Assessment }
 import ./questionnaire { Questionnaire }
 import ./report
 
-const how_to_correct = "Type QUESTION = OPTION to correct an answer, or QUESTION = to withdraw it."
+pub const how_to_correct =
+  "Type QUESTION = OPTION to correct an answer, or QUESTION = to withdraw it."
 
 // What to show before reading a line, or none if the interview is over.
 pub fn prompt(form: Questionnaire, assessment: Assessment) -> Text? {

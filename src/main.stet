@@ -58,6 +58,7 @@ fn check(form: Questionnaire) -> u8 {
 // Asks until the ratings are final or the input ends.
 fn ask(form: Questionnaire, take start: List<Answer>) -> u8 {
   var input = io.stdin(), given = start, assessment = interview.assess(form, given)
+  if assessment is :open(_, _) { Console.print(dialogue.how_to_correct) }
   while dialogue.prompt(form, assessment) is some(prompt) {
     Console.print(prompt)
     line = input.read_line() else break

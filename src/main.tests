@@ -131,6 +131,7 @@ test "ask holds a whole interview, and asks again after a typo" with scenarios {
     expect finished.exit_code == 0
     expect finished.stderr == "gambling takes no / simulated / real_money, and not \"maybe\"\n"
     expect finished.stdout.starts_with("""
+      Type QUESTION = OPTION to correct an answer, or QUESTION = to withdraw it.
       [Northland: 3 to 18, Westmark: Everyone to Adults, Southport: G to R18]
       Can people gamble in the app? (gambling = no / simulated / real_money)
       """)
