@@ -21,3 +21,19 @@
 5. I'm never asked a question that doesn't apply to my app, or that can't affect a rating or a notice.
 6. For each younger band, I'm shown answers of mine that really keep the app out of it, with no
    bystanders among them.
+
+## Other rules that a user would notice
+- Answering a follow-up implies that it applies, so "the violence is strong" settles "is there
+  violence?", which then isn't asked. Any answer to a follow-up that doesn't apply is a
+  contradiction, even "no".
+- One contradiction blocks every region, even one whose table doesn't use those answers. Correcting
+  it can uncover another that it was hiding.
+- A combination that no row covers adds nothing, so a gap in a table means the youngest band.
+- A notice is shown whenever its row holds, whatever the final band is.
+- A reason names the parent, and not a follow-up, if the parent alone is enough.
+- Not every possible reason is listed, but withdrawing those that are, with their follow-ups, makes
+  the band possible again. Changing an answer, and not withdrawing it, may bring up a new reason.
+- Of two questions that the editors' contradictions tie together, just one is asked.
+- If only follow-ups that may not apply can change the outcome, their parent is asked to find out.
+- Ids, options and bands are case-sensitive. A questionnaire with an unknown or repeated name, an
+  empty list of choices, a row with neither a band nor a notice, or no way to finish is refused.
