@@ -43,6 +43,21 @@ pub proof fn order_never_matters(form: Questionnaire, a: [Answer], b: [Answer]) 
   answers.order_is_forgotten(a, b)
 }
 
+// Nobody is told that a rating is final too early, and nobody is kept waiting for one.
+pub proof fn final_just_when_nothing_can_change(form: Questionnaire, given: [Answer]) {
+  require given.all(answer => form.offers(answer))
+
+  claim if assess(form, given) returns assessment {
+    (assessment is :open(_, _)) == any a: List<Int> {
+      any b: List<Int> {
+        completes(form, given, a)
+          and completes(form, given, b)
+          and any region in form.regions { not outlook.rates_alike(region.rows, a, b) }
+      }
+    }
+  }
+}
+
 pub spec fn is_right(assessment: Assessment, form: Questionnaire, given: [Answer]) -> Bool {
   match assessment {
     :blocked(found) => not found.is_empty()
@@ -65,7 +80,8 @@ pub spec fn is_right(assessment: Assessment, form: Questionnaire, given: [Answer
   }
 }
 
-// Every way to finish is within the outlook, and some way reaches each end of its range.
+// Every way to finish is within the outlook, some way reaches each end of its range, and each
+// undecided notice can go either way.
 pub spec fn is_exact(prospect: Outlook, rows: [Row], form: Questionnaire, given: [Answer]) -> Bool {
   (every picks: List<Int> {
     if completes(form, given, picks) { prospect.covers(rows, picks) }
@@ -73,8 +89,14 @@ pub spec fn is_exact(prospect: Outlook, rows: [Row], form: Questionnaire, given:
     and (any picks: List<Int> {
       completes(form, given, picks) and band_of(rows, picks) == prospect.lowest
     })
-    and any picks: List<Int> {
+    and (any picks: List<Int> {
       completes(form, given, picks) and band_of(rows, picks) == prospect.highest
+    })
+    and every notice in prospect.undecided_notices {
+      (any picks: List<Int> { completes(form, given, picks) and shows(rows, notice, picks) })
+        and any picks: List<Int> {
+          completes(form, given, picks) and not shows(rows, notice, picks)
+        }
     }
 }
 

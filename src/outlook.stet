@@ -29,11 +29,26 @@ pub spec fn shows(rows: [Row], notice: Text, picks: [Int]) -> Bool {
   any row in rows { row.notice == notice and row.when.holds(picks) }
 }
 
+// Whether two finished interviews get the same band and the same notices from a table.
+pub spec fn rates_alike(rows: [Row], a: [Int], b: [Int]) -> Bool {
+  band_of(rows, a) == band_of(rows, b)
+    and every notice: Text { shows(rows, notice, a) == shows(rows, notice, b) }
+}
+
 // Whether a finished interview gets what this outlook promised.
 pub spec fn Outlook.covers(self, rows: [Row], picks: [Int]) -> Bool {
-  @lowest <= band_of(rows, picks) <= @highest and every notice: Text {
-    @undecided_notices.has(notice) or shows(rows, notice, picks) == @certain_notices.has(notice)
-  }
+  @lowest <= band_of(rows, picks) <= @highest
+    and (every notice in @certain_notices { shows(rows, notice, picks) })
+    and every notice: Text {
+      if shows(rows, notice, picks) {
+        @certain_notices.has(notice) or @undecided_notices.has(notice)
+      }
+    }
+}
+
+spec fn is_undecided(notice: Text, rows: [Row], open: Problem) -> Bool {
+  (any picks: List<Int> { open.allows(picks) and shows(rows, notice, picks) })
+    and any picks: List<Int> { open.allows(picks) and not shows(rows, notice, picks) }
 }
 
 // `open` allows the ways in which the interview may still be finished, and `example` is one of
@@ -50,6 +65,8 @@ pub fn of(rows: [Row], open: Problem, example: List<Int>) -> Outlook {
     open.allows(picks) and band_of(rows, picks) == result.highest
   }
 
+  claim every notice in result.undecided_notices { is_undecided(notice, rows, open) }
+
   var certain_notices = List<Text>(), undecided_notices = List<Text>()
   notices = notices_of(rows)
   for index, notice in notices {
@@ -61,6 +78,8 @@ pub fn of(rows: [Row], open: Problem, example: List<Int>) -> Outlook {
           }
       }
     }
+
+    invariant every done in undecided_notices { is_undecided(done, rows, open) }
 
     match chance_of(showing(rows, notice), open) {
       :certain => certain_notices.push(notice)
@@ -168,6 +187,11 @@ fn chance_of(triggers: [Condition], open: Problem) -> Chance {
     if open.allows(picks) and result is not :undecided {
       search.avoids(triggers, picks) == (result is :impossible)
     }
+  }
+
+  claim if result is :undecided {
+    (any picks: List<Int> { open.allows(picks) and not search.avoids(triggers, picks) })
+      and any picks: List<Int> { open.allows(picks) and search.avoids(triggers, picks) }
   }
 
   for trigger in triggers {
