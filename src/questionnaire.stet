@@ -5,12 +5,18 @@ part questionnaire_json
 import ./answers { Answer }
 import ./conditions { Condition, Test }
 
-// Only `parse` makes one, so every position in it is in range.
+// Every position in it is in range, a follow-up comes after its parents, and an id or an option
+// names just one thing.
 pub type Questionnaire {
   pub readonly questions: List<Question>,
   pub readonly bans: List<Ban>,
   pub readonly regions: List<Region>,
 }
+  claim are_in_order(@questions)
+  claim every ban in @bans { is_about(ban.when, @questions) }
+  claim every region in @regions { region.is_about(@questions) }
+  claim are_distinct(@questions.map(question => question.id))
+  claim every question in @questions { are_distinct(question.options) }
 
 // `asked_if` tests only earlier questions, which are this one's parents.
 pub data Question { id: Text, text: Text, options: List<Text>, asked_if: Condition }
@@ -22,6 +28,33 @@ pub data Ban { when: Condition, why: Text }
 // the youngest if none does, and it gets the notices of all those rows.
 pub data Region { name: Text, bands: List<Text>, rows: List<Row> }
 pub data Row { when: Condition, band: Size, notice: Text? }
+
+pub spec fn are_in_order(questions: [Question]) -> Bool {
+  every index, question in questions {
+    not question.options.is_empty()
+      and is_about(question.asked_if, questions)
+      and every test in question.asked_if.tests { test.question < index }
+  }
+}
+
+// The condition tests only these questions, and only for options that they have.
+pub spec fn is_about(condition: Condition, questions: [Question]) -> Bool {
+  every test in condition.tests {
+    test.question < questions.size
+      and every choice in test.choices { 0 <= choice < questions[test.question].options.size }
+  }
+}
+
+pub spec fn Region.is_about(self, questions: [Question]) -> Bool {
+  not @bands.is_empty()
+    and every row in @rows { row.band < @bands.size and is_about(row.when, questions) }
+}
+
+pub spec fn are_distinct(names: [Text]) -> Bool {
+  every later in 0..names.size {
+    every earlier in 0..later { names[earlier] != names[later] }
+  }
+}
 
 pub fn Questionnaire.offers(self, answer: Answer) -> Bool {
   answer.question < @questions.size and answer.option < @questions[answer.question].options.size

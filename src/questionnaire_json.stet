@@ -27,17 +27,99 @@ data BanJson is Json { when: ConditionJson, why: Text }
 data RegionJson is Json { name: Text, bands: List<Text>, rows: List<RowJson> }
 data RowJson is Json { when: ConditionJson, band: Text?, notice: Text? }
 
+// The questionnaire has what the editors wrote, in their order, with positions in place of names.
+spec fn QuestionnaireJson.says(self, form: Questionnaire) -> Bool {
+  form.questions.size == @questions.size
+    and form.bans.size == @contradictions.size
+    and form.regions.size == @regions.size
+    and (every index, question in @questions {
+      question.says(form.questions[index], form.questions)
+    })
+    and (every index, ban in @contradictions {
+      form.bans[index].why == ban.why and spells(ban.when, form.bans[index].when, form.questions)
+    })
+    and every index, region in @regions { region.says(form.regions[index], form.questions) }
+}
+
+spec fn QuestionJson.says(self, question: Question, questions: [Question]) -> Bool {
+  question.id == @id
+    and question.text == @text
+    and question.options == @options
+    and spells(@asked_if, question.asked_if, questions)
+}
+
+spec fn RegionJson.says(self, region: Region, questions: [Question]) -> Bool {
+  region.name == @name
+    and region.bands == @bands
+    and region.rows.size == @rows.size
+    and every index, row in @rows { row.says(region.rows[index], @bands, questions) }
+}
+
+spec fn RowJson.says(self, row: Row, bands: [Text], questions: [Question]) -> Bool {
+  row.notice == @notice
+    and (if @band is some(name) { bands.get(row.band) == name } else { row.band == 0 })
+    and spells(@when, row.when, questions)
+}
+
+spec fn spells(written: ConditionJson, condition: Condition, questions: [Question]) -> Bool {
+  condition.tests.size == written.size and every index, entry in written.entry_list() {
+    spells_test(entry.key, entry.value, condition.tests[index], questions)
+  }
+}
+
+spec fn spells_test(id: Text, options: [Text], test: Test, questions: [Question]) -> Bool {
+  question = questions.get(test.question) else return false
+  question.id == id
+    and test.choices.size == options.size
+    and every index, choice in test.choices { question.options.get(choice) == options[index] }
+}
+
+proof fn spelling_lasts(
+  written: ConditionJson,
+  condition: Condition,
+  earlier: [Question],
+  questions: [Question],
+) {
+  require spells(written, condition, earlier), earlier.is_prefix_of(questions)
+
+  claim spells(written, condition, questions)
+}
+
 pub fn parse(source: [u8]) -> Questionnaire {
   file = json.decode_strict<QuestionnaireJson>(source) catch e {
     fail InvalidQuestionnaire { message: "{e}" }
+  }
+
+  read(file)
+}
+
+fn read(file: QuestionnaireJson) -> Questionnaire {
+  claim if succeeds { file.says(result) }
+  claim if succeeds {
+    any picks: List<Int> { completions.is_complete(result, picks) }
   }
 
   check_names("questions", file.questions.map(question => question.id))
   check_names("regions", file.regions.map(region => region.name))
 
   var questions = List<Question>(), bans = List<Ban>(), regions = List<Region>()
-  for question in file.questions { questions.push(read_question(question, questions)) }
+  for index, question in file.questions {
+    invariant questions.size == index
+      and every done, made in questions { file.questions[done].says(made, questions) }
+
+    spec earlier = questions
+    questions.push(read_question(question, questions))
+    prove every done, made in questions { file.questions[done].says(made, questions) } by {
+      spelling_lasts(file.questions[done].asked_if, made.asked_if, earlier, questions)
+    }
+  }
+
   for index, ban in file.contradictions {
+    invariant bans.size == index and every done, made in bans {
+      made.why == file.contradictions[done].why
+        and spells(file.contradictions[done].when, made.when, questions)
+    }
+
     place = "contradiction {index + 1}"
     check_line(place, ban.why)
     bans.push(Ban { when: read_condition(place, ban.when, questions), why: ban.why })
@@ -54,6 +136,13 @@ pub fn parse(source: [u8]) -> Questionnaire {
 }
 
 fn read_question(question: QuestionJson, earlier: [Question]) -> Question {
+  claim if succeeds { question.says(result, earlier) }
+  claim if succeeds {
+    not result.options.is_empty()
+      and are_distinct(result.options)
+      and is_about(result.asked_if, earlier)
+  }
+
   place = "question {json.quote(question.id)}"
 
   // An answer is written as `id = option`, and a comment starts with #.
@@ -68,6 +157,10 @@ fn read_question(question: QuestionJson, earlier: [Question]) -> Question {
 }
 
 fn read_region(region: RegionJson, questions: [Question]) -> Region {
+  claim if succeeds {
+    region.says(result, questions) and result.is_about(questions)
+  }
+
   check_names("region {json.quote(region.name)}, bands", region.bands)
   var rows = List<Row>()
   for index, row in region.rows {
@@ -87,6 +180,10 @@ fn read_region(region: RegionJson, questions: [Question]) -> Region {
 }
 
 fn read_condition(place: Str, condition: ConditionJson, earlier: [Question]) -> Condition {
+  claim if succeeds {
+    spells(condition, result, earlier) and is_about(result, earlier)
+  }
+
   var tests = List<Test>()
   for id, options in condition {
     question = earlier.find_where(each => each.id == id)
@@ -107,6 +204,8 @@ fn read_condition(place: Str, condition: ConditionJson, earlier: [Question]) -> 
 }
 
 fn check_names(place: Str, names: [Text]) {
+  claim if succeeds { not names.is_empty() and are_distinct(names) }
+
   if names.is_empty() { fail invalid(place, "the list is empty") }
   var seen = Set<Text>()
   for name in names {
