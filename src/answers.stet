@@ -6,7 +6,7 @@ pub data Answer { question: Size, option: Size }
 
 pub Answer is Ordered
 
-spec fn Answer.is_kept_by(self, picks: [Int]) -> Bool {
+pub spec fn Answer.is_kept_by(self, picks: [Int]) -> Bool {
   @question < picks.size and picks[@question] == @option
 }
 

@@ -26,6 +26,26 @@ pub spec fn is_to_blame(group: [Answer], given: [Answer], goal: Problem) -> Bool
     and every answer in group { given.has(answer) }
 }
 
+// Whether the answer is to a question that the groups name, or to a follow-up of one.
+pub spec fn is_implicated(answer: Answer, named: [List<Answer>], questions: [Question]) -> Bool {
+  any group in named {
+    any culprit in group {
+      questionnaire.descends(questions, answer.question, culprit.question)
+    }
+  }
+}
+
+pub spec fn keeps_the_rest(
+  named: [List<Answer>],
+  questions: [Question],
+  given: [Answer],
+  picks: [Int],
+) -> Bool {
+  every answer in given {
+    answer.is_kept_by(picks) or is_implicated(answer, named, questions)
+  }
+}
+
 // Groups of the given answers, each of which is enough to rule out the goal. There can be
 // exponentially many, so this looks for one among the answers behind each of `suspects`. It then
 // adds more until withdrawing all that it has named, with their follow-ups, would allow the goal.
@@ -36,8 +56,13 @@ pub fn groups(
   goal: Problem,
   suspects: [Condition],
 ) -> List<List<Answer>> {
+  proved require questionnaire.are_in_order(questions)
+
   claim every group in result { is_to_blame(group, given, goal) }
   claim result.is_empty() == not rules_out(given, goal)
+  claim (any group in result { group.is_empty() }) or any picks: List<Int> {
+    goal.allows(picks) and keeps_the_rest(result, questions, given, picks)
+  }
 
   var found = List<List<Answer>>(), tried = Set<List<Answer>>()
   for suspect in suspects {
@@ -49,13 +74,30 @@ pub fn groups(
   }
 
   while not found.any(group => group.is_empty()) {
-    named = found.flat_map(group => group.map(answer => answer.question))
-    withdrawn = questionnaire.with_follow_ups(questions, named)
-    found.push(narrow_down(given.filter(answer => not withdrawn[answer.question]), goal) else break)
+    found.push(narrow_down(rest_of(given, found, questions), goal) else break)
   }
 
+  spec unsorted = found
   found.sort()
+  prove every answer in given {
+    if is_implicated(answer, unsorted, questions) { is_implicated(answer, found, questions) }
+  }
+
   found
+}
+
+// The answers that are left once the named ones and their follow-ups are withdrawn.
+fn rest_of(given: [Answer], named: [List<Answer>], questions: [Question]) -> List<Answer> {
+  proved require questionnaire.are_in_order(questions)
+
+  claim every answer in result { given.has(answer) }
+  claim every answer in given {
+    result.has(answer) != is_implicated(answer, named, questions)
+  }
+
+  culprits = named.flat_map(group => group.map(answer => answer.question))
+  withdrawn = questionnaire.with_follow_ups(questions, culprits)
+  given.filter(answer => not withdrawn[answer.question])
 }
 
 // Drops every answer that isn't needed to rule out the goal, or returns none if they don't rule it

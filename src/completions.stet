@@ -2,12 +2,16 @@
 // search problem whose solutions are the completions.
 import ./answers { Answer }
 import ./conditions { Condition, Test, not_asked }
-import ./questionnaire { Question, Questionnaire }
+import ./questionnaire { Ban, Question, Questionnaire }
 import ./search { Problem }
 
-// Every question that applies has one of its options, no other has any, and no ban is broken.
 pub spec fn is_complete(form: Questionnaire, picks: [Int]) -> Bool {
-  follows(form.questions, picks) and every ban in form.bans { not ban.when.holds(picks) }
+  can_finish(form.questions, form.bans, picks)
+}
+
+// Every question that applies has one of its options, no other has any, and no ban is broken.
+pub spec fn can_finish(questions: [Question], bans: [Ban], picks: [Int]) -> Bool {
+  follows(questions, picks) and every ban in bans { not ban.when.holds(picks) }
 }
 
 pub spec fn follows(questions: [Question], picks: [Int]) -> Bool {
@@ -28,9 +32,13 @@ pub spec fn completes(form: Questionnaire, given: [Answer], picks: [Int]) -> Boo
 pub fn of(form: Questionnaire, given: [Answer]) -> Problem {
   claim every picks: List<Int> { result.allows(picks) == completes(form, given, picks) }
 
-  ignoring_bans(form.questions)
-    .avoiding(form.bans.map(ban => ban.when))
-    .requiring(answers.as_condition(given))
+  under_bans(form.questions, form.bans).requiring(answers.as_condition(given))
+}
+
+pub fn under_bans(questions: [Question], bans: [Ban]) -> Problem {
+  claim every picks: List<Int> { result.allows(picks) == can_finish(questions, bans, picks) }
+
+  ignoring_bans(questions).avoiding(bans.map(ban => ban.when))
 }
 
 pub fn ignoring_bans(questions: [Question]) -> Problem {

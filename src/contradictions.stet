@@ -16,6 +16,7 @@ pub type Cause =
 pub fn among(form: Questionnaire, given: [Answer]) -> List<Contradiction> {
   claim result.is_empty() == any picks: List<Int> { completions.completes(form, given, picks) }
   claim every found in result { clash(found.answers, form, given) }
+  claim leave_no_other(result, form, given)
 
   finishing = completions.of(form, [])
   blame.groups(form.questions, given, finishing, finishing.forbidden)
@@ -31,6 +32,14 @@ pub spec fn clash(group: [Answer], form: Questionnaire, given: [Answer]) -> Bool
         completions.is_complete(form, picks) and answers.agrees_except(answer, group, picks)
       }
     }
+}
+
+// Once the named answers and their follow-ups are withdrawn, the interview can be finished.
+pub spec fn leave_no_other(found: [Contradiction], form: Questionnaire, given: [Answer]) -> Bool {
+  any picks: List<Int> {
+    completions.is_complete(form, picks)
+      and blame.keeps_the_rest(found.map(each => each.answers), form.questions, given, picks)
+  }
 }
 
 fn cause_of(form: Questionnaire, group: [Answer]) -> Cause {

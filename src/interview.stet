@@ -62,7 +62,10 @@ pub spec fn is_right(assessment: Assessment, form: Questionnaire, given: [Answer
   match assessment {
     :blocked(found) => not found.is_empty()
       and (every picks: List<Int> { not completes(form, given, picks) })
-      and every contradiction in found { contradictions.clash(contradiction.answers, form, given) }
+      and (every contradiction in found {
+        contradictions.clash(contradiction.answers, form, given)
+      })
+      and contradictions.leave_no_other(found, form, given)
     :open(outlooks, next) => outlooks.size == form.regions.size
       and (every index, region in form.regions {
         is_exact(outlooks[index], region.rows, form, given)
@@ -118,7 +121,24 @@ pub spec fn is_explained(
 ) -> Bool {
   rating.barriers.size == rating.band and every band, barrier in rating.barriers {
     not barrier.reasons.is_empty()
-      and every reason in barrier.reasons { keeps_out(reason, band, rows, form, given) }
+      and (every reason in barrier.reasons { keeps_out(reason, band, rows, form, given) })
+      and leave_the_band_open(barrier.reasons, band, rows, form, given)
+  }
+}
+
+// Once the reasons and their follow-ups are withdrawn, the app could get the band or a younger one.
+// The exception is an empty reason, which says that no app can.
+pub spec fn leave_the_band_open(
+  reasons: [List<Answer>],
+  band: Int,
+  rows: [Row],
+  form: Questionnaire,
+  given: [Answer],
+) -> Bool {
+  (any reason in reasons { reason.is_empty() }) or any picks: List<Int> {
+    completions.is_complete(form, picks)
+      and band_of(rows, picks) <= band
+      and blame.keeps_the_rest(reasons, form.questions, given, picks)
   }
 }
 
@@ -179,6 +199,7 @@ fn barrier_to(band: Size, rows: [Row], form: Questionnaire, given: [Answer]) -> 
 
   claim not result.reasons.is_empty()
   claim every reason in result.reasons { keeps_out(reason, band, rows, form, given) }
+  claim leave_the_band_open(result.reasons, band, rows, form, given)
 
   too_old = outlook.reaching(rows, band + 1)
   young_enough = completions.of(form, []).avoiding(too_old).warmed_up()

@@ -3,10 +3,11 @@
 part questionnaire_json
 
 import ./answers { Answer }
+import ./completions
 import ./conditions { Condition, Test }
 
-// Every position in it is in range, a follow-up comes after its parents, and an id or an option
-// names just one thing.
+// Every position in it is in range, a follow-up comes after its parents, an id or an option names
+// just one thing, and there's some way to finish.
 pub type Questionnaire {
   pub readonly questions: List<Question>,
   pub readonly bans: List<Ban>,
@@ -17,6 +18,7 @@ pub type Questionnaire {
   claim every region in @regions { region.is_about(@questions) }
   claim are_distinct(@questions.map(question => question.id))
   claim every question in @questions { are_distinct(question.options) }
+  claim any picks: List<Int> { completions.can_finish(@questions, @bans, picks) }
 
 // `asked_if` tests only earlier questions, which are this one's parents.
 pub data Question { id: Text, text: Text, options: List<Text>, asked_if: Condition }
@@ -71,12 +73,34 @@ pub fn with_parents(questions: [Question], chosen: [Size]) -> List<Bool> {
   marked
 }
 
+// Whether the question is `ancestor`, or a follow-up of it at any remove.
+pub spec fn descends(questions: [Question], question: Int, ancestor: Int) -> Bool {
+  decreases question
+
+  if question == ancestor { return true }
+  0 <= question < questions.size and any test in questions[question].asked_if.tests {
+    test.question < question and descends(questions, test.question, ancestor)
+  }
+}
+
 // For each question, whether it's one of `chosen`, or a follow-up of one at any remove.
 pub fn with_follow_ups(questions: [Question], chosen: [Size]) -> List<Bool> {
-  claim if chosen.is_empty() { not result.has(true) }
+  proved require are_in_order(questions)
+
+  claim result.size == questions.size
+  claim every index, is_marked in result {
+    is_marked == any ancestor in chosen { descends(questions, index, ancestor) }
+  }
 
   var marked = marking(questions, chosen)
   for index, question in questions {
+    invariant marked.size == questions.size
+    invariant every done in 0..index {
+      marked[done] == any ancestor in chosen { descends(questions, done, ancestor) }
+    }
+
+    invariant every later in index..questions.size { marked[later] == chosen.has(later) }
+
     if question.asked_if.tests.any(test => marked[test.question]) { marked[index] = true }
   }
 
@@ -84,6 +108,9 @@ pub fn with_follow_ups(questions: [Question], chosen: [Size]) -> List<Bool> {
 }
 
 fn marking(questions: [Question], chosen: [Size]) -> List<Bool> {
+  claim result.size == questions.size
+  claim every index, is_marked in result { is_marked == chosen.has(index) }
+
   var marked = List.filled(questions.size, false)
   for index in chosen { marked[index] = true }
   marked

@@ -3,7 +3,6 @@
 part of questionnaire
 
 import json { Json }
-import ./completions
 
 pub data InvalidQuestionnaire { message: Text }
 
@@ -95,9 +94,6 @@ pub fn parse(source: [u8]) -> Questionnaire {
 
 fn read(file: QuestionnaireJson) -> Questionnaire {
   claim if succeeds { file.says(result) }
-  claim if succeeds {
-    any picks: List<Int> { completions.is_complete(result, picks) }
-  }
 
   check_names("questions", file.questions.map(question => question.id))
   check_names("regions", file.regions.map(region => region.name))
@@ -127,12 +123,11 @@ fn read(file: QuestionnaireJson) -> Questionnaire {
 
   for region in file.regions { regions.push(read_region(region, questions)) }
 
-  form = Questionnaire { questions, bans, regions }
-  if completions.of(form, []).solve() is none {
+  if completions.under_bans(questions, bans).solve() is none {
     fail invalid("contradictions", "they rule out every way to answer")
   }
 
-  form
+  Questionnaire { questions, bans, regions }
 }
 
 fn read_question(question: QuestionJson, earlier: [Question]) -> Question {
