@@ -2,7 +2,8 @@
 import ./answers { Answer }
 import ./blame
 import ./completions
-import ./questionnaire { Questionnaire }
+import ./questionnaire { Ban, Questionnaire }
+import ./search { Problem }
 
 // No app has all of these answers, though one could have all but any one of them.
 pub data Contradiction { answers: List<Answer>, cause: Cause }
@@ -16,6 +17,7 @@ pub type Cause =
 pub fn among(form: Questionnaire, given: [Answer]) -> List<Contradiction> {
   claim result.is_empty() == any picks: List<Int> { completions.completes(form, given, picks) }
   claim every found in result { clash(found.answers, form, given) }
+  claim every found in result { is_cause(found.cause, form, found.answers) }
   claim leave_no_other(result, form, given)
 
   finishing = completions.of(form, [])
@@ -42,18 +44,81 @@ pub spec fn leave_no_other(found: [Contradiction], form: Questionnaire, given: [
   }
 }
 
+// The editors' bans are only blamed if the group would be possible without them. Then any app with
+// those answers breaks a ban that's quoted, and each quote is of a ban that such an app can break.
+pub spec fn is_cause(cause: Cause, form: Questionnaire, group: [Answer]) -> Bool {
+  is_pair = group.size == 2 and group[0].question == group[1].question
+  match cause {
+    :answered_twice => is_pair
+    :follow_up_does_not_apply => not is_pair
+      and every picks: List<Int> { not fits_but_for_bans(form, group, picks) }
+    :banned(whys) => not is_pair
+      and (any picks: List<Int> { fits_but_for_bans(form, group, picks) })
+      and (every picks: List<Int> {
+        if fits_but_for_bans(form, group, picks) {
+          any ban in form.bans { whys.has(ban.why) and ban.when.holds(picks) }
+        }
+      })
+      and every why in whys {
+        any ban in form.bans {
+          ban.why == why and any picks: List<Int> {
+            fits_but_for_bans(form, group, picks) and ban.when.holds(picks)
+          }
+        }
+      }
+  }
+}
+
+pub spec fn fits_but_for_bans(form: Questionnaire, group: [Answer], picks: [Int]) -> Bool {
+  completions.follows(form.questions, picks) and answers.agrees(group, picks)
+}
+
 fn cause_of(form: Questionnaire, group: [Answer]) -> Cause {
+  proved require every picks: List<Int> { not completions.completes(form, group, picks) }
+
+  claim is_cause(result, form, group)
+
   if group is [first, second] and first.question == second.question { return :answered_twice }
 
   unbanned = completions.ignoring_bans(form.questions).requiring(answers.as_condition(group))
   if unbanned.solve() is none { return :follow_up_does_not_apply }
 
-  var needed = copy form.bans
-  for index in reverse 0..form.bans.size {
-    var others = needed.map(ban => ban.when)
-    _ = others.remove(index)
-    if unbanned.solve(unwanted: others) is none { _ = needed.remove(index) }
+  prove every picks: List<Int> {
+    unbanned.allows(picks) == fits_but_for_bans(form, group, picks)
   }
 
-  :banned(needed.map(ban => ban.why))
+  :banned(needed_of(form.bans, unbanned).map(ban => ban.why))
+}
+
+spec fn leave_nothing(bans: [Ban], problem: Problem) -> Bool {
+  every picks: List<Int> {
+    if problem.allows(picks) {
+      any ban in bans { ban.when.holds(picks) }
+    }
+  }
+}
+
+spec fn can_break(ban: Ban, problem: Problem) -> Bool {
+  any picks: List<Int> { problem.allows(picks) and ban.when.holds(picks) }
+}
+
+// Drops every ban that isn't needed to leave the problem without a solution.
+fn needed_of(bans: [Ban], problem: Problem) -> List<Ban> {
+  proved require leave_nothing(bans, problem)
+
+  claim leave_nothing(result, problem)
+  claim every ban in result { bans.has(ban) and can_break(ban, problem) }
+
+  var needed = copy bans
+  for index in reverse 0..bans.size {
+    invariant index <= needed.size and leave_nothing(needed, problem)
+    invariant every ban in needed { bans.has(ban) }
+    invariant every done in index..needed.size { can_break(needed[done], problem) }
+
+    var others = needed.map(ban => ban.when)
+    _ = others.remove(index)
+    if problem.solve(unwanted: others) is none { _ = needed.remove(index) }
+  }
+
+  needed
 }

@@ -64,6 +64,7 @@ pub spec fn is_right(assessment: Assessment, form: Questionnaire, given: [Answer
       and (every picks: List<Int> { not completes(form, given, picks) })
       and (every contradiction in found {
         contradictions.clash(contradiction.answers, form, given)
+          and contradictions.is_cause(contradiction.cause, form, contradiction.answers)
       })
       and contradictions.leave_no_other(found, form, given)
     :open(outlooks, next) => outlooks.size == form.regions.size
