@@ -31,6 +31,8 @@ pub spec fn completes(form: Questionnaire, given: [Answer], picks: [Int]) -> Boo
 // The completions that keep the given answers.
 pub fn of(form: Questionnaire, given: [Answer]) -> Problem {
   claim every picks: List<Int> { result.allows(picks) == completes(form, given, picks) }
+  claim result.domains.size == form.questions.size
+  claim search.stay_within(result.forbidden, form.questions.size)
 
   under_bans(form.questions, form.bans).requiring(answers.as_condition(given))
 }
@@ -43,6 +45,10 @@ pub fn under_bans(questions: [Question], bans: [Ban]) -> Problem {
 
 pub fn ignoring_bans(questions: [Question]) -> Problem {
   claim every picks: List<Int> { result.allows(picks) == follows(questions, picks) }
+  claim result.domains.size == questions.size
+  claim if questionnaire.are_in_order(questions) {
+    search.stay_within(result.forbidden, questions.size)
+  }
 
   domains = questions.map(picks_of)
   var forbidden = List<Condition>()

@@ -6,6 +6,8 @@ import ./contradictions { Contradiction }
 import ./next_question
 import ./outlook { Outlook, band_of, shows }
 import ./questionnaire { Questionnaire, Row }
+import ./relevance
+import ./search { Problem }
 
 // `outlooks` and `ratings` have one item for each region.
 pub type Assessment =
@@ -72,9 +74,7 @@ pub spec fn is_right(assessment: Assessment, form: Questionnaire, given: [Answer
         is_exact(outlooks[index], region.rows, form, given)
       })
       and (any prospect in outlooks { not prospect.is_final() })
-      and every picks: List<Int> {
-        if completes(form, given, picks) { next_question.applies(next, picks) }
-      }
+      and relevance.is_worth_asking(next, form, given)
     :final(ratings) => ratings.size == form.regions.size
       and (any picks: List<Int> { completes(form, given, picks) })
       and every index, region in form.regions {
@@ -170,9 +170,9 @@ fn assess_in_order(form: Questionnaire, given: [Answer]) -> Assessment {
 
   open = completions.of(form, given).warmed_up()
   example = open.solve() else return :blocked(contradictions.among(form, given))
-  outlooks = form.regions.map(region => outlook.of(region.rows, open, example))
+  outlooks = form.regions.map(region => outlook_in(region.rows, form, given, open, example))
   if not outlooks.all(prospect => prospect.is_final()) {
-    return :open(outlooks, next_question.choose(form, open, outlooks))
+    return :open(outlooks, next_question.choose(form, given, open, outlooks))
   }
 
   var ratings = List<Rating>()
@@ -181,6 +181,20 @@ fn assess_in_order(form: Questionnaire, given: [Answer]) -> Assessment {
   }
 
   :final(ratings)
+}
+
+fn outlook_in(
+  rows: [Row],
+  _form: Questionnaire,
+  _given: [Answer],
+  open: Problem,
+  example: List<Int>,
+) -> Outlook {
+  proved require next_question.is_what_is_left(open, _form, _given), open.allows(example)
+
+  claim is_exact(result, rows, _form, _given)
+
+  outlook.of(rows, open, example)
 }
 
 fn rating_of(prospect: Outlook, rows: [Row], form: Questionnaire, given: [Answer]) -> Rating {

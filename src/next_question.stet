@@ -1,61 +1,226 @@
 // Chooses what to ask next.
 //
 // A question is worth asking if there are two ways to finish the interview that differ in a rating
-// or a notice, and agree on every other question that both of them ask. The search finds such a
-// pair as one solution of a problem that has two copies of each question.
+// or a notice, and agree on every other question that both of them ask.
+import ./answers { Answer }
+import ./completions { completes }
 import ./conditions { Condition, Test, not_asked }
-import ./outlook { Outlook }
-import ./questionnaire { Question, Questionnaire }
-import ./search { Problem }
+import ./outlook { Outlook, rates_alike }
+import ./questionnaire { Question, Questionnaire, Row }
+import ./relevance { can_change, is_sure_to_apply, is_unsettled, same_outcome }
+import ./search { Problem, avoids, stay_within }
+import ./twins
 
 // Something that could still go either way: that a region reaches some band, or shows some notice.
 // It happens if any of the triggers holds.
 data Stake { triggers: List<Condition> }
 
-// `open` allows the ways in which the interview may still be finished. `outlooks` has one for each
-// region, and they can't all be final.
-pub fn choose(form: Questionnaire, open: Problem, outlooks: [Outlook]) -> Size {
-  claim every picks: List<Int> {
-    if open.allows(picks) { applies(result, picks) }
-  }
+// The problem's solutions are the ways in which the interview may still be finished.
+pub spec fn is_what_is_left(open: Problem, form: Questionnaire, given: [Answer]) -> Bool {
+  open.domains.size == form.questions.size
+    and stay_within(open.forbidden, form.questions.size)
+    and every picks: List<Int> { open.allows(picks) == completes(form, given, picks) }
+}
+
+// `outlooks` has one for each region, and they can't all be final.
+pub fn choose(form: Questionnaire, given: [Answer], open: Problem, outlooks: [Outlook]) -> Size {
+  proved require is_what_is_left(open, form, given), cover_all(outlooks, form, open)
+
+  claim relevance.is_worth_asking(result, form, given)
 
   stakes = stakes_of(form, open, outlooks)
-  pair = twins(open)
+  pair = twins.of(open)
 
   // A question that makes no difference stays free to differ while the later ones are tried.
   // Otherwise two answers that the bans tie together would each look unable to change.
   var free = List<Size>()
-  for question in candidates(form.questions, open, stakes) {
+  proof relevance.nothing_changes_by_itself(form, given)
+  ranked = candidates(form.questions, open, stakes)
+  for index, question in ranked {
+    invariant free == ranked[..index] and not can_change(free, form, given)
+
+    spec others = free
     free.push(question)
-    changing = questionnaire.with_follow_ups(form.questions, free)
-    close_pair = (copy pair).avoiding(disagreements(open.domains, free))
-    if stakes.any(stake => can_split(stake, close_pair, changing)) {
-      return leading_to(question, form.questions, open)
+    if frees_a_stake(free, stakes, pair, form, given, open) {
+      prove relevance.matters(question, form, given)
+      proof relevance.what_matters_is_unsettled(question, form, given)
+      prove is_sure_to_apply(question, form, given)
+          or relevance.only_detours_are_left(form, given) by {
+        if not is_sure_to_apply(question, form, given) {
+          relevance.detours_come_last(others, form, given)
+        }
+      }
+
+      return leading_to(question, form, given, open)
     }
   }
 
   panic("an outcome that isn't final depends on some question")
 }
 
-pub spec fn applies(question: Size, picks: [Int]) -> Bool {
-  question < picks.size and picks[question] != not_asked
+pub spec fn cover_all(outlooks: [Outlook], form: Questionnaire, open: Problem) -> Bool {
+  outlooks.size == form.regions.size and every index, region in form.regions {
+    every picks: List<Int> {
+      if open.allows(picks) { outlooks[index].covers(region.rows, picks) }
+    }
+  }
+}
+
+spec fn go_the_same_way(stakes: [Stake], a: [Int], b: [Int]) -> Bool {
+  every stake in stakes { avoids(stake.triggers, a) == avoids(stake.triggers, b) }
+}
+
+// Two ways to finish have the same outcome just when every stake goes the same way in both.
+spec fn decide_the_outcome(stakes: [Stake], form: Questionnaire, open: Problem) -> Bool {
+  (every stake in stakes { stay_within(stake.triggers, form.questions.size) })
+    and every a: List<Int> {
+      every b: List<Int> {
+        if open.allows(a) and open.allows(b) {
+          go_the_same_way(stakes, a, b) == same_outcome(form, a, b)
+        }
+      }
+    }
 }
 
 fn stakes_of(form: Questionnaire, open: Problem, outlooks: [Outlook]) -> List<Stake> {
+  proved require cover_all(outlooks, form, open)
+
+  claim decide_the_outcome(result, form, open)
+
   var stakes = List<Stake>()
   for index, prospect in outlooks {
-    if prospect.is_final() { continue }
-    rows = form.regions[index].rows.filter(row => open.solve(row.when) is not none)
-    for band in prospect.lowest + 1..=prospect.highest {
-      stakes.push(Stake { triggers: outlook.reaching(rows, band) })
+    invariant every stake in stakes { stay_within(stake.triggers, form.questions.size) }
+    invariant every a: List<Int> {
+      every b: List<Int> {
+        if open.allows(a) and open.allows(b) {
+          go_the_same_way(stakes, a, b)
+            == every done in 0..index { rates_alike(form.regions[done].rows, a, b) }
+        }
+      }
     }
 
-    for notice in prospect.undecided_notices {
-      stakes.push(Stake { triggers: outlook.showing(rows, notice) })
-    }
+    if prospect.is_final() { continue }
+    stakes.append(stakes_in(reachable(form.regions[index].rows, open), prospect))
   }
 
   stakes
+}
+
+// The rows that can still hold.
+fn reachable(rows: [Row], open: Problem) -> List<Row> {
+  claim every row in result { rows.has(row) }
+  claim every picks: List<Int> {
+    if open.allows(picks) {
+      outlook.band_of(result, picks) == outlook.band_of(rows, picks) and every notice: Text {
+        outlook.shows(result, notice, picks) == outlook.shows(rows, notice, picks)
+      }
+    }
+  }
+
+  rows.filter(row => open.solve(row.when) is not none)
+}
+
+fn stakes_in(rows: [Row], prospect: Outlook) -> List<Stake> {
+  claim every stake in result {
+    every trigger in stake.triggers {
+      any row in rows { row.when == trigger }
+    }
+  }
+
+  claim every a: List<Int> {
+    every b: List<Int> {
+      if prospect.covers(rows, a) and prospect.covers(rows, b) {
+        go_the_same_way(result, a, b) == rates_alike(rows, a, b)
+      }
+    }
+  }
+
+  var stakes = List<Stake>()
+  for band in prospect.lowest..prospect.highest {
+    invariant every a: List<Int> {
+      every b: List<Int> {
+        if prospect.covers(rows, a) and prospect.covers(rows, b) {
+          go_the_same_way(stakes, a, b)
+            == (min(outlook.band_of(rows, a), band) == min(outlook.band_of(rows, b), band))
+        }
+      }
+    }
+
+    stakes.push(Stake { triggers: outlook.reaching(rows, band + 1) })
+  }
+
+  for index, notice in prospect.undecided_notices {
+    invariant every a: List<Int> {
+      every b: List<Int> {
+        if prospect.covers(rows, a) and prospect.covers(rows, b) {
+          go_the_same_way(stakes, a, b)
+            == (outlook.band_of(rows, a) == outlook.band_of(rows, b)
+              and every done in prospect.undecided_notices[..index] {
+                outlook.shows(rows, done, a) == outlook.shows(rows, done, b)
+              })
+        }
+      }
+    }
+
+    stakes.push(Stake { triggers: outlook.showing(rows, notice) })
+  }
+
+  stakes
+}
+
+// Whether some stake can go either way when just the free questions are answered differently.
+fn frees_a_stake(
+  free: [Size],
+  stakes: [Stake],
+  pair: Problem,
+  form: Questionnaire,
+  _given: [Answer],
+  open: Problem,
+) -> Bool {
+  spec count = form.questions.size
+
+  proved require is_what_is_left(open, form, _given), decide_the_outcome(stakes, form, open)
+  proved require pair.domains.size == 2 * count
+  proved require every both: List<Int> { pair.allows(both) == twins.is_pair_of(open, both) }
+
+  claim result == can_change(free, form, _given)
+
+  changing = questionnaire.with_follow_ups(form.questions, free)
+  close_pair = (copy pair).avoiding(twins.disagreements(open, free))
+  prove every both: List<Int> {
+    if close_pair.allows(both) {
+      every question in 0..count {
+        changing[question] or both[question] == both[question + count]
+      }
+    }
+  } by {
+    relevance.the_rest_are_equal(form.questions, free, both[..count], both[count..], count)
+  }
+
+  for index, stake in stakes {
+    invariant every both: List<Int> {
+      if close_pair.allows(both) {
+        every done in stakes[..index] {
+          avoids(done.triggers, both[..count]) or not avoids(done.triggers, both[count..])
+        }
+      }
+    }
+
+    if twins.can_split(stake.triggers, close_pair, changing) { return true }
+  }
+
+  prove every a: List<Int> {
+    every b: List<Int> {
+      if open.allows(a) and open.allows(b) and twins.differ_only_in(free, a, b) {
+        go_the_same_way(stakes, a, b)
+      }
+    }
+  } by {
+    prove (a + b)[..count] == a and (a + b)[count..] == b and close_pair.allows(a + b)
+    prove (b + a)[..count] == b and (b + a)[count..] == a and close_pair.allows(b + a)
+  }
+
+  false
 }
 
 // The questions that still have a choice, with the most useful first. A topic that has been opened
@@ -63,6 +228,15 @@ fn stakes_of(form: Questionnaire, open: Problem, outlooks: [Outlook]) -> List<St
 // itself or through its follow-ups, so those that could reach the oldest bands come early.
 // Follow-ups that may not apply come last, since asking one takes a detour through its parents.
 fn candidates(questions: [Question], open: Problem, stakes: [Stake]) -> List<Size> {
+  claim every place in 0..=result.size {
+    every question in 0..open.domains.size {
+      if has_a_choice(question, open) and not result[..place].has(question) {
+        place < result.size
+          and (is_always_asked(result[place], open) or not is_always_asked(question, open))
+      }
+    }
+  }
+
   var weights = List.filled(questions.size, 0)
   for stake in stakes {
     tested = stake.triggers.flat_map(trigger => trigger.tests.map(test => test.question))
@@ -73,6 +247,13 @@ fn candidates(questions: [Question], open: Problem, stakes: [Stake]) -> List<Siz
 
   var ready = List<Size>(), waiting = List<Size>()
   for index, domain in open.domains {
+    invariant every done in ready { is_always_asked(done, open) }
+    invariant every done in 0..index {
+      if has_a_choice(done, open) {
+        ready.has(done) or (waiting.has(done) and not is_always_asked(done, open))
+      }
+    }
+
     if domain.count(pick => pick != not_asked) < 2 { continue }
     if open.solve(left_out(index)) is none { ready.push(index) } else { waiting.push(index) }
   }
@@ -81,6 +262,20 @@ fn candidates(questions: [Question], open: Problem, stakes: [Stake]) -> List<Siz
     index => (weights[index] == 0, not is_opened(questions[index], open), -weights[index])
   )
   ready + waiting
+}
+
+spec fn has_a_choice(question: Int, open: Problem) -> Bool {
+  any a: List<Int> {
+    any b: List<Int> {
+      open.allows(a) and open.allows(b) and twins.disagree(question, a, b)
+    }
+  }
+}
+
+spec fn is_always_asked(question: Int, open: Problem) -> Bool {
+  0 <= question < open.domains.size and every picks: List<Int> {
+    if open.allows(picks) { picks[question] != not_asked }
+  }
 }
 
 fn left_out(question: Size) -> Condition {
@@ -93,60 +288,25 @@ fn is_opened(question: Question, open: Problem) -> Bool {
   not parents.is_empty() and parents.all(test => open.domains[test.question].size == 1)
 }
 
-// Each solution is two solutions of `open`, one after the other.
-fn twins(open: Problem) -> Problem {
-  Problem {
-    domains: open.domains + open.domains,
-    forbidden: open.forbidden + for_second_twin(open.forbidden, open.domains.size),
-  }
-}
-
-fn for_second_twin(all: [Condition], question_count: Size) -> List<Condition> {
-  all.map(condition => Condition {
-    tests: condition.tests.map(test => Test { ..test, question: test.question + question_count }),
-  })
-}
-
-// The ways for the twins to give different answers to a question that isn't free.
-fn disagreements(domains: [List<Int>], free: [Size]) -> List<Condition> {
-  var found = List<Condition>()
-  for question, domain in domains {
-    options = domain.filter(pick => pick != not_asked)
-    if free.has(question) or options.size == 1 { continue }
-    for option in options {
-      first = Test { question, choices: [option] }
-      second = Test {
-        question: question + domains.size,
-        choices: options.filter(other => other != option),
-      }
-
-      found.push(Condition { tests: [first, second] })
-    }
-  }
-
-  found
-}
-
-// Whether the stake can happen for the first twin and not for the second. Only a trigger that tests
-// a question whose pick is `changing` between them can do that.
-fn can_split(stake: Stake, pair: Problem, changing: [Bool]) -> Bool {
-  able = stake.triggers.filter(trigger => trigger.tests.any(test => changing[test.question]))
-  if able.is_empty() { return false }
-  unwanted = for_second_twin(stake.triggers, changing.size)
-  able.any(trigger => pair.solve(trigger, unwanted) is not none)
-}
-
 // The question itself if it's sure to apply, or else the parent that has to be asked to find out.
-fn leading_to(wanted: Size, questions: [Question], open: Problem) -> Size {
-  claim every picks: List<Int> {
-    if open.allows(picks) { applies(result, picks) }
-  }
+fn leading_to(wanted: Size, form: Questionnaire, _given: [Answer], open: Problem) -> Size {
+  proved require is_what_is_left(open, form, _given), is_unsettled(wanted, form, _given)
+
+  claim is_sure_to_apply(result, form, _given), is_unsettled(result, form, _given)
+  claim questionnaire.descends(form.questions, wanted, result)
+  claim if is_sure_to_apply(wanted, form, _given) { result == wanted }
 
   var question = wanted
   loop {
+    invariant questionnaire.descends(form.questions, wanted, question)
+    invariant if is_sure_to_apply(wanted, form, _given) { question == wanted }
+    invariant relevance.may_be_asked_and_vary(question, form, _given)
+
     picks = open.solve(left_out(question)) else return question
-    parent = questions[question].asked_if.tests.first_where(test => not test.passes(picks))
+    parent = form.questions[question].asked_if.tests.first_where(test => not test.passes(picks))
       else panic("a follow-up is only left out because of a parent")
+    proof relevance.the_parent_varies(question, parent, picks, form, _given)
+    proof relevance.descent_goes_on(form.questions, wanted, question, parent.question)
     question = parent.question
   }
 }

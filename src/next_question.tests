@@ -1,6 +1,4 @@
 import random
-import ./answers { Answer }
-import ./completions
 import ./fixtures
 import ./model
 
@@ -9,7 +7,11 @@ fn next(form: Questionnaire, given: [Answer]) -> Size? {
   open = completions.of(form, given)
   example = open.solve() else panic("the answers contradict each other")
   outlooks = form.regions.map(region => outlook.of(region.rows, open, example))
-  if outlooks.all(prospect => prospect.is_final()) { none } else { choose(form, open, outlooks) }
+  if outlooks.all(prospect => prospect.is_final()) {
+    none
+  } else {
+    choose(form, given, open, outlooks)
+  }
 }
 
 fn next_id(form: Questionnaire, words: Str) -> Text? {

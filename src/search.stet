@@ -17,6 +17,13 @@ pub spec fn avoids(forbidden: [Condition], picks: [Int]) -> Bool {
   every condition in forbidden { not condition.holds(picks) }
 }
 
+// The conditions test only the first `count` questions.
+pub spec fn stay_within(all: [Condition], count: Int) -> Bool {
+  every condition in all {
+    every test in condition.tests { test.question < count }
+  }
+}
+
 // The same problem, with only the solutions in which `condition` holds.
 pub fn Problem.requiring(take self, condition: Condition) -> Problem {
   claim every picks: List<Int> {
@@ -41,6 +48,7 @@ pub fn Problem.avoiding(take self, unwanted: [Condition]) -> Problem {
 // what their own conditions break, which is many times quicker than starting afresh.
 pub fn Problem.warmed_up(take self) -> Problem {
   claim every picks: List<Int> { result.allows(picks) == (old self).allows(picks) }
+  claim result.domains.size == old @domains.size and result.forbidden == old @forbidden
 
   example = @solve() else return self
   for question, pick in example {

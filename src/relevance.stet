@@ -1,0 +1,170 @@
+// What it means for a question to be worth asking. This module has only definitions and lemmas.
+import ./answers { Answer }
+import ./completions { completes }
+import ./conditions { Test, not_asked }
+import ./outlook
+import ./questionnaire { Question, Questionnaire, descends }
+import ./twins { differ_only_in }
+
+pub spec fn same_outcome(form: Questionnaire, a: [Int], b: [Int]) -> Bool {
+  every region in form.regions { outlook.rates_alike(region.rows, a, b) }
+}
+
+// Answering just the free questions differently can change a band or a notice.
+pub spec fn can_change(free: [Size], form: Questionnaire, given: [Answer]) -> Bool {
+  any a: List<Int> {
+    any b: List<Int> {
+      completes(form, given, a)
+        and completes(form, given, b)
+        and differ_only_in(free, a, b)
+        and not same_outcome(form, a, b)
+    }
+  }
+}
+
+// Some change to the outcome needs this question's answer to change. It needs no others, unless
+// the editors' bans or shared follow-ups tie those to it.
+pub spec fn matters(question: Size, form: Questionnaire, given: [Answer]) -> Bool {
+  any others: List<Size> {
+    can_change(others + [question], form, given) and not can_change(others, form, given)
+  }
+}
+
+// The question is asked however the interview is finished.
+pub spec fn is_sure_to_apply(question: Int, form: Questionnaire, given: [Answer]) -> Bool {
+  0 <= question < form.questions.size and every picks: List<Int> {
+    if completes(form, given, picks) { picks[question] != not_asked }
+  }
+}
+
+// The question isn't answered, and the other answers don't decide it.
+pub spec fn is_unsettled(question: Int, form: Questionnaire, given: [Answer]) -> Bool {
+  any a: List<Int> {
+    any b: List<Int> {
+      completes(form, given, a) and completes(form, given, b) and twins.disagree(question, a, b)
+    }
+  }
+}
+
+// The outcome can't change unless the answer to a follow-up that may not apply does.
+pub spec fn only_detours_are_left(form: Questionnaire, given: [Answer]) -> Bool {
+  every free: List<Size> {
+    if every question in free { is_sure_to_apply(question, form, given) } {
+      not can_change(free, form, given)
+    }
+  }
+}
+
+pub spec fn is_worth_asking(question: Size, form: Questionnaire, given: [Answer]) -> Bool {
+  is_sure_to_apply(question, form, given)
+    and is_unsettled(question, form, given)
+    and (matters(question, form, given) or is_way_to_one_that_matters(question, form, given))
+}
+
+pub spec fn is_way_to_one_that_matters(parent: Size, form: Questionnaire, given: [Answer]) -> Bool {
+  only_detours_are_left(form, given) and any follow_up: Size {
+    descends(form.questions, follow_up, parent) and matters(follow_up, form, given)
+  }
+}
+
+// A question's pick can only differ if it's free, or a follow-up of one that is.
+pub proof fn the_rest_are_equal(
+  questions: [Question],
+  free: [Size],
+  a: [Int],
+  b: [Int],
+  count: Int,
+) {
+  decreases count
+  require questionnaire.are_in_order(questions), 0 <= count <= questions.size
+  require completions.follows(questions, a), completions.follows(questions, b)
+  require differ_only_in(free, a, b)
+
+  claim every question in 0..count {
+    a[question] == b[question] or any ancestor in free { descends(questions, question, ancestor) }
+  }
+
+  if count > 0 { the_rest_are_equal(questions, free, a, b, count - 1) }
+}
+
+pub proof fn nothing_changes_by_itself(form: Questionnaire, given: [Answer]) {
+  claim not can_change([], form, given)
+
+  prove every a: List<Int> {
+    every b: List<Int> {
+      if completes(form, given, a) and completes(form, given, b) and differ_only_in([], a, b) {
+        a == b
+      }
+    }
+  } by {
+    the_rest_are_equal(form.questions, [], a, b, form.questions.size)
+  }
+}
+
+pub proof fn what_matters_is_unsettled(question: Size, form: Questionnaire, given: [Answer]) {
+  require matters(question, form, given)
+
+  claim is_unsettled(question, form, given)
+}
+
+pub proof fn detours_come_last(tried: [Size], form: Questionnaire, given: [Answer]) {
+  require not can_change(tried, form, given)
+  require every question in 0..form.questions.size {
+    if is_sure_to_apply(question, form, given) and is_unsettled(question, form, given) {
+      tried.has(question)
+    }
+  }
+
+  claim only_detours_are_left(form, given)
+}
+
+pub proof fn descent_goes_on(questions: [Question], question: Int, child: Int, parent: Int) {
+  decreases question
+  require descends(questions, question, child), descends(questions, child, parent)
+
+  claim descends(questions, question, parent)
+
+  if question != child {
+    prove every test in questions[question].asked_if.tests {
+      if test.question < question and descends(questions, test.question, child) {
+        descends(questions, test.question, parent)
+      }
+    } by {
+      descent_goes_on(questions, test.question, child, parent)
+    }
+  }
+}
+
+// One way to finish asks the question, and another has a different pick for it.
+pub spec fn may_be_asked_and_vary(question: Size, form: Questionnaire, given: [Answer]) -> Bool {
+  question < form.questions.size and any a: List<Int> {
+    any b: List<Int> {
+      completes(form, given, a)
+        and completes(form, given, b)
+        and a[question] != not_asked
+        and a[question] != b[question]
+    }
+  }
+}
+
+// If a test leaves out a follow-up that could be asked, that test's question can go either way.
+pub proof fn the_parent_varies(
+  follow_up: Size,
+  test: Test,
+  without: List<Int>,
+  form: Questionnaire,
+  given: [Answer],
+) {
+  require may_be_asked_and_vary(follow_up, form, given), completes(form, given, without)
+  require form.questions[follow_up].asked_if.tests.has(test), not test.passes(without)
+
+  claim may_be_asked_and_vary(test.question, form, given)
+
+  prove every a: List<Int> {
+    if completes(form, given, a) and a[follow_up] != not_asked {
+      test.passes(a)
+        and a[test.question] != not_asked
+        and a[test.question] != without[test.question]
+    }
+  }
+}
