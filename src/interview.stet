@@ -60,6 +60,31 @@ pub proof fn final_just_when_nothing_can_change(form: Questionnaire, given: [Ans
   }
 }
 
+// An interview makes progress: it never repeats a question, so it has at most one turn for each.
+// A developer who tells the truth about a real app is never blocked, and always has an answer.
+pub proof fn every_question_is_new_and_fair(form: Questionnaire, given: [Answer], app: List<Int>) {
+  require given.all(answer => form.offers(answer)), completes(form, given, app)
+
+  claim if assess(form, given) returns assessment {
+    match assessment {
+      :blocked(_) => false
+      :open(_, next) => next < form.questions.size
+        and 0 <= app[next] < form.questions[next].options.size
+        and every answer in given { answer.question != next }
+      :final(_) => true
+    }
+  }
+}
+
+// Nobody is asked a question that no row, ban or follow-up mentions.
+pub proof fn unused_questions_are_skipped(form: Questionnaire, given: [Answer], unused: Size) {
+  require given.all(answer => form.offers(answer)), relevance.is_unused(unused, form)
+
+  claim if assess(form, given) returns :open(_, next) { next != unused }
+
+  relevance.the_unused_is_not_worth_asking(unused, form, given)
+}
+
 pub spec fn is_right(assessment: Assessment, form: Questionnaire, given: [Answer]) -> Bool {
   match assessment {
     :blocked(found) => not found.is_empty()

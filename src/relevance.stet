@@ -1,7 +1,7 @@
 // What it means for a question to be worth asking. This module has only definitions and lemmas.
 import ./answers { Answer }
 import ./completions { completes }
-import ./conditions { Test, not_asked }
+import ./conditions { Condition, Test, not_asked }
 import ./outlook
 import ./questionnaire { Question, Questionnaire, descends }
 import ./twins { differ_only_in }
@@ -166,5 +166,89 @@ pub proof fn the_parent_varies(
         and a[test.question] != not_asked
         and a[test.question] != without[test.question]
     }
+  }
+}
+
+pub spec fn is_unused(question: Size, form: Questionnaire) -> Bool {
+  (every other in form.questions { ignores(other.asked_if, question) })
+    and (every ban in form.bans { ignores(ban.when, question) })
+    and every region in form.regions {
+      every row in region.rows { ignores(row.when, question) }
+    }
+}
+
+spec fn ignores(condition: Condition, question: Size) -> Bool {
+  every test in condition.tests { test.question != question }
+}
+
+pub proof fn the_unused_is_not_worth_asking(unused: Size, form: Questionnaire, given: [Answer]) {
+  require is_unused(unused, form)
+
+  claim not is_worth_asking(unused, form, given)
+
+  prove every follow_up: Size {
+    if descends(form.questions, follow_up, unused) { follow_up == unused }
+  } by {
+    the_unused_has_no_follow_ups(unused, follow_up, form)
+  }
+
+  prove every others: List<Size> {
+    every a: List<Int> {
+      every b: List<Int> {
+        if completes(form, given, a)
+            and completes(form, given, b)
+            and differ_only_in(others + [unused], a, b)
+            and not same_outcome(form, a, b) {
+          can_change(others, form, given)
+        }
+      }
+    }
+  } by {
+    if twins.disagree(unused, a, b) {
+      spec mended = b.with_item_at(unused, a[unused])
+      the_unused_can_be_changed(unused, b, mended, form)
+      prove completes(form, given, mended)
+        and differ_only_in(others, a, mended)
+        and not same_outcome(form, a, mended)
+    } else {
+      prove differ_only_in(others, a, b)
+    }
+  }
+}
+
+proof fn the_unused_has_no_follow_ups(unused: Size, question: Size, form: Questionnaire) {
+  decreases question
+  require is_unused(unused, form), descends(form.questions, question, unused)
+
+  claim question == unused
+
+  if question != unused {
+    prove every test in form.questions[question].asked_if.tests {
+      if test.question < question { not descends(form.questions, test.question, unused) }
+    } by {
+      if descends(form.questions, test.question, unused) {
+        the_unused_has_no_follow_ups(unused, test.question, form)
+      }
+    }
+  }
+}
+
+proof fn the_unused_can_be_changed(
+  unused: Size,
+  before: List<Int>,
+  after: List<Int>,
+  form: Questionnaire,
+) {
+  require is_unused(unused, form), completions.is_complete(form, before)
+  require unused < before.size, after.size == before.size, before[unused] != not_asked
+  require 0 <= after[unused] < form.questions[unused].options.size
+  require every question in 0..before.size {
+    question == unused or after[question] == before[question]
+  }
+
+  claim completions.is_complete(form, after), same_outcome(form, before, after)
+
+  prove every condition: Condition {
+    if ignores(condition, unused) { condition.holds(after) == condition.holds(before) }
   }
 }
