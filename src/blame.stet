@@ -74,6 +74,11 @@ pub fn groups(
   }
 
   while not found.any(group => group.is_empty()) {
+    decreases (
+      given.count(answer => not is_implicated(answer, found, questions)),
+      if found.any(group => group.is_empty()) { 0 } else { 1 },
+    )
+
     found.push(narrow_down(rest_of(given, found, questions), goal) else break)
   }
 

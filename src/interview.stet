@@ -27,6 +27,7 @@ pub fn assess(form: Questionnaire, given: [Answer]) -> Assessment {
   require given.all(answer => form.offers(answer))
 
   claim is_right(result, form, given)
+  claim terminates
 
   ordered = answers.in_order(given)
   prove every picks: List<Int> {

@@ -116,6 +116,8 @@ spec fn explains(
 // half is skipped if the question had no part in the first one's failure. Without that, every
 // unrelated topic would double the time.
 fn search(edit domains: List<List<Int>>, forbidden: [Condition], unwanted: [Condition]) -> Outcome {
+  decreases domains.sum(domain => domain.size)
+
   claim domains == old domains
   claim if result is :found(picks) {
     fits(domains, picks) and avoids(forbidden, picks) and avoids(unwanted, picks)
