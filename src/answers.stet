@@ -18,6 +18,11 @@ pub spec fn agrees_except(dropped: Answer, given: [Answer], picks: [Int]) -> Boo
   every answer in given { answer == dropped or answer.is_kept_by(picks) }
 }
 
+// The answers are to the first `count` questions.
+pub spec fn stay_within(given: [Answer], count: Int) -> Bool {
+  every answer in given { answer.question < count }
+}
+
 // The answers without any to this question.
 pub fn withdrawing(given: [Answer], question: Size) -> List<Answer> {
   claim every answer: Answer {
@@ -60,6 +65,9 @@ pub proof fn order_is_forgotten(a: [Answer], b: [Answer]) {
 
 pub fn as_condition(given: [Answer]) -> Condition {
   claim every picks: List<Int> { result.holds(picks) == agrees(given, picks) }
+  claim every test in result.tests {
+    any answer in given { answer.question == test.question }
+  }
 
   Condition {
     tests: given.map(answer => Test { question: answer.question, choices: [answer.option] }),

@@ -56,7 +56,8 @@ pub fn groups(
   goal: Problem,
   suspects: [Condition],
 ) -> List<List<Answer>> {
-  proved require questionnaire.are_in_order(questions)
+  proved require questionnaire.are_in_order(questions), answers.stay_within(given, questions.size)
+  proved require goal.is_over(questions.size), search.stay_within(suspects, questions.size)
 
   claim every group in result { is_to_blame(group, given, goal) }
   claim result.is_empty() == not rules_out(given, goal)
@@ -75,11 +76,13 @@ pub fn groups(
 
   while not found.any(group => group.is_empty()) {
     decreases (
-      given.count(answer => not is_implicated(answer, found, questions)),
+      count_left(given, found, questions),
       if found.any(group => group.is_empty()) { 0 } else { 1 },
     )
 
-    found.push(narrow_down(rest_of(given, found, questions), goal) else break)
+    group = narrow_down(rest_of(given, found, questions), goal) else break
+    proof fewer_are_left(given, found, group, questions)
+    found.push(group)
   }
 
   spec unsorted = found
@@ -91,9 +94,39 @@ pub fn groups(
   found
 }
 
+spec fn count_left(given: [Answer], named: [List<Answer>], questions: [Question]) -> Int {
+  claim result >= 0
+
+  last = given.last() else return 0
+  count_left(given[..given.size - 1], named, questions)
+    + if is_implicated(last, named, questions) { 0 } else { 1 }
+}
+
+proof fn fewer_are_left(
+  given: [Answer],
+  named: [List<Answer>],
+  group: List<Answer>,
+  questions: [Question],
+) {
+  claim count_left(given, named + [group], questions) <= count_left(given, named, questions)
+  claim if any answer in group {
+    given.has(answer) and not is_implicated(answer, named, questions)
+  } {
+    count_left(given, named + [group], questions) < count_left(given, named, questions)
+  }
+
+  if given.last() is some(last) {
+    fewer_are_left(given[..given.size - 1], named, group, questions)
+    prove if group.has(last) or is_implicated(last, named, questions) {
+      is_implicated(last, named + [group], questions)
+    }
+  }
+}
+
 // The answers that are left once the named ones and their follow-ups are withdrawn.
 fn rest_of(given: [Answer], named: [List<Answer>], questions: [Question]) -> List<Answer> {
-  proved require questionnaire.are_in_order(questions)
+  proved require questionnaire.are_in_order(questions), answers.stay_within(given, questions.size)
+  proved require every group in named { answers.stay_within(group, questions.size) }
 
   claim every answer in result { given.has(answer) }
   claim every answer in given {
@@ -109,6 +142,8 @@ fn rest_of(given: [Answer], named: [List<Answer>], questions: [Question]) -> Lis
 // out. Follow-ups are dropped first. If any violence at all is too much, that names "violence", and
 // not a follow-up that only implies it.
 fn narrow_down(given: [Answer], goal: Problem) -> List<Answer>? {
+  proved require goal.is_over(goal.domains.size), answers.stay_within(given, goal.domains.size)
+
   claim (result is none) == not rules_out(given, goal)
   claim if result is some(group) { is_to_blame(group, given, goal) }
 

@@ -30,25 +30,29 @@ pub spec fn completes(form: Questionnaire, given: [Answer], picks: [Int]) -> Boo
 
 // The completions that keep the given answers.
 pub fn of(form: Questionnaire, given: [Answer]) -> Problem {
+  proved require answers.stay_within(given, form.questions.size)
+
   claim every picks: List<Int> { result.allows(picks) == completes(form, given, picks) }
-  claim result.domains.size == form.questions.size
-  claim search.stay_within(result.forbidden, form.questions.size)
+  claim result.is_over(form.questions.size)
 
   under_bans(form.questions, form.bans).requiring(answers.as_condition(given))
 }
 
 pub fn under_bans(questions: [Question], bans: [Ban]) -> Problem {
+  proved require questionnaire.are_in_order(questions)
+  proved require every ban in bans { questionnaire.is_about(ban.when, questions) }
+
+  claim result.is_over(questions.size)
   claim every picks: List<Int> { result.allows(picks) == can_finish(questions, bans, picks) }
 
   ignoring_bans(questions).avoiding(bans.map(ban => ban.when))
 }
 
 pub fn ignoring_bans(questions: [Question]) -> Problem {
+  proved require questionnaire.are_in_order(questions)
+
   claim every picks: List<Int> { result.allows(picks) == follows(questions, picks) }
-  claim result.domains.size == questions.size
-  claim if questionnaire.are_in_order(questions) {
-    search.stay_within(result.forbidden, questions.size)
-  }
+  claim result.is_over(questions.size)
 
   domains = questions.map(picks_of)
   var forbidden = List<Condition>()
@@ -69,6 +73,9 @@ pub fn ignoring_bans(questions: [Question]) -> Problem {
 
 // The ways for a question to be left out although it applies, or answered although it doesn't.
 fn misplaced(index: Size, question: Question, domains: [List<Int>]) -> List<Condition> {
+  proved require index < domains.size, search.stays_within(question.asked_if, domains.size)
+
+  claim search.stay_within(result, domains.size)
   claim every picks: List<Int> {
     if search.fits(domains, picks) and index < picks.size {
       search.avoids(result, picks)
@@ -83,6 +90,9 @@ fn misplaced(index: Size, question: Question, domains: [List<Int>]) -> List<Cond
 }
 
 fn opposite(test: Test, domains: [List<Int>]) -> Test {
+  proved require test.question < domains.size
+
+  claim result.question == test.question
   claim every picks: List<Int> {
     if search.fits(domains, picks) { result.passes(picks) != test.passes(picks) }
   }

@@ -15,14 +15,21 @@ pub type Cause =
 
 // `given` has to be in the order of the questions.
 pub fn among(form: Questionnaire, given: [Answer]) -> List<Contradiction> {
+  proved require answers.stay_within(given, form.questions.size)
+
   claim result.is_empty() == any picks: List<Int> { completions.completes(form, given, picks) }
   claim every found in result { clash(found.answers, form, given) }
   claim every found in result { is_cause(found.cause, form, found.answers) }
   claim leave_no_other(result, form, given)
 
   finishing = completions.of(form, [])
-  blame.groups(form.questions, given, finishing, finishing.forbidden)
-    .map(group => Contradiction { answers: group, cause: cause_of(form, group) })
+  prove every picks: List<Int> {
+    finishing.allows(picks) == completions.is_complete(form, picks)
+  }
+
+  groups = blame.groups(form.questions, given, finishing, finishing.forbidden)
+  prove every group in groups { clash(group, form, given) }
+  groups.map(group => Contradiction { answers: group, cause: cause_of(form, group) })
 }
 
 // The group is made of given answers, and is a contradiction with no bystanders.
@@ -74,6 +81,7 @@ pub spec fn fits_but_for_bans(form: Questionnaire, group: [Answer], picks: [Int]
 }
 
 fn cause_of(form: Questionnaire, group: [Answer]) -> Cause {
+  proved require answers.stay_within(group, form.questions.size)
   proved require every picks: List<Int> { not completions.completes(form, group, picks) }
 
   claim is_cause(result, form, group)
@@ -104,7 +112,8 @@ spec fn can_break(ban: Ban, problem: Problem) -> Bool {
 
 // Drops every ban that isn't needed to leave the problem without a solution.
 fn needed_of(bans: [Ban], problem: Problem) -> List<Ban> {
-  proved require leave_nothing(bans, problem)
+  proved require leave_nothing(bans, problem), problem.is_over(problem.domains.size)
+  proved require every ban in bans { search.stays_within(ban.when, problem.domains.size) }
 
   claim leave_nothing(result, problem)
   claim every ban in result { bans.has(ban) and can_break(ban, problem) }

@@ -28,6 +28,7 @@ pub fn assess(form: Questionnaire, given: [Answer]) -> Assessment {
 
   claim is_right(result, form, given)
   claim terminates
+  claim never panics except ["deep recursion"]
 
   ordered = answers.in_order(given)
   prove every picks: List<Int> {
@@ -51,13 +52,7 @@ pub proof fn final_just_when_nothing_can_change(form: Questionnaire, given: [Ans
   require given.all(answer => form.offers(answer))
 
   claim if assess(form, given) returns assessment {
-    (assessment is :open(_, _)) == any a: List<Int> {
-      any b: List<Int> {
-        completes(form, given, a)
-          and completes(form, given, b)
-          and any region in form.regions { not outlook.rates_alike(region.rows, a, b) }
-      }
-    }
+    (assessment is :open(_, _)) == relevance.is_undecided(form, given)
   }
 }
 
@@ -192,12 +187,20 @@ pub spec fn keeps_out(
 }
 
 fn assess_in_order(form: Questionnaire, given: [Answer]) -> Assessment {
+  proved require answers.stay_within(given, form.questions.size)
+
   claim is_right(result, form, given)
 
   open = completions.of(form, given).warmed_up()
   example = open.solve() else return :blocked(contradictions.among(form, given))
   outlooks = form.regions.map(region => outlook_in(region.rows, form, given, open, example))
   if not outlooks.all(prospect => prospect.is_final()) {
+    prove relevance.is_undecided(form, given) by {
+      if outlooks.find_where(prospect => not prospect.is_final()) is some(index) {
+        an_open_outlook_can_change(outlooks[index], index, form, given)
+      }
+    }
+
     return :open(outlooks, next_question.choose(form, given, open, outlooks))
   }
 
@@ -209,6 +212,19 @@ fn assess_in_order(form: Questionnaire, given: [Answer]) -> Assessment {
   :final(ratings)
 }
 
+proof fn an_open_outlook_can_change(
+  prospect: Outlook,
+  region: Int,
+  form: Questionnaire,
+  given: [Answer],
+) {
+  require 0 <= region < form.regions.size,
+    is_exact(prospect, form.regions[region].rows, form, given)
+  require not prospect.is_final()
+
+  claim relevance.is_undecided(form, given)
+}
+
 fn outlook_in(
   rows: [Row],
   _form: Questionnaire,
@@ -217,13 +233,20 @@ fn outlook_in(
   example: List<Int>,
 ) -> Outlook {
   proved require next_question.is_what_is_left(open, _form, _given), open.allows(example)
+  proved require outlook.can_search(rows, open)
 
   claim is_exact(result, rows, _form, _given)
 
   outlook.of(rows, open, example)
 }
 
+spec fn is_about(form: Questionnaire, rows: [Row], given: [Answer]) -> Bool {
+  answers.stay_within(given, form.questions.size)
+    and every row in rows { questionnaire.is_about(row.when, form.questions) }
+}
+
 fn rating_of(prospect: Outlook, rows: [Row], form: Questionnaire, given: [Answer]) -> Rating {
+  proved require is_about(form, rows, given)
   proved require prospect.is_final(), is_exact(prospect, rows, form, given)
 
   claim is_certain(result, rows, form, given), is_explained(result, rows, form, given)
@@ -234,6 +257,7 @@ fn rating_of(prospect: Outlook, rows: [Row], form: Questionnaire, given: [Answer
 }
 
 fn barrier_to(band: Size, rows: [Row], form: Questionnaire, given: [Answer]) -> Barrier {
+  proved require is_about(form, rows, given)
   proved require every picks: List<Int> {
     if completes(form, given, picks) { band_of(rows, picks) > band }
   }

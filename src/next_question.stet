@@ -17,14 +17,14 @@ data Stake { triggers: List<Condition> }
 
 // The problem's solutions are the ways in which the interview may still be finished.
 pub spec fn is_what_is_left(open: Problem, form: Questionnaire, given: [Answer]) -> Bool {
-  open.domains.size == form.questions.size
-    and stay_within(open.forbidden, form.questions.size)
+  open.is_over(form.questions.size)
     and every picks: List<Int> { open.allows(picks) == completes(form, given, picks) }
 }
 
 // `outlooks` has one for each region, and they can't all be final.
 pub fn choose(form: Questionnaire, given: [Answer], open: Problem, outlooks: [Outlook]) -> Size {
   proved require is_what_is_left(open, form, given), cover_all(outlooks, form, open)
+  proved require relevance.is_undecided(form, given)
 
   claim relevance.is_worth_asking(result, form, given)
 
@@ -36,6 +36,11 @@ pub fn choose(form: Questionnaire, given: [Answer], open: Problem, outlooks: [Ou
   var free = List<Size>()
   proof relevance.nothing_changes_by_itself(form, given)
   ranked = candidates(form.questions, open, stakes)
+  prove every question in 0..form.questions.size {
+    has_a_choice(question, open) == is_unsettled(question, form, given)
+      and is_always_asked(question, open) == is_sure_to_apply(question, form, given)
+  }
+
   for index, question in ranked {
     invariant free == ranked[..index] and not can_change(free, form, given)
 
@@ -55,6 +60,7 @@ pub fn choose(form: Questionnaire, given: [Answer], open: Problem, outlooks: [Ou
     }
   }
 
+  proof relevance.some_question_decides(free, form, given)
   panic("an outcome that isn't final depends on some question")
 }
 
@@ -83,7 +89,7 @@ spec fn decide_the_outcome(stakes: [Stake], form: Questionnaire, open: Problem) 
 }
 
 fn stakes_of(form: Questionnaire, open: Problem, outlooks: [Outlook]) -> List<Stake> {
-  proved require cover_all(outlooks, form, open)
+  proved require cover_all(outlooks, form, open), open.is_over(form.questions.size)
 
   claim decide_the_outcome(result, form, open)
 
@@ -108,6 +114,8 @@ fn stakes_of(form: Questionnaire, open: Problem, outlooks: [Outlook]) -> List<St
 
 // The rows that can still hold.
 fn reachable(rows: [Row], open: Problem) -> List<Row> {
+  proved require outlook.can_search(rows, open)
+
   claim every row in result { rows.has(row) }
   claim every picks: List<Int> {
     if open.allows(picks) {
@@ -180,7 +188,7 @@ fn frees_a_stake(
   spec count = form.questions.size
 
   proved require is_what_is_left(open, form, _given), decide_the_outcome(stakes, form, open)
-  proved require pair.domains.size == 2 * count
+  proved require pair.is_over(2 * count), every question in free { question < count }
   proved require every both: List<Int> { pair.allows(both) == twins.is_pair_of(open, both) }
 
   claim result == can_change(free, form, _given)
@@ -228,6 +236,10 @@ fn frees_a_stake(
 // itself or through its follow-ups, so those that could reach the oldest bands come early.
 // Follow-ups that may not apply come last, since asking one takes a detour through its parents.
 fn candidates(questions: [Question], open: Problem, stakes: [Stake]) -> List<Size> {
+  proved require questionnaire.are_in_order(questions), open.is_over(questions.size)
+  proved require every stake in stakes { stay_within(stake.triggers, questions.size) }
+
+  claim every question in result { question < questions.size }
   claim every place in 0..=result.size {
     every question in 0..open.domains.size {
       if has_a_choice(question, open) and not result[..place].has(question) {

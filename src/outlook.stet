@@ -51,10 +51,16 @@ spec fn is_undecided(notice: Text, rows: [Row], open: Problem) -> Bool {
     and any picks: List<Int> { open.allows(picks) and not shows(rows, notice, picks) }
 }
 
+// The rows and the problem test only questions that the problem has.
+pub spec fn can_search(rows: [Row], open: Problem) -> Bool {
+  open.is_over(open.domains.size)
+    and every row in rows { search.stays_within(row.when, open.domains.size) }
+}
+
 // `open` allows the ways in which the interview may still be finished, and `example` is one of
 // them.
 pub fn of(rows: [Row], open: Problem, example: List<Int>) -> Outlook {
-  proved require open.allows(example)
+  proved require open.allows(example), can_search(rows, open)
 
   claim every picks: List<Int> {
     if open.allows(picks) { result.covers(rows, picks) }
@@ -98,6 +104,10 @@ pub fn of(rows: [Row], open: Problem, example: List<Int>) -> Outlook {
 
 // The conditions that put an app in `band` or an older one.
 pub fn reaching(rows: [Row], band: Int) -> List<Condition> {
+  claim every condition in result {
+    any row in rows { row.when == condition }
+  }
+
   claim every picks: List<Int> {
     if band > 0 {
       search.avoids(result, picks) == (band_of(rows, picks) < band)
@@ -109,6 +119,10 @@ pub fn reaching(rows: [Row], band: Int) -> List<Condition> {
 
 // The conditions that give an app this notice.
 pub fn showing(rows: [Row], notice: Text) -> List<Condition> {
+  claim every condition in result {
+    any row in rows { row.when == condition }
+  }
+
   claim every picks: List<Int> {
     search.avoids(result, picks) == not shows(rows, notice, picks)
   }
@@ -128,7 +142,7 @@ fn rate(rows: [Row], picks: [Int]) -> Size {
 }
 
 fn mildest(rows: [Row], open: Problem, example: List<Int>) -> List<Int> {
-  proved require open.allows(example)
+  proved require open.allows(example), can_search(rows, open)
 
   claim open.allows(result)
   claim every picks: List<Int> {
@@ -144,7 +158,7 @@ fn mildest(rows: [Row], open: Problem, example: List<Int>) -> List<Int> {
 }
 
 fn harshest(rows: [Row], open: Problem, example: List<Int>) -> List<Int> {
-  proved require open.allows(example)
+  proved require open.allows(example), can_search(rows, open)
 
   claim open.allows(result)
   claim every picks: List<Int> {
@@ -183,6 +197,8 @@ type Chance = impossible | undecided | certain
 
 // The chance that at least one of `triggers` holds when the interview is finished.
 fn chance_of(triggers: [Condition], open: Problem) -> Chance {
+  proved require open.is_over(open.domains.size), search.stay_within(triggers, open.domains.size)
+
   claim every picks: List<Int> {
     if open.allows(picks) and result is not :undecided {
       search.avoids(triggers, picks) == (result is :impossible)

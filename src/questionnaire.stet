@@ -64,6 +64,10 @@ pub fn Questionnaire.offers(self, answer: Answer) -> Bool {
 
 // For each question, whether it's one of `chosen`, or a parent of one at any remove.
 pub fn with_parents(questions: [Question], chosen: [Size]) -> List<Bool> {
+  proved require are_in_order(questions), every index in chosen { index < questions.size }
+
+  claim result.size == questions.size
+
   var marked = marking(questions, chosen)
   for index, question in reverse questions {
     if not marked[index] { continue }
@@ -85,7 +89,7 @@ pub spec fn descends(questions: [Question], question: Int, ancestor: Int) -> Boo
 
 // For each question, whether it's one of `chosen`, or a follow-up of one at any remove.
 pub fn with_follow_ups(questions: [Question], chosen: [Size]) -> List<Bool> {
-  proved require are_in_order(questions)
+  proved require are_in_order(questions), every index in chosen { index < questions.size }
 
   claim result.size == questions.size
   claim every index, is_marked in result {
@@ -108,6 +112,8 @@ pub fn with_follow_ups(questions: [Question], chosen: [Size]) -> List<Bool> {
 }
 
 fn marking(questions: [Question], chosen: [Size]) -> List<Bool> {
+  proved require every index in chosen { index < questions.size }
+
   claim result.size == questions.size
   claim every index, is_marked in result { is_marked == chosen.has(index) }
 

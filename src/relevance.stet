@@ -10,6 +10,15 @@ pub spec fn same_outcome(form: Questionnaire, a: [Int], b: [Int]) -> Bool {
   every region in form.regions { outlook.rates_alike(region.rows, a, b) }
 }
 
+// Two ways to finish differ in a band or a notice.
+pub spec fn is_undecided(form: Questionnaire, given: [Answer]) -> Bool {
+  any a: List<Int> {
+    any b: List<Int> {
+      completes(form, given, a) and completes(form, given, b) and not same_outcome(form, a, b)
+    }
+  }
+}
+
 // Answering just the free questions differently can change a band or a notice.
 pub spec fn can_change(free: [Size], form: Questionnaire, given: [Answer]) -> Bool {
   any a: List<Int> {
@@ -105,6 +114,15 @@ pub proof fn what_matters_is_unsettled(question: Size, form: Questionnaire, give
   require matters(question, form, given)
 
   claim is_unsettled(question, form, given)
+}
+
+pub proof fn some_question_decides(free: [Size], form: Questionnaire, given: [Answer]) {
+  require is_undecided(form, given)
+  require every question in 0..form.questions.size {
+    if is_unsettled(question, form, given) { free.has(question) }
+  }
+
+  claim can_change(free, form, given)
 }
 
 pub proof fn detours_come_last(tried: [Size], form: Questionnaire, given: [Answer]) {

@@ -19,13 +19,22 @@ pub spec fn avoids(forbidden: [Condition], picks: [Int]) -> Bool {
 
 // The conditions test only the first `count` questions.
 pub spec fn stay_within(all: [Condition], count: Int) -> Bool {
-  every condition in all {
-    every test in condition.tests { test.question < count }
-  }
+  every condition in all { stays_within(condition, count) }
+}
+
+pub spec fn stays_within(condition: Condition, count: Int) -> Bool {
+  every test in condition.tests { test.question < count }
+}
+
+pub spec fn Problem.is_over(self, question_count: Int) -> Bool {
+  @domains.size == question_count and stay_within(@forbidden, question_count)
 }
 
 // The same problem, with only the solutions in which `condition` holds.
 pub fn Problem.requiring(take self, condition: Condition) -> Problem {
+  proved require stays_within(condition, @domains.size)
+
+  claim result.domains.size == old @domains.size and result.forbidden == old @forbidden
   claim every picks: List<Int> {
     result.allows(picks) == ((old self).allows(picks) and condition.holds(picks))
   }
@@ -36,6 +45,7 @@ pub fn Problem.requiring(take self, condition: Condition) -> Problem {
 
 // The same problem, with only the solutions in which none of `unwanted` holds.
 pub fn Problem.avoiding(take self, unwanted: [Condition]) -> Problem {
+  claim result.domains == old @domains and result.forbidden == old @forbidden + unwanted
   claim every picks: List<Int> {
     result.allows(picks) == ((old self).allows(picks) and avoids(unwanted, picks))
   }
@@ -47,6 +57,8 @@ pub fn Problem.avoiding(take self, unwanted: [Condition]) -> Problem {
 // The same problem, with the picks of one solution put first. Later searches then only have to mend
 // what their own conditions break, which is many times quicker than starting afresh.
 pub fn Problem.warmed_up(take self) -> Problem {
+  proved require stay_within(@forbidden, @domains.size)
+
   claim every picks: List<Int> { result.allows(picks) == (old self).allows(picks) }
   claim result.domains.size == old @domains.size and result.forbidden == old @forbidden
 
@@ -64,6 +76,9 @@ pub fn Problem.solve(
   wanted: Condition = conditions.always,
   unwanted: [Condition] = [],
 ) -> List<Int>? {
+  proved require stay_within(@forbidden, @domains.size), stay_within(unwanted, @domains.size)
+  proved require stays_within(wanted, @domains.size)
+
   claim if result is some(picks) {
     @allows(picks) and wanted.holds(picks) and avoids(unwanted, picks)
   }
@@ -84,6 +99,9 @@ pub fn Problem.solve(
 }
 
 fn narrow(edit domains: List<List<Int>>, condition: Condition) {
+  proved require stays_within(condition, domains.size)
+
+  claim domains.size == old domains.size
   claim every picks: List<Int> {
     fits(domains, picks) == (fits(old domains, picks) and condition.holds(picks))
   }
@@ -116,6 +134,8 @@ spec fn explains(
 // half is skipped if the question had no part in the first one's failure. Without that, every
 // unrelated topic would double the time.
 fn search(edit domains: List<List<Int>>, forbidden: [Condition], unwanted: [Condition]) -> Outcome {
+  proved require every domain in domains { not domain.is_empty() }
+  proved require stay_within(forbidden, domains.size), stay_within(unwanted, domains.size)
   decreases domains.sum(domain => domain.size)
 
   claim domains == old domains

@@ -23,9 +23,9 @@ pub spec fn is_pair_of(open: Problem, both: [Int]) -> Bool {
 
 // Each solution is two solutions of `open`, one after the other.
 pub fn of(open: Problem) -> Problem {
-  proved require stay_within(open.forbidden, open.domains.size)
+  proved require open.is_over(open.domains.size)
 
-  claim result.domains.size == 2 * open.domains.size
+  claim result.is_over(2 * open.domains.size)
   claim every both: List<Int> { result.allows(both) == is_pair_of(open, both) }
 
   Problem {
@@ -38,6 +38,7 @@ pub fn of(open: Problem) -> Problem {
 pub fn disagreements(open: Problem, free: [Size]) -> List<Condition> {
   spec count = open.domains.size
 
+  claim stay_within(result, 2 * count)
   claim every both: List<Int> {
     if is_pair_of(open, both) {
       avoids(result, both) == differ_only_in(free, both[..count], both[count..])
@@ -63,6 +64,7 @@ pub fn disagreements(open: Problem, free: [Size]) -> List<Condition> {
 
 // The ways for two questions with this domain both to be asked, and to get different answers.
 fn mismatches(first: Size, second: Size, domain: [Int]) -> List<Condition> {
+  claim stay_within(result, max(first, second) + 1)
   claim every both: List<Int> {
     if max(first, second) < both.size and domain.has(both[first]) and domain.has(both[second]) {
       avoids(result, both)
@@ -85,7 +87,7 @@ fn mismatches(first: Size, second: Size, domain: [Int]) -> List<Condition> {
 pub fn can_split(triggers: [Condition], pair: Problem, changing: [Bool]) -> Bool {
   spec count = changing.size
 
-  proved require pair.domains.size == 2 * count and stay_within(triggers, count)
+  proved require pair.is_over(2 * count) and stay_within(triggers, count)
   proved require every both: List<Int> {
     if pair.allows(both) {
       every question in 0..count {
@@ -109,6 +111,9 @@ pub fn can_split(triggers: [Condition], pair: Problem, changing: [Bool]) -> Bool
 }
 
 fn for_second_twin(all: [Condition], count: Size) -> List<Condition> {
+  proved require stay_within(all, count), count <= 1 << 48
+
+  claim stay_within(result, 2 * count)
   claim every both: List<Int> {
     if count <= both.size { avoids(result, both) == avoids(all, both[count..]) }
   }
@@ -117,6 +122,9 @@ fn for_second_twin(all: [Condition], count: Size) -> List<Condition> {
 }
 
 fn shifted(condition: Condition, count: Size) -> Condition {
+  proved require search.stays_within(condition, count), count <= 1 << 48
+
+  claim search.stays_within(result, 2 * count)
   claim every both: List<Int> {
     if count <= both.size { result.holds(both) == condition.holds(both[count..]) }
   }
