@@ -4,9 +4,11 @@ import io
 import system
 import ./answer_lines
 import ./answers { Answer }
+import ./completions
 import ./dialogue
 import ./interview { Assessment }
 import ./questionnaire { Questionnaire }
+import ./relevance
 import ./report
 
 // Works out an app's age rating in several regions from one questionnaire.
@@ -42,6 +44,20 @@ table exit_code(assessment: Assessment) -> u8 {
   :final(_)   => 0
   :blocked(_) => 1
   :open(_, _) => 3
+}
+
+// A script can trust the exit code: it's 0 only for answers that leave exactly one outcome.
+pub proof fn the_exit_code_is_true(form: Questionnaire, given: [Answer]) {
+  require given.all(answer => form.offers(answer))
+
+  spec can_finish = any picks: List<Int> { completions.completes(form, given, picks) }
+
+  claim if interview.assess(form, given) returns assessment {
+    exit_code(assessment)
+      == if not can_finish { 1 } else if relevance.is_undecided(form, given) { 3 } else { 0 }
+  }
+
+  interview.final_just_when_nothing_can_change(form, given)
 }
 
 fn conclude(form: Questionnaire, assessment: Assessment) -> u8 {

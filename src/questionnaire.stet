@@ -17,7 +17,9 @@ pub type Questionnaire {
   claim every ban in @bans { is_about(ban.when, @questions) }
   claim every region in @regions { region.is_about(@questions) }
   claim are_distinct(@questions.map(question => question.id))
-  claim every question in @questions { are_distinct(question.options) }
+  claim every question in @questions {
+    are_distinct(question.options) and not question.options.has("")
+  }
   claim any picks: List<Int> { completions.can_finish(@questions, @bans, picks) }
 
 // `asked_if` tests only earlier questions, which are this one's parents.

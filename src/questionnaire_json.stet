@@ -135,6 +135,7 @@ fn read_question(question: QuestionJson, earlier: [Question]) -> Question {
   claim if succeeds {
     not result.options.is_empty()
       and are_distinct(result.options)
+      and not result.options.has("")
       and is_about(result.asked_if, earlier)
   }
 
@@ -199,7 +200,9 @@ fn read_condition(place: Str, condition: ConditionJson, earlier: [Question]) -> 
 }
 
 fn check_names(place: Str, names: [Text]) {
-  claim if succeeds { not names.is_empty() and are_distinct(names) }
+  claim if succeeds {
+    not names.is_empty() and are_distinct(names) and not names.has("")
+  }
 
   if names.is_empty() { fail invalid(place, "the list is empty") }
   var seen = Set<Text>()
