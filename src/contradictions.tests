@@ -33,9 +33,9 @@ test "answers can clash through questions that are still unanswered" {
   ]
 }
 
-test "contradictions agree with the model" (seed: u64) {
+test "contradictions agree with the model" (seed: u64, is_large: Bool) {
   var rng = random.new(seed)
-  world = model.world(edit rng)
+  world = model.world(edit rng, is_large)
   replies = world.careless_replies(edit rng)
   found = among(questionnaire.parse(world.json()), answers.in_order(fixtures.from_replies(replies)))
   expect found.is_empty() == not world.apps(replies).is_empty()
@@ -49,10 +49,15 @@ test "contradictions agree with the model" (seed: u64) {
       expect not world.apps(group.filter(reply => reply != dropped)).is_empty()
     }
 
-    // The bans that it quotes are enough, and it quotes none if it needs none.
+    // The bans that it quotes are enough and all needed, and it quotes none if it needs none.
     whys: List<Text> = if contradiction.cause is :banned(quoted) { quoted } else { [] }
     bans = whys.map(why => world.bans[why.to_int() else panic("a ban's text is its position")])
     expect model.World { ..world, bans }.apps(group).is_empty()
+    for dropped in 0..bans.size {
+      others = bans[..dropped] + bans[dropped + 1..]
+      expect not model.World { ..world, bans: others }.apps(group).is_empty()
+    }
+
     expect model.World { ..world, bans: [] }.apps(group).is_empty()
       == (contradiction.cause is not :banned(_))
   }

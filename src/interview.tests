@@ -53,9 +53,12 @@ test "the order of the answers, and repeating one, change nothing" (seed: u64, i
     == assess(form, fixtures.from_replies(replies))
 }
 
-test "an interview ends with the app's true ratings, and with reasons that hold up" (seed: u64) {
+test "an interview ends with the app's true ratings, and with reasons that hold up" (
+  seed: u64,
+  is_large: Bool,
+) {
   var rng = random.new(seed)
-  world = model.world(edit rng)
+  world = model.world(edit rng, is_large)
   form = questionnaire.parse(world.json())
   var replies = world.honest_replies(edit rng)
   truth = rng.choice(world.apps(replies)) else panic("honest replies fit some app")
@@ -68,7 +71,7 @@ test "an interview ends with the app's true ratings, and with reasons that hold 
   for index, rating in ratings {
     expect rating.barriers.size == rating.band
     for band, barrier in rating.barriers {
-      check_barrier(barrier, band, world.regions[index], world, replies)
+      check_barrier(barrier, band, world.regions[index].rules, world, replies)
     }
   }
 }

@@ -3,9 +3,10 @@
 import random
 
 pub data Clause { question: Size, options: List<Int> }
-pub data Topic { option_count: Size, asked_if: List<Clause> }
-pub data Rule { when: List<Clause>, band: Size, notice: Text? }
-pub data World { topics: List<Topic>, bans: List<List<Clause>>, regions: List<List<Rule>> }
+pub data Topic { id: Text, options: List<Text>, asked_if: List<Clause> }
+pub data Rule { when: List<Clause>, band: Size?, notice: Text? }
+pub data Land { name: Text, bands: List<Text>, rules: List<Rule> }
+pub data World { topics: List<Topic>, bans: List<List<Clause>>, regions: List<Land> }
 
 // The true answer to each question, or -1 where it doesn't apply.
 pub type App = List<Int>
@@ -13,8 +14,16 @@ pub type App = List<Int>
 // A question, and the option that was chosen.
 pub type Reply = (Size, Size)
 
-pub const band_count = 4
-pub const notice_names: List<Text> = ["n0", "n1"]
+// Names are drawn in any order, so that neither a position nor the alphabet can stand in for one.
+// Some differ only in case, some start another, and some have the signs of an answers file.
+pub const ids: List<Text> = [
+  "fear", "Fear", "fear 2", "f", "chat#", "no", "épée", "10", "9", "blood", "x/y", "ads",
+]
+
+pub const option_names: List<Text> = ["no", "yes", "No", "n", "stake >= 1", "#1", "fear", "fear ="]
+const band_names: List<Text> = ["3", "7", "12", "18", "All ages", "PG", "M", "0"]
+const region_names: List<Text> = ["West", "East", "Åland", "north"]
+pub const notice_names: List<Text> = ["Blood", "Fear", "Fear of heights"]  // in alphabetical order
 
 pub fn matches(clauses: [Clause], app: [Int]) -> Bool {
   clauses.all(clause => clause.options.has(app[clause.question]))
@@ -27,7 +36,7 @@ pub fn World.apps(self, replies: [Reply]) -> List<App> {
     var longer = List<App>()
     for app in apps {
       if matches(topic.asked_if, app) {
-        for option in 0..topic.option_count { longer.push(app + [option]) }
+        for option in 0..topic.options.size { longer.push(app + [option]) }
       } else {
         longer.push(app + [-1])
       }
@@ -53,7 +62,7 @@ fn World.descends(self, question: Size, ancestor: Size) -> Bool {
 }
 
 pub fn band(rules: [Rule], app: [Int]) -> Int {
-  rules.filter(rule => matches(rule.when, app)).map(rule => rule.band).max() else 0
+  rules.filter(rule => matches(rule.when, app)).filter_map(rule => rule.band).max() else 0
 }
 
 pub fn notices(rules: [Rule], app: [Int]) -> List<Text> {
@@ -61,7 +70,7 @@ pub fn notices(rules: [Rule], app: [Int]) -> List<Text> {
 }
 
 pub fn World.outcome(self, app: [Int]) -> List<(Int, List<Text>)> {
-  @regions.map(rules => (band(rules, app), notices(rules, app)))
+  @regions.map(land => (band(land.rules, app), notices(land.rules, app)))
 }
 
 // Whether the question can affect the outcome. If only follow-ups that may not apply can do that,
@@ -90,39 +99,49 @@ fn World.smallest_differences(self, apps: [App]) -> List<List<Int>> {
   all.filter(whole => not all.any(part => part != whole and part.all(q => whole.has(q))))
 }
 
-// A questionnaire that at least one app can finish.
-pub fn world(edit rng: random.Rng) -> World {
+// A questionnaire that at least one app can finish. A large one has 7 to 10 questions, and not 1 to
+// 6, with twice as many rows and bans.
+pub fn world(edit rng: random.Rng, is_large: Bool = false) -> World {
+  scale = if is_large { 2 } else { 1 }
   loop {
     var made = World { topics: [], bans: [], regions: [] }
-    for index in 0..rng.between(1, 6) {
+    question_count = if is_large { rng.between(7, 10) } else { rng.between(1, 6) }
+    for index, id in rng.sample(ids, question_count) {
       parents = if index == 0 { 0 } else { [0, 0, 0, 1, 1, 2][rng.below(6)] }
       asked_if = clauses(edit rng, made.topics, parents)
-      made.topics.push(Topic { option_count: [1, 2, 2, 2, 3, 3][rng.below(6)], asked_if })
+      option_count = [1, 2, 2, 2, 2, 3, 3, 4][rng.below(8)]
+      made.topics.push(Topic { id, options: rng.sample(option_names, option_count), asked_if })
     }
 
-    for _ in 0..rng.below(4) {
-      made.bans.push(clauses(edit rng, made.topics, rng.between(2, 3)))
+    for _ in 0..rng.below(4 * scale) {
+      test_count = if rng.chance(0.1) { 1 } else { rng.between(2, 3) }
+      made.bans.push(clauses(edit rng, made.topics, test_count))
     }
 
-    for _ in 0..rng.between(1, 2) {
-      var rules = List<Rule>()
-      for _ in 0..rng.below(7) {
-        when = clauses(edit rng, made.topics, if rng.chance(0.03) { 0 } else { rng.between(1, 3) })
-        notice: Text? = if rng.chance(0.3) { notice_names[rng.below(2)] } else { none }
-        rules.push(Rule { when, band: rng.below(band_count), notice })
-      }
-
-      made.regions.push(rules)
+    region_count = rng.between(1, 3)
+    for name in rng.sample(region_names, region_count) {
+      band_count = rng.between(1, 6)
+      var land = Land { name, bands: rng.sample(band_names, band_count), rules: [] }
+      for _ in 0..rng.below(7 * scale) { land.rules.push(rule(edit rng, made.topics, band_count)) }
+      made.regions.push(land)
     }
 
     if not made.apps([]).is_empty() { return made }
   }
 }
 
+// A row has a band, a notice or both.
+fn rule(edit rng: random.Rng, topics: [Topic], band_count: Size) -> Rule {
+  when = clauses(edit rng, topics, if rng.chance(0.03) { 0 } else { rng.between(1, 3) })
+  notice: Text? = if rng.chance(0.4) { notice_names[rng.below(notice_names.size)] } else { none }
+  if notice is not none and rng.chance(0.5) { return Rule { when, band: none, notice } }
+  Rule { when, band: rng.below(band_count), notice }
+}
+
 fn clauses(edit rng: random.Rng, topics: [Topic], count: Size) -> List<Clause> {
   var made = List<Clause>()
   for question in rng.sample(List.filled_by(topics.size, i => i), min(count, topics.size)) {
-    options = List.filled_by(topics[question].option_count, i => i)
+    options = List.filled_by(topics[question].options.size, i => i)
     size = rng.between(1, max(1, options.size - 1))
     made.push(Clause { question, options: rng.sample(options, size) })
   }
@@ -148,7 +167,7 @@ pub fn World.careless_replies(self, edit rng: random.Rng) -> List<Reply> {
   var replies = List<Reply>()
   for _ in 0..rng.below(@topics.size + 2) {
     question = rng.below(@topics.size)
-    replies.push((question, rng.below(@topics[question].option_count)))
+    replies.push((question, rng.below(@topics[question].options.size)))
   }
 
   replies
@@ -158,27 +177,25 @@ pub fn World.careless_replies(self, edit rng: random.Rng) -> List<Reply> {
 pub fn World.json(self) -> Text {
   var questions = List<Text>(), bans = List<Text>(), regions = List<Text>()
   for index, topic in @topics {
-    options = names("o", List.filled_by(topic.option_count, i => i))
     questions.push(object([
-      ("id", "\"q{index}\""),
-      ("text", `"?"`),
-      ("options", options),
-      ("asked_if", clauses_json(topic.asked_if)),
+      ("id", quoted(topic.id)),
+      ("text", quoted("Question {index}?")),
+      ("options", names(topic.options)),
+      ("asked_if", @clauses_json(topic.asked_if)),
     ]))
   }
 
   for index, ban in @bans {
-    bans.push(object([("when", clauses_json(ban)), ("why", "\"{index}\"")]))
+    bans.push(object([("when", @clauses_json(ban)), ("why", quoted("{index}"))]))
   }
 
-  for index, rules in @regions {
-    rows = rules.map(rule => object([
-      ("when", clauses_json(rule.when)),
-      ("band", "\"b{rule.band}\""),
-      ("notice", if rule.notice is some(notice) { "\"{notice}\"" } else { "null" }),
+  for land in @regions {
+    rows = array(land.rules.map(each => @rule_json(each, land.bands)))
+    regions.push(object([
+      ("name", quoted(land.name)),
+      ("bands", names(land.bands)),
+      ("rows", rows),
     ]))
-    bands = names("b", List.filled_by(band_count, i => i))
-    regions.push(object([("name", "\"r{index}\""), ("bands", bands), ("rows", array(rows))]))
   }
 
   object([
@@ -188,13 +205,37 @@ pub fn World.json(self) -> Text {
   ])
 }
 
-fn clauses_json(all: [Clause]) -> Text {
-  object(all.map(clause => ("q{clause.question}", names("o", clause.options))))
+fn World.rule_json(self, row: Rule, bands: [Text]) -> Text {
+  var members: List<(Text, Text)> = [("when", @clauses_json(row.when))]
+  if row.band is some(position) { members.push(("band", quoted(bands[position]))) }
+  members.push(("notice", if row.notice is some(notice) { quoted(notice) } else { "null" }))
+  object(members)
 }
 
-fn names(prefix: Str, numbers: [Int]) -> Text { array(numbers.map(n => "\"{prefix}{n}\"")) }
+fn World.clauses_json(self, all: [Clause]) -> Text {
+  object(all.map(clause => {
+    topic = @topics[clause.question]
+    (topic.id, names(clause.options.map(option => topic.options[option])))
+  }))
+}
+
+fn quoted(name: Str) -> Text { "\"{name}\"" }
+fn names(all: [Text]) -> Text { array(all.map(name => quoted(name))) }
 fn array(items: [Text]) -> Text { "[{items.join(",")}]" }
 
 fn object(members: [(Text, Text)]) -> Text {
   "\{{members.map(((name, value)) => "\"{name}\":{value}").join(",")}}"
+}
+
+test "the drawn questionnaires have every kind of row, region and question" {
+  var rng = random.new(1), worlds = List<World>()
+  for _ in 0..100 { worlds.push(world(edit rng)) }
+  lands = worlds.flat_map(made => made.regions)
+  rules = lands.flat_map(land => land.rules)
+  expect rules.any(row => row.band is none) and rules.any(row => row.notice is none)
+  expect rules.any(row => row.band is not none and row.notice is not none)
+  expect rules.any(row => row.when.is_empty()) and lands.any(land => land.rules.is_empty())
+  expect Set.of(lands.map(land => land.bands.size)) == Set.of([1, 2, 3, 4, 5, 6])
+  expect worlds.any(made => made.regions.any(land => land.bands.size < made.regions[0].bands.size))
+  expect worlds.any(made => made.topics.any(topic => topic.asked_if.size == 2))
 }

@@ -87,9 +87,10 @@ test "a parent that changes nothing is still asked, if that's the only way to it
 
 test "an honest interview only gets questions that apply and matter, until the outcome is sure" (
   seed: u64,
+  is_large: Bool,
 ) {
   var rng = random.new(seed)
-  world = model.world(edit rng)
+  world = model.world(edit rng, is_large)
   form = questionnaire.parse(world.json())
   var replies = world.honest_replies(edit rng)
   truth = rng.choice(world.apps(replies)) else panic("honest replies fit some app")
