@@ -44,22 +44,9 @@ test "contradictions agree with the model" (seed: u64, is_large: Bool) {
   for contradiction in found {
     group = fixtures.to_replies(contradiction.answers)
     named.extend(group)
-    expect group.all(reply => replies.has(reply)) and world.apps(group).is_empty()
-    for dropped in group {
-      expect not world.apps(group.filter(reply => reply != dropped)).is_empty()
-    }
-
-    // The bans that it quotes are enough and all needed, and it quotes none if it needs none.
     whys: List<Text> = if contradiction.cause is :banned(quoted) { quoted } else { [] }
-    bans = whys.map(why => world.bans[why.to_int() else panic("a ban's text is its position")])
-    expect model.World { ..world, bans }.apps(group).is_empty()
-    for dropped in 0..bans.size {
-      others = bans[..dropped] + bans[dropped + 1..]
-      expect not model.World { ..world, bans: others }.apps(group).is_empty()
-    }
-
-    expect model.World { ..world, bans: [] }.apps(group).is_empty()
-      == (contradiction.cause is not :banned(_))
+    expect whys.is_empty() == (contradiction.cause is not :banned(_))
+    world.check_contradiction(group, whys, replies)
   }
 
   expect not world.apps(world.withdrawing(named, replies)).is_empty()

@@ -71,31 +71,8 @@ test "an interview ends with the app's true ratings, and with reasons that hold 
   for index, rating in ratings {
     expect rating.barriers.size == rating.band
     for band, barrier in rating.barriers {
-      check_barrier(barrier, band, world.regions[index].rules, world, replies)
+      reasons = barrier.reasons.map(reason => fixtures.to_replies(reason))
+      world.check_reasons(reasons, band, world.regions[index].rules, replies)
     }
   }
-}
-
-fn check_barrier(
-  barrier: Barrier,
-  band: Int,
-  rules: [model.Rule],
-  world: model.World,
-  replies: [model.Reply],
-) {
-  reasons = barrier.reasons.map(reason => fixtures.to_replies(reason))
-  for reason in reasons {
-    expect reason.all(reply => replies.has(reply)) and not can_get(band, rules, world, reason)
-    for dropped in reason {
-      expect can_get(band, rules, world, reason.filter(reply => reply != dropped))
-    }
-  }
-
-  // Nothing else stands in the way, unless no app at all can get the band.
-  rest = world.withdrawing(reasons.flat_map(reason => reason), replies)
-  expect can_get(band, rules, world, rest) or reasons == [[]]
-}
-
-fn can_get(band: Int, rules: [model.Rule], world: model.World, replies: [model.Reply]) -> Bool {
-  world.apps(replies).any(app => model.band(rules, app) <= band)
 }

@@ -1,6 +1,9 @@
 // These tests run the real main on a simulated machine.
+import random
 import server/scenarios { CommandResult, run_command, write_file }
 import ./fixtures
+import ./model
+import ./reader
 
 const brawler: [u8] = embed "../sample/brawler.txt"
 
@@ -157,5 +160,42 @@ test "ask prints the answers so far if the input ends early" with scenarios {
     expect stopped.stdout.contains(
       "\n# Your answers\nfear = very\ngambling = no\n\nNorthland: 12 to 18"
     )
+  })
+}
+
+fn any_replies(edit rng: random.Rng, world: model.World) -> List<model.Reply> {
+  if rng.chance(0.7) { world.honest_replies(edit rng) } else { world.careless_replies(edit rng) }
+}
+
+// The reply as someone might type it, with any space around its parts.
+fn typed_loosely(edit rng: random.Rng, id: Str, option: Str) -> Text {
+  var line = ""
+  for part in [id, "=", option, ""] { line.add("{["", " ", " \t"][rng.below(3)]}{part}") }
+  line
+}
+
+fn write_world(edit rng: random.Rng, world: model.World, replies: [model.Reply]) {
+  var text = ""
+  for (question, option) in replies {
+    topic = world.topics[question]
+    text.add(typed_loosely(edit rng, topic.id, topic.options[option]))
+    text.add(["\n", "\r\n", "\n\n", "\n # {topic.id} = {topic.options[0]}\n"][rng.below(4)])
+  }
+
+  write_file("store.json", world.json())
+  write_file("answers.txt", text)
+}
+
+test "rate's report and exit code agree with the model" (seed: u64) with scenarios {
+  with_tool(() => {
+    var rng = random.new(seed)
+    for _ in 0..5 {
+      world = model.world(edit rng)
+      replies = any_replies(edit rng, world)
+      write_world(edit rng, world, replies)
+      rated = run_command("rate store.json answers.txt")
+      expect rated.exit_code == reader.exit_code(world, replies) and rated.stderr == ""
+      reader.check_report(world, replies, rated.stdout.lines())
+    }
   })
 }

@@ -99,6 +99,46 @@ fn World.smallest_differences(self, apps: [App]) -> List<List<Int>> {
   all.filter(whole => not all.any(part => part != whole and part.all(q => whole.has(q))))
 }
 
+// `whys` has the editors' words that were quoted for the group.
+pub fn World.check_contradiction(self, group: [Reply], whys: [Text], replies: [Reply]) {
+  expect group.all(reply => replies.has(reply)) and @apps(group).is_empty()
+  for dropped in group {
+    expect not @apps(group.filter(reply => reply != dropped)).is_empty()
+  }
+
+  // The bans that it quotes are enough and all needed, so it quotes none if it needs none.
+  bans = whys.map(why => @bans[why.to_int() else panic("a ban's text is its position")])
+  expect World { ..self, bans }.apps(group).is_empty()
+  for dropped in 0..bans.size {
+    expect not World { ..self, bans: bans[..dropped] + bans[dropped + 1..] }.apps(group).is_empty()
+  }
+
+  expect World { ..self, bans: [] }.apps(group).is_empty() == whys.is_empty()
+}
+
+pub fn World.check_reasons(
+  self,
+  reasons: [List<Reply>],
+  younger: Int,
+  rules: [Rule],
+  replies: [Reply],
+) {
+  for reason in reasons {
+    expect reason.all(reply => replies.has(reply)) and not @can_get(younger, rules, reason)
+    for dropped in reason {
+      expect @can_get(younger, rules, reason.filter(reply => reply != dropped))
+    }
+  }
+
+  // Nothing else stands in the way, unless no app at all can get the band.
+  rest = @withdrawing(reasons.flat_map(reason => reason), replies)
+  expect @can_get(younger, rules, rest) or reasons == [[]]
+}
+
+fn World.can_get(self, younger: Int, rules: [Rule], replies: [Reply]) -> Bool {
+  @apps(replies).any(app => band(rules, app) <= younger)
+}
+
 // A questionnaire that at least one app can finish. A large one has 7 to 10 questions, and not 1 to
 // 6, with twice as many rows and bans.
 pub fn world(edit rng: random.Rng, is_large: Bool = false) -> World {

@@ -1,0 +1,139 @@
+// Reads what the command prints as a developer would, by its names, and holds it against the model.
+// Like the model, it calls nothing of the library's.
+import ./model { App, Land, Reply, World }
+
+pub fn written(world: World, reply: Reply) -> Text {
+  topic = world.topics[reply.0]
+  "{topic.id} = {topic.options[reply.1]}"
+}
+
+pub fn exit_code(world: World, replies: [Reply]) -> Int {
+  apps = world.apps(replies)
+  first = apps.first() else return 1
+  if apps.all(app => world.outcome(app) == world.outcome(first)) { 0 } else { 3 }
+}
+
+// The lines have to be the whole report on these replies.
+pub fn check_report(world: World, replies: [Reply], lines: [Str]) {
+  match exit_code(world, replies) {
+    0 => check_ratings(world, replies, lines)
+    1 => check_contradictions(world, replies, lines)
+    else => check_outlooks(world, replies, lines)
+  }
+}
+
+fn check_contradictions(world: World, replies: [Reply], lines: [Str]) {
+  expect lines[0] == "No rating, because these answers contradict each other:"
+  var named = List<Reply>()
+  for (heading, details) in sections(lines[1..]) {
+    group = read_group(world, heading.strip_prefix("  ") else panic("a group is indented"))
+    named.extend(group)
+    if group is [first, second] and first.0 == second.0 {
+      expect details == ["A question can only have one answer."]
+      world.check_contradiction(group, [], replies)
+    } else if details == ["A follow-up is answered, though it doesn't apply."] {
+      world.check_contradiction(group, [], replies)
+    } else {
+      expect not details.is_empty()
+      world.check_contradiction(group, details, replies)
+    }
+  }
+
+  expect not world.apps(world.withdrawing(named, replies)).is_empty()
+}
+
+fn check_outlooks(world: World, replies: [Reply], lines: [Str]) {
+  apps = world.apps(replies)
+  expect lines[..lines.size - 1].join("\n")
+    == world.regions.flat_map(land => summary(land, apps)).join("\n")
+  prompt = lines[lines.size - 1].strip_prefix("Next question: ") else panic("no next question")
+  _ = question_in(world, replies, prompt)
+}
+
+fn check_ratings(world: World, replies: [Reply], lines: [Str]) {
+  apps = world.apps(replies)
+  found = sections(lines)
+  var at = 0
+  for land in world.regions {
+    for line in summary(land, apps) {
+      expect found[at] == (line, [])
+      at += 1
+    }
+
+    for younger in 0..model.band(land.rules, apps[0]) {
+      (heading, details) = found[at]
+      expect heading == "  Kept out of {land.bands[younger]} by:"
+      world.check_reasons(
+        details.map(line => read_reason(world, line)),
+        younger,
+        land.rules,
+        replies,
+      )
+      at += 1
+    }
+  }
+
+  expect at == found.size
+}
+
+// The question that a prompt shows, which has to be one that's worth asking.
+pub fn question_in(world: World, replies: [Reply], prompt: Str) -> Size {
+  question = world.topics.find_where(topic => prompt.contains("({topic.id} = "))
+    else panic("the prompt names no question")
+  topic = world.topics[question]
+  expect prompt == "Question {question}? ({topic.id} = {topic.options.join(" / ")})"
+
+  apps = world.apps(replies)
+  expect apps.all(app => app[question] >= 0) and world.is_worth_asking(question, apps)
+  question
+}
+
+// A region's name and its range of bands, as in "West: 7 to 12".
+pub fn range(land: Land, apps: [App]) -> Text {
+  bands = apps.map(app => model.band(land.rules, app)).sorted()
+  ends = Set.of([land.bands[bands[0]], land.bands[bands[bands.size - 1]]]).keys()
+  "{land.name}: {ends.join(" to ")}"
+}
+
+fn summary(land: Land, apps: [App]) -> List<Text> {
+  outcomes = apps.map(app => (model.band(land.rules, app), model.notices(land.rules, app)))
+  certain = model.notice_names.filter(name => outcomes.all(each => each.1.has(name)))
+  possible = model.notice_names.filter(
+    name => not certain.has(name) and outcomes.any(each => each.1.has(name))
+  )
+
+  status = if outcomes.all(each => each == outcomes[0]) { "final" } else { "not final" }
+  var lines: List<Text> = ["{range(land, apps)} ({status})"]
+  if not certain.is_empty() { lines.push("  Notices: {certain.join(", ")}") }
+  if not possible.is_empty() { lines.push("  Possible notices: {possible.join(", ")}") }
+  lines
+}
+
+// Each line, with those below it that are indented by four spaces.
+fn sections(lines: [Str]) -> List<(Text, List<Text>)> {
+  var found = List<(Text, List<Text>)>()
+  for line in lines {
+    if line.strip_prefix("    ") is some(detail) {
+      found[found.size - 1].1.push(detail)
+    } else {
+      found.push((line, []))
+    }
+  }
+
+  found
+}
+
+fn read_reason(world: World, line: Str) -> List<Reply> {
+  if line == "the region's table, whatever the answers" { [] } else { read_group(world, line) }
+}
+
+fn read_group(world: World, line: Str) -> List<Reply> {
+  var all = List<Reply>()
+  for question, topic in world.topics {
+    for option in 0..topic.options.size { all.push((question, option)) }
+  }
+
+  line.split_text(" and ").map(
+    part => all.first_where(reply => written(world, reply) == part) else panic("no such answer")
+  )
+}
