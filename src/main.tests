@@ -199,3 +199,148 @@ test "rate's report and exit code agree with the model" (seed: u64) with scenari
     }
   })
 }
+
+// What a line is meant to do, unless it's an option of the question that was just asked.
+type Intent = answer(model.Reply) | withdraw(Size) | nothing
+data Typed { line: Text, intent: Intent }
+
+fn type_something(edit rng: random.Rng, world: model.World) -> Typed {
+  question = rng.below(world.topics.size)
+  topic = world.topics[question]
+  option = rng.below(topic.options.size)
+  match rng.below(8) {
+    0 | 1 => Typed {
+      line: typed_loosely(edit rng, topic.id, topic.options[option]),
+      intent: :answer((question, option)),
+    }
+    2 | 3 => Typed { line: typed_loosely(edit rng, topic.id, ""), intent: :withdraw(question) }
+    4 => {
+      slips: List<Text> = ["", "=", "dread =", "dread = no", "{topic.id} = maybe", topic.id]
+      Typed { line: slips[rng.below(slips.size)], intent: :nothing }
+    }
+    else => {
+      // One of the options is "fear =", which is also how that question's answer is withdrawn.
+      name = topic.options[option]
+      lookalike = world.topics.find_where(each => "{each.id} =" == name)
+      Typed {
+        line: " {name} ",
+        intent: if lookalike is some(other) { :withdraw(other) } else { :nothing },
+      }
+    }
+  }
+}
+
+// The replies after a line is typed, or none if it has to be refused.
+fn after_typing(
+  typed: Typed,
+  asked: Size?,
+  world: model.World,
+  replies: [model.Reply],
+) -> List<model.Reply>? {
+  var intent = typed.intent
+  if asked is some(question)
+      and world.topics[question].options.find(typed.line.trim()) is some(option) {
+    intent = :answer((question, option))
+  }
+
+  match intent {
+    :answer(reply) => replies.filter(other => other.0 != reply.0) + [reply]
+    :withdraw(question) => replies.filter(other => other.0 != question)
+    :nothing => none
+  }
+}
+
+const how_to_correct = "Type QUESTION = OPTION to correct an answer, or QUESTION = to withdraw it."
+
+// Follows ask's output from one prompt to the next, doing to the model what each line should do.
+fn check_session(session: CommandResult, input: [Typed], world: model.World, start: [model.Reply]) {
+  lines = session.stdout.lines()
+  var replies = copy start, at = 0, refusals = 0
+  if reader.exit_code(world, replies) == 3 {
+    expect lines[0] == how_to_correct
+    at = 1
+  }
+
+  for turn in 0..=input.size {
+    var asked: Size? = none
+    match reader.exit_code(world, replies) {
+      0 => break
+      1 => {
+        length = lines[at..].find(how_to_correct) else panic("it should say how to correct")
+        reader.check_report(world, replies, lines[at..at + length])
+        at += length + 1
+      }
+      else => {
+        apps = world.apps(replies)
+        expect lines[at] == "[{world.regions.map(land => reader.range(land, apps)).join(", ")}]"
+        asked = reader.question_in(world, replies, lines[at + 1])
+        at += 2
+      }
+    }
+
+    typed = input.get(turn) else break
+    match after_typing(typed, asked, world, replies) {
+      some(changed) => replies = changed
+      none => refusals += 1
+    }
+  }
+
+  kept = Set.of(replies).keys().sorted().map(reply => "{reader.written(world, reply)}\n")
+  report_at = at + kept.size + 3
+  expect lines[at..report_at].join("\n") == "\n# Your answers\n{kept.join("")}"
+  reader.check_report(world, replies, lines[report_at..])
+  expect session.exit_code == reader.exit_code(world, replies)
+  expect session.stderr.lines().size == refusals
+}
+
+test "ask agrees with the model through answers, corrections, withdrawals and slips" (seed: u64)
+    with scenarios {
+  with_tool(() => {
+    var rng = random.new(seed)
+    for _ in 0..5 {
+      world = model.world(edit rng)
+      start = if rng.chance(0.4) { [] } else { any_replies(edit rng, world) }
+      write_world(edit rng, world, start)
+      var input = List<Typed>()
+      for _ in 0..rng.below(16) { input.push(type_something(edit rng, world)) }
+      text = input.map(typed => "{typed.line}\n").join("")
+      check_session(
+        run_command("ask store.json --answers answers.txt", input: text),
+        input,
+        world,
+        start,
+      )
+    }
+  })
+}
+
+test "the answers that ask prints can be saved, and carried on from" with scenarios {
+  with_tool(() => {
+    stopped = run_command("ask store.json", input: "no\nfear = very\nchat = open\nfear =\n").stdout
+    (_, some(ending)) = stopped.cut_text("# Your answers\n") else panic("no answers were printed")
+    (saved, some(verdict)) = ending.cut_text("\n\n") else panic("no report was printed")
+    expect saved == "gambling = no\nchat = open"
+    expect rate("# Your answers\n{saved}\n") == CommandResult { exit_code: 3, stdout: verdict }
+  })
+}
+
+test "bad input of any kind exits with 2, and gives no rating" with scenarios {
+  with_tool(() => {
+    write_file("typo.txt", "fear = loads")
+    write_file("binary.txt", [u8(0xff), 0xfe])
+    failed = run_command(
+      each(
+        "",
+        "judge store.json",
+        "rate store.json",
+        "rate store.json missing.txt",
+        "rate store.json binary.txt",
+        "rate brawler.txt brawler.txt",
+        "ask missing.json",
+        "ask store.json --answers missing.txt",
+        "ask store.json --answers typo.txt",
+      )
+    )
+    expect failed.exit_code == 2 and failed.stdout == "" and failed.stderr != ""
+  })
+}
