@@ -13,8 +13,15 @@ pub data Condition { tests: List<Test> }
 
 pub const always = Condition { tests: [] }
 
+// Every other claim rests on this function and the next, so each says what it has to mean.
 pub fn Test.passes(self, picks: [Int]) -> Bool {
+  claim result == any choice in @choices { picks.get(@question) == choice }
+
   @question < picks.size and @choices.has(picks[@question])
 }
 
-pub fn Condition.holds(self, picks: [Int]) -> Bool { @tests.all(each => each.passes(picks)) }
+pub fn Condition.holds(self, picks: [Int]) -> Bool {
+  claim result == every test in @tests { test.passes(picks) }
+
+  @tests.all(each => each.passes(picks))
+}
