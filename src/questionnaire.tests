@@ -68,3 +68,18 @@ test "a questionnaire that nobody could finish is refused" {
   expect refusal(`{"calm": ["yes"], "force": ["hard"]}`, `{"calm": ["yes", "no"]}`)
     == "contradictions: they rule out every way to answer"
 }
+
+test "a name that couldn't be told apart, or read back from a file of answers, is refused" {
+  expect refusal(`"id": "calm"`, `"id": "#calm"`)
+    == `question "#calm": an id can't contain = or start with #`
+  expect refusal(`["mild", "hard"]`, `["hard", "hard"]`)
+    == `question "force", options: "hard" is listed twice`
+  expect refusal(`"regions": [`, `"regions": [{"name": "North", "bands": ["3"], "rows": []},`)
+    == `regions: "North" is listed twice`
+}
+
+test "every text has to be one line, so that none can pass for another line of a report" {
+  field = each(`"calm"`, `"Calm?"`, `"mild"`, `"That isn't calm."`, `"North"`, `"3"`, `"Fun"`)
+  text = each(`""`, `" a"`, `"a "`, `"a\nb"`, `"a\u001b[2Kb"`)
+  expect refusal(field, text).ends_with(" has to be one line of text, with no space around it")
+}
