@@ -150,6 +150,7 @@ fn narrow_down(given: [Answer], goal: Problem) -> List<Answer>? {
   if goal.solve(answers.as_condition(given)) is not none { return none }
   var group = copy given
   for index, answer in reverse given {
+    invariant every kept in group { given.has(kept) }
     invariant every done in given[index..] {
       if group.has(done) { is_needed(done, group, goal) }
     }
