@@ -117,9 +117,6 @@ proof fn fewer_are_left(
 
   if given.last() is some(last) {
     fewer_are_left(given[..given.size - 1], named, group, questions)
-    prove if group.has(last) or is_implicated(last, named, questions) {
-      is_implicated(last, named + [group], questions)
-    }
   }
 }
 

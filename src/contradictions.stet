@@ -122,7 +122,6 @@ fn needed_of(bans: [Ban], problem: Problem) -> List<Ban> {
   for index in reverse 0..bans.size {
     invariant index <= needed.size and leave_nothing(needed, problem)
     invariant every ban in needed { bans.has(ban) }
-    invariant every done in index..needed.size { can_break(needed[done], problem) }
 
     var others = needed.map(ban => ban.when)
     _ = others.remove(index)

@@ -56,8 +56,6 @@ pub proof fn the_exit_code_is_true(form: Questionnaire, given: [Answer]) {
     exit_code(assessment)
       == if not can_finish { 1 } else if relevance.is_undecided(form, given) { 3 } else { 0 }
   }
-
-  interview.final_just_when_nothing_can_change(form, given)
 }
 
 fn conclude(form: Questionnaire, assessment: Assessment) -> u8 {

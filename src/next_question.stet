@@ -47,6 +47,7 @@ pub fn choose(form: Questionnaire, given: [Answer], open: Problem, outlooks: [Ou
     spec others = free
     free.push(question)
     if frees_a_stake(free, stakes, pair, form, given, open) {
+      // The outcome can change with this question free, and couldn't with just the others.
       prove relevance.matters(question, form, given)
       proof relevance.what_matters_is_unsettled(question, form, given)
       prove is_sure_to_apply(question, form, given)
@@ -311,7 +312,6 @@ fn leading_to(wanted: Size, form: Questionnaire, _given: [Answer], open: Problem
   var question = wanted
   loop {
     invariant questionnaire.descends(form.questions, wanted, question)
-    invariant if is_sure_to_apply(wanted, form, _given) { question == wanted }
     invariant relevance.may_be_asked_and_vary(question, form, _given)
 
     picks = open.solve(left_out(question)) else return question

@@ -85,8 +85,6 @@ pub fn of(rows: [Row], open: Problem, example: List<Int>) -> Outlook {
       }
     }
 
-    invariant every done in undecided_notices { is_undecided(done, rows, open) }
-
     match chance_of(showing(rows, notice), open) {
       :certain => certain_notices.push(notice)
       :undecided => undecided_notices.push(notice)

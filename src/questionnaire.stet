@@ -100,12 +100,9 @@ pub fn with_follow_ups(questions: [Question], chosen: [Size]) -> List<Bool> {
 
   var marked = marking(questions, chosen)
   for index, question in questions {
-    invariant marked.size == questions.size
     invariant every done in 0..index {
       marked[done] == any ancestor in chosen { descends(questions, done, ancestor) }
     }
-
-    invariant every later in index..questions.size { marked[later] == chosen.has(later) }
 
     if question.asked_if.tests.any(test => marked[test.question]) { marked[index] = true }
   }

@@ -73,17 +73,6 @@ spec fn spells_test(id: Text, options: [Text], test: Test, questions: [Question]
     and every index, choice in test.choices { question.options.get(choice) == options[index] }
 }
 
-proof fn spelling_lasts(
-  written: ConditionJson,
-  condition: Condition,
-  earlier: [Question],
-  questions: [Question],
-) {
-  require spells(written, condition, earlier), earlier.is_prefix_of(questions)
-
-  claim spells(written, condition, questions)
-}
-
 pub fn parse(source: [u8]) -> Questionnaire {
   file = json.decode_strict<QuestionnaireJson>(source) catch e {
     fail InvalidQuestionnaire { message: "{e}" }
@@ -103,11 +92,7 @@ fn read(file: QuestionnaireJson) -> Questionnaire {
     invariant questions.size == index
       and every done, made in questions { file.questions[done].says(made, questions) }
 
-    spec earlier = questions
     questions.push(read_question(question, questions))
-    prove every done, made in questions { file.questions[done].says(made, questions) } by {
-      spelling_lasts(file.questions[done].asked_if, made.asked_if, earlier, questions)
-    }
   }
 
   for index, ban in file.contradictions {

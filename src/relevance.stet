@@ -177,14 +177,6 @@ pub proof fn the_parent_varies(
   require form.questions[follow_up].asked_if.tests.has(test), not test.passes(without)
 
   claim may_be_asked_and_vary(test.question, form, given)
-
-  prove every a: List<Int> {
-    if completes(form, given, a) and a[follow_up] != not_asked {
-      test.passes(a)
-        and a[test.question] != not_asked
-        and a[test.question] != without[test.question]
-    }
-  }
 }
 
 pub spec fn is_unused(question: Size, form: Questionnaire) -> Bool {
