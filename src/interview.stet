@@ -31,11 +31,9 @@ pub fn assess(form: Questionnaire, given: [Answer]) -> Assessment {
   claim never panics except ["deep recursion"]
 
   ordered = answers.in_order(given)
-  prove every picks: List<Int> {
-    completes(form, ordered, picks) == completes(form, given, picks)
-  }
-
-  assess_in_order(form, ordered)
+  assessment = assess_in_order(form, ordered)
+  proof is_right_in_any_order(assessment, form, ordered, given)
+  assessment
 }
 
 pub proof fn order_never_matters(form: Questionnaire, a: [Answer], b: [Answer]) {
@@ -186,6 +184,28 @@ pub spec fn keeps_out(
     }
 }
 
+proof fn is_right_in_any_order(
+  assessment: Assessment,
+  form: Questionnaire,
+  a: [Answer],
+  b: [Answer],
+) {
+  require is_right(assessment, form, a), every answer: Answer { a.has(answer) == b.has(answer) }
+
+  claim is_right(assessment, form, b)
+
+  // Taking the definition a part at a time keeps the search short.
+  prove every picks: List<Int> { completes(form, a, picks) == completes(form, b, picks) }
+
+  match assessment {
+    :blocked(found) => prove contradictions.leave_no_other(found, form, b)
+    :open(_, next) => relevance.worth_is_the_same(next, form, a, b)
+    :final(ratings) => prove every index, region in form.regions {
+      is_explained(ratings[index], region.rows, form, b)
+    }
+  }
+}
+
 fn assess_in_order(form: Questionnaire, given: [Answer]) -> Assessment {
   proved require answers.stay_within(given, form.questions.size)
 
@@ -268,5 +288,12 @@ fn barrier_to(band: Size, rows: [Row], form: Questionnaire, given: [Answer]) -> 
 
   too_old = outlook.reaching(rows, band + 1)
   young_enough = completions.of(form, []).avoiding(too_old).warmed_up()
+
+  // This step keeps the search for the claims short.
+  prove every picks: List<Int> {
+    young_enough.allows(picks)
+      == (completions.is_complete(form, picks) and band_of(rows, picks) <= band)
+  }
+
   Barrier { reasons: blame.groups(form.questions, given, young_enough, too_old) }
 }

@@ -96,6 +96,18 @@ pub proof fn the_rest_are_equal(
   if count > 0 { the_rest_are_equal(questions, free, a, b, count - 1) }
 }
 
+pub proof fn worth_is_the_same(question: Size, form: Questionnaire, a: [Answer], b: [Answer]) {
+  require is_worth_asking(question, form, a)
+  require every picks: List<Int> { completes(form, a, picks) == completes(form, b, picks) }
+
+  claim is_worth_asking(question, form, b)
+
+  prove every free: List<Size> { can_change(free, form, a) == can_change(free, form, b) }
+  prove every each: Size {
+    if matters(each, form, a) { matters(each, form, b) }
+  }
+}
+
 pub proof fn nothing_changes_by_itself(form: Questionnaire, given: [Answer]) {
   claim not can_change([], form, given)
 
