@@ -14,11 +14,13 @@
 ## Rules that must always hold
 1. However I finish the interview, my rating is within the range that I was shown, and both ends of
    that range can really happen.
-2. A rating is final only when no unanswered question could change it, or any of its notices.
+2. A rating is final only when no unanswered question could change it, or any of its notices. Once
+   that's so in every region, the interview is over.
 3. The order of my answers never changes the outcome.
 4. If my answers contradict each other, I get no rating, and I'm told which ones clash. If they
    don't, I'm never blocked.
-5. I'm never asked a question that doesn't apply to my app, or that can't affect a rating or a notice.
+5. I'm never asked a question that doesn't apply to my app, that my answers already settle, or that
+   can't affect a rating or a notice.
 6. For each younger band, I'm shown answers of mine that really keep the app out of it, with no
    bystanders among them.
 
@@ -35,5 +37,7 @@
   the band possible again. Changing an answer, and not withdrawing it, may bring up a new reason.
 - Of two questions that the editors' contradictions tie together, just one is asked.
 - If only follow-ups that may not apply can change the outcome, their parent is asked to find out.
+- In `ask`, a line that's exactly an option of the question just asked is that answer, even if it
+  looks like a correction or a withdrawal.
 - Ids, options and bands are case-sensitive. A questionnaire with an unknown or repeated name, an
   empty list of choices, a row with neither a band nor a notice, or no way to finish is refused.

@@ -97,25 +97,65 @@ takes about 40 ms and the final reasons about half a second. With three times th
 exponentially longer.
 
 ## What's proved, and what's only tested
-These are proved of `interview.assess`, for every questionnaire and list of answers on which it
-returns. A "way to finish" is one that keeps the given answers and has no contradiction.
-- Every way to finish gets a rating within the range, and some way reaches each end of it. It gets
-  every notice that's called certain, and none that isn't listed.
-- If the ratings are final, every way to finish gives exactly those bands and notices.
+A "way to finish" is one that keeps the given answers and has no contradiction. These are proved of
+`interview.assess`, for every questionnaire and every list of its options as answers.
+
+**Ratings and notices**
+- Every way to finish gets a rating within the range, and some way reaches each end of it.
+- Every way to finish gets each notice that's called certain, and none that isn't listed. For each
+  undecided notice, one way gets it and another doesn't.
+- Unless they're blocked, the ratings are final just when all ways to finish give the same bands and
+  notices, and those are the ones that are reported.
 - The order of the answers, and repeating one, change nothing in the result.
+
+**The next question**
+- It applies however the interview is finished. It isn't answered yet, so an interview without
+  corrections has at most one turn for each question. The other answers don't decide it either.
+- It can affect the outcome: there's a set of questions whose answers can change a band or a notice,
+  and can't without this one. The exception is the parent, at any remove, of a follow-up that can
+  affect it. That's asked only if the questions that are sure to apply can't change anything.
+- It's never a question that no row, contradiction or follow-up mentions.
+
+**Contradictions and reasons**
 - The rating is blocked just when there's no way to finish. At least one group of given answers is
   then named. No app could have all of a group, and one could have all but any one of its answers.
+- Each group has its true cause. If that's the editors' contradictions, any app with those answers
+  would break one that's quoted, and each quote is of one that such an app could break.
+- Withdrawing the named answers and their follow-ups leaves no contradiction.
 - Each younger band has a reason. Each reason is a group of given answers that keeps any app out of
   that band, and wouldn't without any one of them.
-- The next question applies to the app however the interview is finished.
+- Withdrawing a band's reasons and their follow-ups lets the app get that band or a younger one,
+  unless no app can.
 
-The proofs and the code share the two short functions that say when a condition holds.
+Withdrawing takes every answer to a question, so a contradiction or a reason that shares a question
+with a named one, or uses one of its follow-ups, may go unnamed.
 
-These are only tested, against a model that lists every possible app for small random questionnaires:
-- When a condition holds, and that an undecided notice really could go either way.
-- The next question is unanswered and can affect the outcome, and the interview ends.
-- The named contradictions and reasons leave nothing else in the way, and a contradiction's cause.
+Every call of `assess` ends, and doesn't panic unless it runs out of stack or memory. How long it
+takes isn't proved. That its answers are options of the questionnaire is checked on every call.
 
-Reading the files, the order of questions, the wording of reports and the command are tested by
-examples. test/large.py holds whole interviews at the size above. It isn't proved that a call ends
-without a panic. `assess` checks on every call that its answers are options of the questionnaire.
+**Around `assess`,** these are proved too:
+- A questionnaire that's accepted has the questions, contradictions, bands, rows and notices of its
+  decoded JSON, and there's a way to finish it. Decoding the JSON, accepting every good
+  questionnaire and the other refusals are only tested.
+- The lines of an answers file are accepted just when each is an answer, a comment or blank, and
+  they give exactly the answers that they name. Splitting the file into lines is only tested.
+- A line that's typed in `ask` answers, corrects or withdraws just the question that it's about, and
+  leaves the other answers alone. Any other line is refused. The loop around that is only tested.
+- An assessment's exit code is 1 if there's no way to finish, 3 if the outcome can still change, and
+  otherwise 0. That the command exits with that code, or with 2 for bad input, is only tested.
+
+The proofs and the code share the two short functions in src/conditions.stet that say when a
+condition holds. Each has its own claim, and the model below doesn't use them. The proofs take the
+claims of Stet's own library as given.
+
+**Only tested,** against a model that lists every possible app for random questionnaires of up to
+ten questions. Those have rows with a band, a notice or both, one to six bands in each region, and
+awkward names.
+- Notices are in alphabetical order without repeats, and no quoted contradiction could be left out.
+- All that `rate` prints, with its names of regions, bands, notices and answers, and its exit code.
+- The same for whole sessions of `ask`, with corrections, withdrawals and typing slips. The tests of
+  these two commands draw up to six questions.
+
+**Tested by examples:** which of several useful questions comes first, that a reason names a parent
+and not its follow-up, and the messages for bad input. test/large.py holds whole interviews at the
+size above.

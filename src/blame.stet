@@ -94,6 +94,7 @@ pub fn groups(
   found
 }
 
+// How many answers `rest_of` leaves. Each new group lowers it, which is why `groups` ends.
 spec fn count_left(given: [Answer], named: [List<Answer>], questions: [Question]) -> Int {
   claim result >= 0
 

@@ -245,6 +245,7 @@ proof fn an_open_outlook_can_change(
   claim relevance.is_undecided(form, given)
 }
 
+// `outlook.of`, with its claims put in terms of the interview.
 fn outlook_in(
   rows: [Row],
   _form: Questionnaire,

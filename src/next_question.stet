@@ -129,6 +129,7 @@ fn reachable(rows: [Row], open: Problem) -> List<Row> {
   rows.filter(row => open.solve(row.when) is not none)
 }
 
+// A stake for each band above the lowest that's still possible, and for each undecided notice.
 fn stakes_in(rows: [Row], prospect: Outlook) -> List<Stake> {
   claim every stake in result {
     every trigger in stake.triggers {
@@ -241,6 +242,8 @@ fn candidates(questions: [Question], open: Problem, stakes: [Stake]) -> List<Siz
   proved require every stake in stakes { stay_within(stake.triggers, questions.size) }
 
   claim every question in result { question < questions.size }
+
+  // None that has a choice is missing, or comes after one that may not apply if it's sure to.
   claim every place in 0..=result.size {
     every question in 0..open.domains.size {
       if has_a_choice(question, open) and not result[..place].has(question) {
