@@ -120,6 +120,7 @@ fn needed_of(bans: [Ban], problem: Problem) -> List<Ban> {
 
   var needed = copy bans
   for index in reverse 0..bans.size {
+    // A ban is only dropped if those that remain still leave no solution.
     invariant index <= needed.size and leave_nothing(needed, problem)
     invariant every ban in needed { bans.has(ban) }
 

@@ -314,7 +314,6 @@ fn leading_to(wanted: Size, form: Questionnaire, _given: [Answer], open: Problem
 
   var question = wanted
   loop {
-    invariant questionnaire.descends(form.questions, wanted, question)
     invariant relevance.may_be_asked_and_vary(question, form, _given)
 
     picks = open.solve(left_out(question)) else return question

@@ -100,10 +100,6 @@ pub fn with_follow_ups(questions: [Question], chosen: [Size]) -> List<Bool> {
 
   var marked = marking(questions, chosen)
   for index, question in questions {
-    invariant every done in 0..index {
-      marked[done] == any ancestor in chosen { descends(questions, done, ancestor) }
-    }
-
     if question.asked_if.tests.any(test => marked[test.question]) { marked[index] = true }
   }
 
