@@ -67,25 +67,25 @@ interview that isn't finished.
   out of the harsher row.
 
 ## The library
-`interview.assess` takes a questionnaire and the answers so far, and keeps no state. Results refer to
-questions, options and bands by position. From a module in src/:
+Add it to your project with `stet add PATH/TO/THIS/FOLDER editors/age_rating`. age_rating.stet lists
+all that you can call. `assess` takes a questionnaire and the answers so far, and keeps no state.
+Results refer to questions, options and bands by position.
 
 ```stet
-import ./answer_lines
-import ./interview
-import ./questionnaire
+import editors/age_rating
 
-pub fn status(questionnaire_json: Str, answers_text: Str) -> Text {
-  form = questionnaire.parse(questionnaire_json)
-  match interview.assess(form, answer_lines.parse(form, answers_text)) {
+pub fn status(questionnaire_json: [u8], answers_text: Str) -> Text {
+  form = age_rating.parse_questionnaire(questionnaire_json)
+  match age_rating.assess(form, age_rating.parse_answers(form, answers_text)) {
     :blocked(contradictions) => "Contradictions: {contradictions.size}"
     :open(_outlooks, next) => form.questions[next].text
     :final(ratings) => form.regions[0].bands[ratings[0].band]
   }
 }
 ```
-`answers.correcting` and `answers.withdrawing` change a list of answers, and `report.describe` puts
-an assessment into words.
+`correcting` and `withdrawing` change a list of answers, and `describe` puts an assessment into
+words. `assess` panics on an answer that the questionnaire doesn't have, so test one that you build
+from outside input with `form.offers(answer)`.
 
 The next question is a follow-up of an answered question if one matters, and otherwise the question
 that bears on the most undecided bands and notices. That's a rule of thumb, and doesn't promise the
@@ -98,7 +98,7 @@ exponentially longer.
 
 ## What's proved, and what's only tested
 A "way to finish" is one that keeps the given answers and has no contradiction. These are proved of
-`interview.assess`, for every questionnaire and every list of its options as answers.
+`assess`, for every questionnaire and every list of its options as answers.
 
 **Ratings and notices**
 - Every way to finish gets a rating within the range, and some way reaches each end of it.

@@ -1,0 +1,72 @@
+// Works out an app's age rating in several regions from one adaptive questionnaire.
+//
+// This is all that other projects can import. The work, and the claims about it, are in src/.
+
+pub module
+
+import ./src/answer_lines
+import ./src/answers
+import ./src/conditions
+import ./src/contradictions
+import ./src/interview
+import ./src/outlook
+import ./src/questionnaire
+import ./src/report
+
+// What the editors supply.
+pub type Questionnaire = questionnaire.Questionnaire
+pub type Question = questionnaire.Question
+pub type Ban = questionnaire.Ban
+pub type Region = questionnaire.Region
+pub type Row = questionnaire.Row
+pub type Condition = conditions.Condition
+pub type Test = conditions.Test
+pub type InvalidQuestionnaire = questionnaire.InvalidQuestionnaire
+
+// What a developer says.
+pub type Answer = answers.Answer
+pub type InvalidAnswer = answer_lines.InvalidAnswer
+
+// Where the interview stands.
+pub type Assessment = interview.Assessment
+pub type Contradiction = contradictions.Contradiction
+pub type Cause = contradictions.Cause
+pub type Outlook = outlook.Outlook
+pub type Rating = interview.Rating
+pub type Barrier = interview.Barrier
+
+// Reads and checks the editors' JSON.
+pub fn parse_questionnaire(source: [u8]) -> Questionnaire fails InvalidQuestionnaire {
+  questionnaire.parse(source)
+}
+
+// Reads a `QUESTION = OPTION` from each line that isn't blank or a comment.
+pub fn parse_answers(form: Questionnaire, text: Str) -> List<Answer> fails InvalidAnswer {
+  answer_lines.parse(form, text)
+}
+
+// The answers may come in any order, and may answer questions that haven't been asked yet.
+pub fn assess(form: Questionnaire, given: [Answer]) -> Assessment {
+  require given.all(answer => form.offers(answer))
+
+  claim interview.is_right(result, form, given)
+  claim terminates
+  claim never panics except ["deep recursion"]
+
+  interview.assess(form, given)
+}
+
+// The answers with `correction` as the only one to its question.
+pub fn correcting(given: [Answer], correction: Answer) -> List<Answer> {
+  answers.correcting(given, correction)
+}
+
+// The answers without any to this question.
+pub fn withdrawing(given: [Answer], question: Size) -> List<Answer> {
+  answers.withdrawing(given, question)
+}
+
+// Puts an assessment of this questionnaire into words.
+pub fn describe(form: Questionnaire, assessment: Assessment) -> Text {
+  report.describe(form, assessment)
+}
