@@ -37,6 +37,26 @@ test "each younger band has the answers that keep the app out of it" {
   ]
 }
 
+test "a follow-up that has its own row is a reason, though its parent's answer is one too" {
+  form = questionnaire.parse(`
+    {"questions": [
+      {"id": "violence", "text": "?"},
+      {"id": "intensity", "text": "?", "options": ["mild", "graphic"], "asked_if": {"violence": ["yes"]}},
+      {"id": "to_children", "text": "?", "asked_if": {"intensity": ["mild", "graphic"]}}
+    ], "regions": [{"name": "North", "bands": ["3", "12", "18"], "rows": [
+      {"when": {"violence": ["yes"]}, "band": "12"},
+      {"when": {"intensity": ["graphic"]}, "band": "18"},
+      {"when": {"to_children": ["yes"]}, "band": "18"}
+    ]}]}
+    `)
+  :final(ratings) = assess(form, said(form, "violence=yes intensity=graphic to_children=yes"))
+    else panic("it should be final")
+  expect ratings[0].barriers.map(barrier => barrier.reasons) == [
+    [said(form, "violence=yes")],  // Neither follow-up can be given without this.
+    [said(form, "intensity=graphic"), said(form, "to_children=yes")],
+  ]
+}
+
 test "the order of the answers, and repeating one, change nothing" (seed: u64, is_honest: Bool) {
   var rng = random.new(seed)
   world = model.world(edit rng)
