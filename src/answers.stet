@@ -18,6 +18,18 @@ pub spec fn agrees_except(dropped: Answer, given: [Answer], picks: [Int]) -> Boo
   every answer in given { answer == dropped or answer.is_kept_by(picks) }
 }
 
+// Whether the answer is one of those that the condition asks for.
+pub spec fn Answer.meets(self, condition: Condition) -> Bool {
+  any test in condition.tests { test.question == @question and test.choices.has(@option) }
+}
+
+// The picks keep those of the answers that the condition asks for.
+pub spec fn agrees_on(condition: Condition, given: [Answer], picks: [Int]) -> Bool {
+  every answer in given {
+    if answer.meets(condition) { answer.is_kept_by(picks) }
+  }
+}
+
 // The answers are to the first `count` questions.
 pub spec fn stay_within(given: [Answer], count: Int) -> Bool {
   every answer in given { answer.question < count }

@@ -2,6 +2,7 @@
 import ./answers { Answer }
 import ./blame
 import ./completions { completes }
+import ./conditions { Condition }
 import ./contradictions { Contradiction }
 import ./next_question
 import ./outlook { Outlook, band_of, shows }
@@ -143,6 +144,45 @@ pub spec fn is_explained(
     not barrier.reasons.is_empty()
       and (every reason in barrier.reasons { keeps_out(reason, band, rows, form, given) })
       and leave_the_band_open(barrier.reasons, band, rows, form, given)
+      and every row in rows {
+        if row.band > band { account_for(row.when, barrier.reasons, form, given) }
+      }
+  }
+}
+
+// If the answers that a row asks for make it hold, one of the reasons is true of every app that has
+// those answers. So no such row hides behind a reason that could be changed without it.
+pub spec fn account_for(
+  when: Condition,
+  reasons: [List<Answer>],
+  form: Questionnaire,
+  given: [Answer],
+) -> Bool {
+  if is_set_off(when, form, given) {
+    any reason in reasons { follows_from(when, reason, form, given) }
+  }
+}
+
+// Any app that has the answers that the condition asks for meets all of it.
+pub spec fn is_set_off(when: Condition, form: Questionnaire, given: [Answer]) -> Bool {
+  every picks: List<Int> {
+    if completions.is_complete(form, picks) and answers.agrees_on(when, given, picks) {
+      when.holds(picks)
+    }
+  }
+}
+
+// Any app that has the answers that the condition asks for has the whole group too.
+pub spec fn follows_from(
+  when: Condition,
+  group: [Answer],
+  form: Questionnaire,
+  given: [Answer],
+) -> Bool {
+  every picks: List<Int> {
+    if completions.is_complete(form, picks) and answers.agrees_on(when, given, picks) {
+      answers.agrees(group, picks)
+    }
   }
 }
 
@@ -286,6 +326,9 @@ fn barrier_to(band: Size, rows: [Row], form: Questionnaire, given: [Answer]) -> 
   claim not result.reasons.is_empty()
   claim every reason in result.reasons { keeps_out(reason, band, rows, form, given) }
   claim leave_the_band_open(result.reasons, band, rows, form, given)
+  claim every row in rows {
+    if row.band > band { account_for(row.when, result.reasons, form, given) }
+  }
 
   too_old = outlook.reaching(rows, band + 1)
   young_enough = completions.of(form, []).avoiding(too_old).warmed_up()

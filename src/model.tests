@@ -29,6 +29,14 @@ pub fn matches(clauses: [Clause], app: [Int]) -> Bool {
   clauses.all(clause => clause.options.has(app[clause.question]))
 }
 
+fn asks_for(clauses: [Clause], reply: Reply) -> Bool {
+  clauses.any(clause => clause.question == reply.0 and clause.options.has(reply.1))
+}
+
+fn is_true_of(app: [Int], replies: [Reply]) -> Bool {
+  replies.all(((question, option)) => app[question] == option)
+}
+
 // Every app of which these replies are true.
 pub fn World.apps(self, replies: [Reply]) -> List<App> {
   var apps: List<App> = [[]]
@@ -45,10 +53,7 @@ pub fn World.apps(self, replies: [Reply]) -> List<App> {
     apps = longer
   }
 
-  apps.filter(app => {
-    not @bans.any(ban => matches(ban, app))
-      and replies.all(((question, option)) => app[question] == option)
-  })
+  apps.filter(app => not @bans.any(ban => matches(ban, app)) and is_true_of(app, replies))
 }
 
 // The replies that are left once the named questions and their follow-ups are withdrawn.
@@ -127,6 +132,17 @@ pub fn World.check_reasons(
     expect reason.all(reply => replies.has(reply)) and not @can_get(younger, rules, reason)
     for dropped in reason {
       expect @can_get(younger, rules, reason.filter(reply => reply != dropped))
+    }
+  }
+
+  // Each row that the replies set off has a reason that those replies can't be given without.
+  all_apps = @apps([])
+  for row in rules {
+    if (row.band else 0) <= younger { continue }
+    own = replies.filter(reply => asks_for(row.when, reply))
+    alike = all_apps.filter(app => is_true_of(app, own))
+    if alike.all(app => matches(row.when, app)) {
+      expect reasons.any(reason => alike.all(app => is_true_of(app, reason)))
     }
   }
 
