@@ -22,7 +22,7 @@
 5. I'm never asked a question that doesn't apply to my app, that my answers already settle, or that
    can't affect a rating or a notice.
 6. For each younger band, I'm shown answers of mine that really keep the app out of it, with no
-   bystanders among them.
+   bystanders among them. Every row that my answers set off is behind one of those reasons.
 
 ## Other rules that a user would notice
 - Answering a follow-up implies that it applies, so "the violence is strong" settles "is there
@@ -32,7 +32,8 @@
   it can uncover another that it was hiding.
 - A combination that no row covers adds nothing, so a gap in a table means the youngest band.
 - A notice is shown whenever its row holds, whatever the final band is.
-- A reason names the parent, and not a follow-up, if the parent alone is enough.
+- A reason names the parent, and not a follow-up, if the parent alone is enough. A follow-up that
+  sets off a row is named as well, unless it can't be given without that parent's answer.
 - Not every possible reason is listed, but withdrawing those that are, with their follow-ups, makes
   the band possible again. Changing an answer, and not withdrawing it, may bring up a new reason.
 - Of two questions that the editors' contradictions tie together, just one is asked.

@@ -124,6 +124,8 @@ A "way to finish" is one that keeps the given answers and has no contradiction. 
 - Withdrawing the named answers and their follow-ups leaves no contradiction.
 - Each younger band has a reason. Each reason is a group of given answers that keeps any app out of
   that band, and wouldn't without any one of them.
+- If the answers that an older band's row asks for are enough to make it hold, one of the reasons is
+  made of those answers, or of others that they imply.
 - Withdrawing a band's reasons and their follow-ups lets the app get that band or a younger one,
   unless no app can.
 

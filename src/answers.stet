@@ -30,9 +30,26 @@ pub spec fn agrees_on(condition: Condition, given: [Answer], picks: [Int]) -> Bo
   }
 }
 
+pub spec fn are_among(group: [Answer], given: [Answer]) -> Bool {
+  every answer in group { given.has(answer) }
+}
+
 // The answers are to the first `count` questions.
 pub spec fn stay_within(given: [Answer], count: Int) -> Bool {
   every answer in given { answer.question < count }
+}
+
+// The answers that the condition asks for.
+pub fn meeting(given: [Answer], condition: Condition) -> List<Answer> {
+  claim every answer: Answer {
+    result.has(answer) == (given.has(answer) and answer.meets(condition))
+  }
+
+  given.filter(answer => {
+    condition.tests.any(
+      test => test.question == answer.question and test.choices.has(answer.option)
+    )
+  })
 }
 
 // The answers without any to this question.

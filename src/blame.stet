@@ -26,6 +26,13 @@ pub spec fn is_to_blame(group: [Answer], given: [Answer], goal: Problem) -> Bool
     and every answer in group { given.has(answer) }
 }
 
+// If the lead is enough to rule out the goal, one of the groups is made of its answers.
+pub spec fn is_followed(lead: [Answer], named: [List<Answer>], goal: Problem) -> Bool {
+  if rules_out(lead, goal) {
+    any group in named { answers.are_among(group, lead) }
+  }
+}
+
 // Whether the answer is to a question that the groups name, or to a follow-up of one.
 pub spec fn is_implicated(answer: Answer, named: [List<Answer>], questions: [Question]) -> Bool {
   any group in named {
@@ -46,32 +53,49 @@ pub spec fn keeps_the_rest(
   }
 }
 
+// The answers to the questions that a condition tests, and to their parents at any remove.
+pub fn behind(condition: Condition, questions: [Question], given: [Answer]) -> List<Answer> {
+  proved require questionnaire.are_in_order(questions), answers.stay_within(given, questions.size)
+  proved require search.stays_within(condition, questions.size)
+
+  claim answers.are_among(result, given)
+
+  involved = questionnaire.with_parents(questions, condition.tests.map(test => test.question))
+  given.filter(answer => involved[answer.question])
+}
+
 // Groups of the given answers, each of which is enough to rule out the goal. There can be
-// exponentially many, so this looks for one among the answers behind each of `suspects`. It then
-// adds more until withdrawing all that it has named, with their follow-ups, would allow the goal.
-// `given` has to be in the order of the questions.
+// exponentially many, so this looks for one within each of `leads`. It then adds more until
+// withdrawing all that it has named, with their follow-ups, would allow the goal. `given` and each
+// lead have to be in the order of the questions.
 pub fn groups(
   questions: [Question],
   given: [Answer],
   goal: Problem,
-  suspects: [Condition],
+  leads: [List<Answer>],
 ) -> List<List<Answer>> {
   proved require questionnaire.are_in_order(questions), answers.stay_within(given, questions.size)
-  proved require goal.is_over(questions.size), search.stay_within(suspects, questions.size)
+  proved require goal.is_over(questions.size),
+    every lead in leads { answers.are_among(lead, given) }
 
   claim every group in result { is_to_blame(group, given, goal) }
+  claim every lead in leads { is_followed(lead, result, goal) }
   claim result.is_empty() == not rules_out(given, goal)
   claim (any group in result { group.is_empty() }) or any picks: List<Int> {
     goal.allows(picks) and keeps_the_rest(result, questions, given, picks)
   }
 
   var found = List<List<Answer>>(), tried = Set<List<Answer>>()
-  for suspect in suspects {
-    involved = questionnaire.with_parents(questions, suspect.tests.map(test => test.question))
-    behind = given.filter(answer => involved[answer.question])
-    if tried.has(behind) { continue }
-    tried.add(behind)
-    if narrow_down(behind, goal) is some(group) { found.push_unique(group) }
+  for index, lead in leads {
+    invariant every group in found { is_to_blame(group, given, goal) }
+    invariant every done in leads[..index] { tried.has(done) }
+    invariant every done: List<Answer> {
+      if tried.has(done) { is_followed(done, found, goal) }
+    }
+
+    if tried.has(lead) { continue }
+    tried.add(lead)
+    if narrow_down(lead, goal) is some(group) { found.push_unique(group) }
   }
 
   while not found.any(group => group.is_empty()) {
@@ -79,6 +103,8 @@ pub fn groups(
       count_left(given, found, questions),
       if found.any(group => group.is_empty()) { 0 } else { 1 },
     )
+
+    invariant every lead in leads { is_followed(lead, found, goal) }
 
     group = narrow_down(rest_of(given, found, questions), goal) else break
     proof fewer_are_left(given, found, group, questions)

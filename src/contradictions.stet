@@ -27,7 +27,8 @@ pub fn among(form: Questionnaire, given: [Answer]) -> List<Contradiction> {
     finishing.allows(picks) == completions.is_complete(form, picks)
   }
 
-  groups = blame.groups(form.questions, given, finishing, finishing.forbidden)
+  leads = finishing.forbidden.map(condition => blame.behind(condition, form.questions, given))
+  groups = blame.groups(form.questions, given, finishing, leads)
   prove every group in groups { clash(group, form, given) }
   groups.map(group => Contradiction { answers: group, cause: cause_of(form, group) })
 }

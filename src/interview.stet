@@ -240,8 +240,20 @@ proof fn is_right_in_any_order(
   match assessment {
     :blocked(found) => prove contradictions.leave_no_other(found, form, b)
     :open(_, next) => relevance.worth_is_the_same(next, form, a, b)
-    :final(ratings) => prove every index, region in form.regions {
-      is_explained(ratings[index], region.rows, form, b)
+    :final(ratings) => {
+      prove every when: Condition {
+        every reasons: List<List<Answer>> {
+          if account_for(when, reasons, form, a) { account_for(when, reasons, form, b) }
+        }
+      } by {
+        prove every picks: List<Int> {
+          answers.agrees_on(when, a, picks) == answers.agrees_on(when, b, picks)
+        }
+      }
+
+      prove every index, region in form.regions {
+        is_explained(ratings[index], region.rows, form, b)
+      }
     }
   }
 }
@@ -331,7 +343,8 @@ fn barrier_to(band: Size, rows: [Row], form: Questionnaire, given: [Answer]) -> 
   }
 
   too_old = outlook.reaching(rows, band + 1)
-  young_enough = completions.of(form, []).avoiding(too_old).warmed_up()
+  any_app = completions.of(form, []).warmed_up()
+  young_enough = (copy any_app).avoiding(too_old).warmed_up()
 
   // This step keeps the search for the claims short.
   prove every picks: List<Int> {
@@ -339,5 +352,47 @@ fn barrier_to(band: Size, rows: [Row], form: Questionnaire, given: [Answer]) -> 
       == (completions.is_complete(form, picks) and band_of(rows, picks) <= band)
   }
 
-  Barrier { reasons: blame.groups(form.questions, given, young_enough, too_old) }
+  leads = too_old.map(when => setting_off(when, form, given, any_app))
+    + too_old.map(when => blame.behind(when, form.questions, given))
+  reasons = blame.groups(form.questions, given, young_enough, leads)
+  prove every row in rows {
+    if row.band > band and is_set_off(row.when, form, given) {
+      any reason in reasons { follows_from(row.when, reason, form, given) }
+    }
+  } by {
+    if too_old.find(row.when) is some(index) {
+      prove blame.rules_out(leads[index], young_enough)
+      prove any reason in reasons { answers.are_among(reason, leads[index]) }
+    }
+  }
+
+  Barrier { reasons }
+}
+
+// The answers that make a row hold, or none if they don't. The parents' answers that those imply
+// are included, so that a reason can name "violence" and not a follow-up that only implies it.
+fn setting_off(
+  when: Condition,
+  form: Questionnaire,
+  given: [Answer],
+  any_app: Problem,
+) -> List<Answer> {
+  proved require next_question.is_what_is_left(any_app, form, [])
+  proved require answers.stay_within(given, form.questions.size)
+  proved require search.stays_within(when, form.questions.size)
+
+  claim answers.are_among(result, given), follows_from(when, result, form, given)
+  claim if is_set_off(when, form, given) {
+    every picks: List<Int> {
+      if completes(form, result, picks) { when.holds(picks) }
+    }
+  }
+
+  own = answers.meeting(given, when)
+  wanted = answers.as_condition(own)
+  if any_app.solve(wanted, unwanted: [when]) is not none { return [] }
+
+  implied = blame.behind(when, form.questions, given)
+    .filter(answer => any_app.solve(wanted, unwanted: [answers.as_condition([answer])]) is none)
+  answers.in_order(own + implied)
 }

@@ -106,6 +106,10 @@ pub fn reaching(rows: [Row], band: Int) -> List<Condition> {
     any row in rows { row.when == condition }
   }
 
+  claim every row in rows {
+    if row.band >= band { result.has(row.when) }
+  }
+
   claim every picks: List<Int> {
     if band > 0 {
       search.avoids(result, picks) == (band_of(rows, picks) < band)
