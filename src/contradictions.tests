@@ -33,6 +33,33 @@ test "answers can clash through questions that are still unanswered" {
   ]
 }
 
+fn groups_in(form: Questionnaire, words: Str) -> List<List<Answer>> {
+  among(form, said(form, words)).map(found => found.answers)
+}
+
+test "a contradiction is named though it shares a question with another" {
+  form = fixtures.sample()
+  expect groups_in(form, "violence=no violence_intensity=strong blood=yes")
+    == [said(form, "violence=no violence_intensity=strong"), said(form, "violence=no blood=yes")]
+  expect groups_in(form, "violence=no violence_intensity=mild blood=yes")
+    .has(said(form, "violence_intensity=mild blood=yes"))
+  expect groups_in(form, "online=no online=yes chat=open")
+    == [said(form, "online=no online=yes"), said(form, "online=no chat=open")]
+  expect groups_in(form, "fear=no fear=slightly fear=very") == [
+    said(form, "fear=no fear=slightly"),
+    said(form, "fear=no fear=very"),
+    said(form, "fear=slightly fear=very"),
+  ]
+}
+
+test "one of the editors' contradictions is named though its answers are in another too" {
+  form = questionnaire.parse(
+    fixtures.sample_json.replace(`{"online": ["no"],`, `{"online": ["no"], "fear": ["no"],`)
+  )
+  expect groups_in(form, "fear=no fear=very online=no chat=open")
+    == [said(form, "fear=no fear=very"), said(form, "fear=no online=no chat=open")]
+}
+
 test "contradictions agree with the model" (seed: u64, is_large: Bool) {
   var rng = random.new(seed)
   world = model.world(edit rng, is_large)
