@@ -21,6 +21,7 @@ pub fn among(form: Questionnaire, given: [Answer]) -> List<Contradiction> {
   claim every found in result { clash(found.answers, form, given) }
   claim every found in result { is_cause(found.cause, form, found.answers) }
   claim leave_no_other(result, form, given)
+  claim name_every_pair(result, form, given), name_every_ban(result, form, given)
 
   finishing = completions.of(form, [])
   prove every picks: List<Int> {
@@ -49,6 +50,32 @@ pub spec fn leave_no_other(found: [Contradiction], form: Questionnaire, given: [
   any picks: List<Int> {
     completions.is_complete(form, picks)
       and blame.keeps_the_rest(found.map(each => each.answers), form.questions, given, picks)
+  }
+}
+
+// Any two answers that can't both be true are named together, unless one is impossible by itself.
+pub spec fn name_every_pair(found: [Contradiction], form: Questionnaire, given: [Answer]) -> Bool {
+  every first in given {
+    every second in given {
+      if every picks: List<Int> { not completions.completes(form, [first, second], picks) } {
+        any each in found {
+          every answer in each.answers { answer == first or answer == second }
+        }
+      }
+    }
+  }
+}
+
+// If the answers that one of the editors' bans asks for can't all be true, a group is made of them.
+pub spec fn name_every_ban(found: [Contradiction], form: Questionnaire, given: [Answer]) -> Bool {
+  every ban in form.bans {
+    if every picks: List<Int> {
+      not (completions.is_complete(form, picks) and answers.agrees_on(ban.when, given, picks))
+    } {
+      any each in found {
+        every answer in each.answers { answer.meets(ban.when) }
+      }
+    }
   }
 }
 

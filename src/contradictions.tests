@@ -67,14 +67,14 @@ test "contradictions agree with the model" (seed: u64, is_large: Bool) {
   found = among(questionnaire.parse(world.json()), answers.in_order(fixtures.from_replies(replies)))
   expect found.is_empty() == not world.apps(replies).is_empty()
 
-  var named = List<model.Reply>()
+  var named = List<List<model.Reply>>()
   for contradiction in found {
     group = fixtures.to_replies(contradiction.answers)
-    named.extend(group)
+    named.push(group)
     whys: List<Text> = if contradiction.cause is :banned(quoted) { quoted } else { [] }
     expect whys.is_empty() == (contradiction.cause is not :banned(_))
     world.check_contradiction(group, whys, replies)
   }
 
-  expect not world.apps(world.withdrawing(named, replies)).is_empty()
+  world.check_all_are_named(named, replies)
 }

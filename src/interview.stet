@@ -89,6 +89,8 @@ pub spec fn is_right(assessment: Assessment, form: Questionnaire, given: [Answer
           and contradictions.is_cause(contradiction.cause, form, contradiction.answers)
       })
       and contradictions.leave_no_other(found, form, given)
+      and contradictions.name_every_pair(found, form, given)
+      and contradictions.name_every_ban(found, form, given)
     :open(outlooks, next) => outlooks.size == form.regions.size
       and (every index, region in form.regions {
         is_exact(outlooks[index], region.rows, form, given)

@@ -57,7 +57,7 @@ pub fn World.apps(self, replies: [Reply]) -> List<App> {
 }
 
 // The replies that are left once the named questions and their follow-ups are withdrawn.
-pub fn World.withdrawing(self, named: [Reply], replies: [Reply]) -> List<Reply> {
+fn World.withdrawing(self, named: [Reply], replies: [Reply]) -> List<Reply> {
   replies.filter(reply => not named.any(other => @descends(reply.0, other.0)))
 }
 
@@ -119,6 +119,22 @@ pub fn World.check_contradiction(self, group: [Reply], whys: [Text], replies: [R
   }
 
   expect World { ..self, bans: [] }.apps(group).is_empty() == whys.is_empty()
+}
+
+// The groups have every pair that clashes and every ban that's broken, and leave nothing else.
+pub fn World.check_all_are_named(self, groups: [List<Reply>], replies: [Reply]) {
+  var suspects = @bans.map(ban => replies.filter(reply => asks_for(ban, reply)))
+  for index, first in replies {
+    for second in replies[..index] { suspects.push([first, second]) }
+  }
+
+  all_apps = @apps([])
+  for suspect in suspects {
+    expect all_apps.any(app => is_true_of(app, suspect))
+      or groups.any(group => group.all(reply => suspect.has(reply)))
+  }
+
+  expect not @apps(@withdrawing(groups.flat_map(group => group), replies)).is_empty()
 }
 
 pub fn World.check_reasons(

@@ -24,10 +24,10 @@ pub fn check_report(world: World, replies: [Reply], lines: [Str]) {
 
 fn check_contradictions(world: World, replies: [Reply], lines: [Str]) {
   expect lines[0] == "No rating, because these answers contradict each other:"
-  var named = List<Reply>()
+  var named = List<List<Reply>>()
   for (heading, details) in sections(lines[1..]) {
     group = read_group(world, heading.strip_prefix("  ") else panic("a group is indented"))
-    named.extend(group)
+    named.push(group)
     if group is [first, second] and first.0 == second.0 {
       expect details == ["A question can only have one answer."]
       world.check_contradiction(group, [], replies)
@@ -39,7 +39,7 @@ fn check_contradictions(world: World, replies: [Reply], lines: [Str]) {
     }
   }
 
-  expect not world.apps(world.withdrawing(named, replies)).is_empty()
+  world.check_all_are_named(named, replies)
 }
 
 fn check_outlooks(world: World, replies: [Reply], lines: [Str]) {
