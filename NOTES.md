@@ -17,8 +17,8 @@
 2. A rating is final only when no unanswered question could change it, or any of its notices. Once
    that's so in every region, the interview is over.
 3. The order of my answers never changes the outcome.
-4. If my answers contradict each other, I get no rating, and I'm told which ones clash. If they
-   don't, I'm never blocked.
+4. If my answers contradict each other, I get no rating, and I'm told which ones clash,
+   including every two that can't both be true. If they don't, I'm never blocked.
 5. I'm never asked a question that doesn't apply to my app, that my answers already settle, or that
    can't affect a rating or a notice.
 6. For each younger band, I'm shown answers of mine that really keep the app out of it, with no
@@ -29,7 +29,7 @@
   violence?", which then isn't asked. Any answer to a follow-up that doesn't apply is a
   contradiction, even "no".
 - One contradiction blocks every region, even one whose table doesn't use those answers. Correcting
-  it can uncover another that it was hiding.
+  it can uncover another of three or more answers that it was hiding.
 - A combination that no row covers adds nothing, so a gap in a table means the youngest band.
 - A notice is shown whenever its row holds, whatever the final band is.
 - A reason names the parent, and not a follow-up, if the parent alone is enough. A follow-up that

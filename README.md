@@ -119,6 +119,9 @@ A "way to finish" is one that keeps the given answers and has no contradiction. 
 **Contradictions and reasons**
 - The rating is blocked just when there's no way to finish. At least one group of given answers is
   then named. No app could have all of a group, and one could have all but any one of its answers.
+- Any two answers that can't both be true are named together, unless one is impossible by itself.
+  If the answers that one of the editors' contradictions asks for can't all be true, a group is made
+  of them.
 - Each group has its true cause. If that's the editors' contradictions, any app with those answers
   would break one that's quoted, and each quote is of one that such an app could break.
 - Withdrawing the named answers and their follow-ups leaves no contradiction.
@@ -129,8 +132,8 @@ A "way to finish" is one that keeps the given answers and has no contradiction. 
 - Withdrawing a band's reasons and their follow-ups lets the app get that band or a younger one,
   unless no app can.
 
-Withdrawing takes every answer to a question, so a contradiction or a reason that shares a question
-with a named one, or uses one of its follow-ups, may go unnamed.
+There can be exponentially many groups, so not all are named. One that's left out has an answer to a
+named question, or to a follow-up of one. If it's a contradiction, it has at least three answers.
 
 Every call of `assess` ends, and doesn't panic unless it runs out of stack or memory. How long it
 takes isn't proved. That its answers are options of the questionnaire is checked on every call.

@@ -64,6 +64,46 @@ pub fn behind(condition: Condition, questions: [Question], given: [Answer]) -> L
   given.filter(answer => involved[answer.question])
 }
 
+// Every two answers that are enough to rule out the goal, and every one that is by itself.
+pub fn pairs(given: [Answer], goal: Problem) -> List<List<Answer>> {
+  proved require goal.is_over(goal.domains.size), answers.stay_within(given, goal.domains.size)
+
+  claim every pair in result { answers.are_among(pair, given) }
+  claim every first in given {
+    every second in given { is_listed(first, second, result, goal) }
+  }
+
+  var found = List<List<Answer>>()
+  for index, last in given {
+    invariant every first in given[..index] {
+      every second in given[..index] { is_listed(first, second, found, goal) }
+    }
+
+    for place, other in given[..index + 1] {
+      invariant every first in given[..index] {
+        every second in given[..index] { is_listed(first, second, found, goal) }
+      }
+
+      invariant every done in given[..place] {
+        is_listed(done, last, found, goal) and is_listed(last, done, found, goal)
+      }
+
+      pair = answers.in_order([other, last])
+      if goal.solve(answers.as_condition(pair)) is none { found.push(pair) }
+    }
+  }
+
+  found
+}
+
+pub spec fn is_listed(first: Answer, second: Answer, all: [List<Answer>], goal: Problem) -> Bool {
+  if rules_out([first, second], goal) {
+    any pair in all {
+      rules_out(pair, goal) and every answer in pair { answer == first or answer == second }
+    }
+  }
+}
+
 // Groups of the given answers, each of which is enough to rule out the goal. There can be
 // exponentially many, so this looks for one within each of `leads`. It then adds more until
 // withdrawing all that it has named, with their follow-ups, would allow the goal. `given` and each

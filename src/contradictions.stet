@@ -18,20 +18,96 @@ pub fn among(form: Questionnaire, given: [Answer]) -> List<Contradiction> {
   proved require answers.stay_within(given, form.questions.size)
 
   claim result.is_empty() == any picks: List<Int> { completions.completes(form, given, picks) }
-  claim every found in result { clash(found.answers, form, given) }
-  claim every found in result { is_cause(found.cause, form, found.answers) }
+  claim every each in result { clash(each.answers, form, given) }
+  claim every each in result { is_cause(each.cause, form, each.answers) }
   claim leave_no_other(result, form, given)
   claim name_every_pair(result, form, given), name_every_ban(result, form, given)
 
-  finishing = completions.of(form, [])
+  finishing = completions.of(form, []).warmed_up()
   prove every picks: List<Int> {
     finishing.allows(picks) == completions.is_complete(form, picks)
   }
 
-  leads = finishing.forbidden.map(condition => blame.behind(condition, form.questions, given))
-  groups = blame.groups(form.questions, given, finishing, leads)
+  banned = form.bans.map(ban => answers.meeting(given, ban.when))
+  pairs = blame.pairs(given, finishing)
+  near = finishing.forbidden.map(condition => blame.behind(condition, form.questions, given))
+  spec ban_leads = banned
+  spec pair_leads = pairs
+  groups = blame.groups(form.questions, given, finishing, banned + pairs + near)
   prove every group in groups { clash(group, form, given) }
-  groups.map(group => Contradiction { answers: group, cause: cause_of(form, group) })
+  found = groups.map(group => Contradiction { answers: group, cause: cause_of(form, group) })
+  prove found.map(each => each.answers) == groups
+  proof every_ban_is_named(ban_leads, found, finishing, form, given)
+  proof every_pair_is_named(pair_leads, found, finishing, form, given)
+  found
+}
+
+spec fn follow_all(leads: [List<Answer>], found: [Contradiction], goal: Problem) -> Bool {
+  every lead in leads {
+    blame.is_followed(lead, found.map(each => each.answers), goal)
+  }
+}
+
+proof fn every_ban_is_named(
+  leads: [List<Answer>],
+  found: [Contradiction],
+  finishing: Problem,
+  form: Questionnaire,
+  given: [Answer],
+) {
+  require every picks: List<Int> {
+    finishing.allows(picks) == completions.is_complete(form, picks)
+  }
+
+  require follow_all(leads, found, finishing), leads.size == form.bans.size
+  require every index, ban in form.bans {
+    every answer: Answer {
+      leads[index].has(answer) == (given.has(answer) and answer.meets(ban.when))
+    }
+  }
+
+  claim name_every_ban(found, form, given)
+
+  prove every index, ban in form.bans {
+    if every picks: List<Int> {
+      not (completions.is_complete(form, picks) and answers.agrees_on(ban.when, given, picks))
+    } {
+      any each in found { answers.are_among(each.answers, leads[index]) }
+    }
+  } by {
+    prove blame.rules_out(leads[index], finishing)
+  }
+}
+
+proof fn every_pair_is_named(
+  leads: [List<Answer>],
+  found: [Contradiction],
+  finishing: Problem,
+  form: Questionnaire,
+  given: [Answer],
+) {
+  require every picks: List<Int> {
+    finishing.allows(picks) == completions.is_complete(form, picks)
+  }
+
+  require follow_all(leads, found, finishing)
+  require every first in given {
+    every second in given { blame.is_listed(first, second, leads, finishing) }
+  }
+
+  claim name_every_pair(found, form, given)
+
+  prove every first in given {
+    every second in given {
+      if every picks: List<Int> { not completions.completes(form, [first, second], picks) } {
+        any each in found {
+          every answer in each.answers { answer == first or answer == second }
+        }
+      }
+    }
+  } by {
+    prove blame.rules_out([first, second], finishing)
+  }
 }
 
 // The group is made of given answers, and is a contradiction with no bystanders.
