@@ -56,6 +56,18 @@ test "of two answers that can only change together, just one is asked for" {
   expect next_id(form, "b=yes") is none
 }
 
+test "the question that the table tests is asked, and not the details that add up to it" {
+  questions = ["purchases", "items", "tips"].map(id => "\{\"id\": \"{id}\", \"text\": \"?\"}")
+  bans: List<Text> = [
+    `{"purchases": ["no"], "items": ["yes"]}`,
+    `{"purchases": ["no"], "tips": ["yes"]}`,
+    `{"purchases": ["yes"], "items": ["no"], "tips": ["no"]}`,
+  ]
+  form = tiny(questions, bans, [`{"purchases": ["yes"]}`])
+  expect next_id(form, "") == "purchases"
+  expect next_id(form, "purchases=yes") is none
+}
+
 test "a question that applies is asked before the parent of one that may not" {
   questions: List<Text> = [
     `{"id": "a", "text": "?", "options": ["x", "y", "z"]}`,
