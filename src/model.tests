@@ -79,8 +79,15 @@ pub fn World.outcome(self, app: [Int]) -> List<(Int, List<Text>)> {
 }
 
 // Whether the question can affect the outcome. If only follow-ups that may not apply can do that,
-// their parents are worth asking too.
+// their parents are worth asking too. Either way, a row that can hold has to test the question or
+// one of its follow-ups.
 pub fn World.is_worth_asking(self, question: Size, apps: [App]) -> Bool {
+  rows =
+    @regions.flat_map(land => land.rules).filter(row => apps.any(app => matches(row.when, app)))
+  if not rows.any(row => row.when.any(clause => @descends(clause.question, question))) {
+    return false
+  }
+
   differences = @smallest_differences(apps)
   if differences.any(difference => difference.has(question)) { return true }
   differences.all(difference => difference.any(each => apps.any(app => app[each] < 0)))

@@ -64,8 +64,27 @@ pub spec fn only_detours_are_left(form: Questionnaire, given: [Answer]) -> Bool 
   }
 }
 
+// The condition tests the question, or a follow-up of it at any remove.
+pub spec fn bears_on(question: Int, condition: Condition, questions: [Question]) -> Bool {
+  any test in condition.tests { descends(questions, test.question, question) }
+}
+
+// The condition is that of a row in some region's table, and can still hold.
+pub spec fn is_live(when: Condition, form: Questionnaire, given: [Answer]) -> Bool {
+  (any region in form.regions {
+    any row in region.rows { row.when == when }
+  }) and any picks: List<Int> { completes(form, given, picks) and when.holds(picks) }
+}
+
+pub spec fn is_rated(question: Int, form: Questionnaire, given: [Answer]) -> Bool {
+  any when: Condition {
+    is_live(when, form, given) and bears_on(question, when, form.questions)
+  }
+}
+
 pub spec fn is_worth_asking(question: Size, form: Questionnaire, given: [Answer]) -> Bool {
   is_sure_to_apply(question, form, given)
+    and is_rated(question, form, given)
     and is_unsettled(question, form, given)
     and (matters(question, form, given) or is_way_to_one_that_matters(question, form, given))
 }
