@@ -36,7 +36,8 @@
   sets off a row is named as well, unless it can't be given without that parent's answer.
 - Not every possible reason is listed, but withdrawing those that are, with their follow-ups, makes
   the band possible again. Changing an answer, and not withdrawing it, may bring up a new reason.
-- Of two questions that the editors' contradictions tie together, just one is asked.
+- Of two questions that the editors' contradictions tie together, just one is asked, and never one
+  that no table tests, either itself or through its follow-ups.
 - If only follow-ups that may not apply can change the outcome, their parent is asked to find out.
 - In `ask`, a line that's exactly an option of the question just asked is that answer, even if it
   looks like a correction or a withdrawal.

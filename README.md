@@ -88,8 +88,9 @@ words. `assess` panics on an answer that the questionnaire doesn't have, so test
 from outside input with `form.offers(answer)`.
 
 The next question is a follow-up of an answered question if one matters, and otherwise the question
-that bears on the most undecided bands and notices. That's a rule of thumb, and doesn't promise the
-shortest interview.
+that bears on the most undecided bands and notices. If contradictions tie several such questions
+together, so that none can change alone, a lesser one may be asked first. That's a rule of thumb,
+and doesn't promise the shortest interview.
 
 Ranges are exact, which takes a search. With 201 questions and 4,000 rows in 10 regions, a question
 takes about 40 ms and the final reasons about half a second. With three times that many, those are
@@ -114,7 +115,8 @@ A "way to finish" is one that keeps the given answers and has no contradiction. 
 - It can affect the outcome: there's a set of questions whose answers can change a band or a notice,
   and can't without this one. The exception is the parent, at any remove, of a follow-up that can
   affect it. That's asked only if the questions that are sure to apply can't change anything.
-- It's never a question that no row, contradiction or follow-up mentions.
+- A row that can still hold tests it, or one of its follow-ups. So a question that only the editors'
+  contradictions mention is never asked.
 
 **Contradictions and reasons**
 - The rating is blocked just when there's no way to finish. At least one group of given answers is

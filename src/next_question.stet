@@ -1,7 +1,8 @@
 // Chooses what to ask next.
 //
 // A question is worth asking if there are two ways to finish the interview that differ in a rating
-// or a notice, and agree on every other question that both of them ask.
+// or a notice, and agree on every other question that both of them ask. If the bans tie it to
+// others, those may differ too.
 import ./answers { Answer }
 import ./completions { completes }
 import ./conditions { Condition, Test, not_asked }
@@ -29,20 +30,23 @@ pub fn choose(form: Questionnaire, given: [Answer], open: Problem, outlooks: [Ou
   claim relevance.is_worth_asking(result, form, given)
 
   stakes = stakes_of(form, open, outlooks)
+  weights = weigh(form.questions, stakes)
   pair = twins.of(open)
 
   // A question that makes no difference stays free to differ while the later ones are tried.
-  // Otherwise two answers that the bans tie together would each look unable to change.
-  var free = List<Size>()
-  proof relevance.nothing_changes_by_itself(form, given)
-  ranked = candidates(form.questions, open, stakes)
+  // Otherwise two answers that the bans tie together would each look unable to change. Those that
+  // bear on no stake are free from the start, so they're never asked in place of one that does.
+  var free = weightless(weights)
+  spec idle = free
+  proof the_weightless_change_nothing(free, stakes, form, given, open)
+  ranked = candidates(form.questions, open, weights)
   prove every question in 0..form.questions.size {
     has_a_choice(question, open) == is_unsettled(question, form, given)
       and is_always_asked(question, open) == is_sure_to_apply(question, form, given)
   }
 
   for index, question in ranked {
-    invariant free == ranked[..index] and not can_change(free, form, given)
+    invariant free == idle + ranked[..index] and not can_change(free, form, given)
 
     spec others = free
     free.push(question)
@@ -57,7 +61,9 @@ pub fn choose(form: Questionnaire, given: [Answer], open: Problem, outlooks: [Ou
         }
       }
 
-      return leading_to(question, form, given, open)
+      next = leading_to(question, form, given, open)
+      proof what_leads_to_a_stake_is_rated(next, question, stakes, form, given, open)
+      return next
     }
   }
 
@@ -89,14 +95,82 @@ spec fn decide_the_outcome(stakes: [Stake], form: Questionnaire, open: Problem) 
     }
 }
 
+// Every trigger is the condition of a row that can still hold.
+spec fn are_live(stakes: [Stake], form: Questionnaire, open: Problem) -> Bool {
+  every stake in stakes {
+    every trigger in stake.triggers {
+      relevance.is_a_row(trigger, form)
+        and any picks: List<Int> { open.allows(picks) and trigger.holds(picks) }
+    }
+  }
+}
+
+spec fn has_weight(question: Int, stakes: [Stake], questions: [Question]) -> Bool {
+  any stake in stakes {
+    any trigger in stake.triggers { relevance.bears_on(question, trigger, questions) }
+  }
+}
+
+proof fn the_weightless_change_nothing(
+  free: [Size],
+  stakes: [Stake],
+  form: Questionnaire,
+  given: [Answer],
+  open: Problem,
+) {
+  require is_what_is_left(open, form, given), decide_the_outcome(stakes, form, open)
+  require every question in free { not has_weight(question, stakes, form.questions) }
+
+  claim not can_change(free, form, given)
+
+  prove every a: List<Int> {
+    every b: List<Int> {
+      if open.allows(a) and open.allows(b) and twins.differ_only_in(free, a, b) {
+        go_the_same_way(stakes, a, b)
+      }
+    }
+  } by {
+    relevance.the_rest_are_equal(form.questions, free, a, b, form.questions.size)
+    prove every stake in stakes {
+      every trigger in stake.triggers {
+        every test in trigger.tests { a[test.question] == b[test.question] }
+      }
+    }
+  }
+}
+
+proof fn what_leads_to_a_stake_is_rated(
+  parent: Size,
+  question: Size,
+  stakes: [Stake],
+  form: Questionnaire,
+  given: [Answer],
+  open: Problem,
+) {
+  require is_what_is_left(open, form, given), are_live(stakes, form, open)
+  require has_weight(question, stakes, form.questions)
+  require questionnaire.descends(form.questions, question, parent)
+
+  claim relevance.is_rated(parent, form, given)
+
+  prove every tested: Int {
+    if questionnaire.descends(form.questions, tested, question) {
+      questionnaire.descends(form.questions, tested, parent)
+    }
+  } by {
+    questionnaire.descent_goes_on(form.questions, tested, question, parent)
+  }
+}
+
 fn stakes_of(form: Questionnaire, open: Problem, outlooks: [Outlook]) -> List<Stake> {
   proved require cover_all(outlooks, form, open), open.is_over(form.questions.size)
 
-  claim decide_the_outcome(result, form, open)
+  claim decide_the_outcome(result, form, open), are_live(result, form, open)
 
   var stakes = List<Stake>()
   for index, prospect in outlooks {
     invariant every stake in stakes { stay_within(stake.triggers, form.questions.size) }
+    invariant are_live(stakes, form, open)
     invariant every a: List<Int> {
       every b: List<Int> {
         if open.allows(a) and open.allows(b) {
@@ -117,7 +191,10 @@ fn stakes_of(form: Questionnaire, open: Problem, outlooks: [Outlook]) -> List<St
 fn reachable(rows: [Row], open: Problem) -> List<Row> {
   proved require outlook.can_search(rows, open)
 
-  claim every row in result { rows.has(row) }
+  claim every row in result {
+    rows.has(row) and any picks: List<Int> { open.allows(picks) and row.when.holds(picks) }
+  }
+
   claim every picks: List<Int> {
     if open.allows(picks) {
       outlook.band_of(result, picks) == outlook.band_of(rows, picks) and every notice: Text {
@@ -233,31 +310,69 @@ fn frees_a_stake(
   false
 }
 
-// The questions that still have a choice, with the most useful first. A topic that has been opened
-// is finished before another starts. After that, a question is better the more stakes it bears on,
-// itself or through its follow-ups, so those that could reach the oldest bands come early.
-// Follow-ups that may not apply come last, since asking one takes a detour through its parents.
-fn candidates(questions: [Question], open: Problem, stakes: [Stake]) -> List<Size> {
-  proved require questionnaire.are_in_order(questions), open.is_over(questions.size)
+// For each question, how many stakes it bears on, itself or through its follow-ups.
+fn weigh(questions: [Question], stakes: [Stake]) -> List<Size> {
+  proved require questionnaire.are_in_order(questions)
   proved require every stake in stakes { stay_within(stake.triggers, questions.size) }
 
-  claim every question in result { question < questions.size }
+  claim result.size == questions.size
+  claim every question, weight in result {
+    (weight != 0) == has_weight(question, stakes, questions)
+  }
 
-  // None that has a choice is missing, or comes after one that may not apply if it's sure to.
+  involved = stakes.map(stake => involved_in(stake, questions))
+  List.filled_by(questions.size, question => involved.count(marks => marks[question]))
+}
+
+fn involved_in(stake: Stake, questions: [Question]) -> List<Bool> {
+  proved require questionnaire.are_in_order(questions), stay_within(stake.triggers, questions.size)
+
+  claim result.size == questions.size
+  claim every question, is_involved in result {
+    is_involved
+      == any trigger in stake.triggers { relevance.bears_on(question, trigger, questions) }
+  }
+
+  tested = stake.triggers.flat_map(trigger => trigger.tests.map(test => test.question))
+  questionnaire.with_parents(questions, tested)
+}
+
+fn weightless(weights: [Size]) -> List<Size> {
+  claim every question: Size {
+    result.has(question) == (question < weights.size and weights[question] == 0)
+  }
+
+  var found = List<Size>()
+  for question, weight in weights {
+    if weight == 0 { found.push(question) }
+  }
+
+  found
+}
+
+// The questions that have some weight and still have a choice, with the most useful first. A topic
+// that has been opened is finished before another starts. After that, a heavier question is better,
+// so those that could reach the oldest bands come early. Follow-ups that may not apply come last,
+// since asking one takes a detour through its parents.
+fn candidates(questions: [Question], open: Problem, weights: [Size]) -> List<Size> {
+  proved require questionnaire.are_in_order(questions), open.is_over(questions.size)
+  proved require weights.size == questions.size
+
+  claim every question in result { question < questions.size and weights[question] != 0 }
+
+  // None of those is missing, or comes after one that may not apply if it's sure to.
+  claim every question in 0..open.domains.size {
+    if weights[question] != 0 and has_a_choice(question, open) { result.has(question) }
+  }
+
   claim every place in 0..=result.size {
     every question in 0..open.domains.size {
-      if has_a_choice(question, open) and not result[..place].has(question) {
+      if weights[question] != 0
+          and has_a_choice(question, open)
+          and not result[..place].has(question) {
         place < result.size
           and (is_always_asked(result[place], open) or not is_always_asked(question, open))
       }
-    }
-  }
-
-  var weights = List.filled(questions.size, 0)
-  for stake in stakes {
-    tested = stake.triggers.flat_map(trigger => trigger.tests.map(test => test.question))
-    for index, is_involved in questionnaire.with_parents(questions, tested) {
-      if is_involved { weights[index] += 1 }
     }
   }
 
@@ -265,18 +380,16 @@ fn candidates(questions: [Question], open: Problem, stakes: [Stake]) -> List<Siz
   for index, domain in open.domains {
     invariant every done in ready { is_always_asked(done, open) }
     invariant every done in 0..index {
-      if has_a_choice(done, open) {
+      if weights[done] != 0 and has_a_choice(done, open) {
         ready.has(done) or (waiting.has(done) and not is_always_asked(done, open))
       }
     }
 
-    if domain.count(pick => pick != not_asked) < 2 { continue }
+    if weights[index] == 0 or domain.count(pick => pick != not_asked) < 2 { continue }
     if open.solve(left_out(index)) is none { ready.push(index) } else { waiting.push(index) }
   }
 
-  ready.sort_by(
-    index => (weights[index] == 0, not is_opened(questions[index], open), -weights[index])
-  )
+  ready.sort_by(index => (not is_opened(questions[index], open), -weights[index]))
   ready + waiting
 }
 
@@ -320,7 +433,7 @@ fn leading_to(wanted: Size, form: Questionnaire, _given: [Answer], open: Problem
     parent = form.questions[question].asked_if.tests.first_where(test => not test.passes(picks))
       else panic("a follow-up is only left out because of a parent")
     proof relevance.the_parent_varies(question, parent, picks, form, _given)
-    proof relevance.descent_goes_on(form.questions, wanted, question, parent.question)
+    proof questionnaire.descent_goes_on(form.questions, wanted, question, parent.question)
     question = parent.question
   }
 }

@@ -93,7 +93,8 @@ test "a parent that changes nothing is still asked, if that's the only way to it
 
   form = tiny(questions, bans, [`{"f": ["yes"]}`, `{"g": ["yes"]}`])
   expect next_id(form, "") == "a"
-  expect next_id(form, "a=x") == "h"
+  expect next_id(form, "a=x") == "f"
+  expect next_id(form, "a=x f=no") is none
   expect next_id(form, "a=x h=no") is none
 }
 

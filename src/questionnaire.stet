@@ -69,14 +69,82 @@ pub fn with_parents(questions: [Question], chosen: [Size]) -> List<Bool> {
   proved require are_in_order(questions), every index in chosen { index < questions.size }
 
   claim result.size == questions.size
+  claim every index, is_marked in result {
+    is_marked == any question in chosen { descends(questions, question, index) }
+  }
 
   var marked = marking(questions, chosen)
   for index, question in reverse questions {
+    invariant are_parents(marked, questions, chosen), have_parents(marked, questions, index)
+
     if not marked[index] { continue }
-    for test in question.asked_if.tests { marked[test.question] = true }
+    for place, test in question.asked_if.tests {
+      invariant are_parents(marked, questions, chosen), have_parents(marked, questions, index + 1)
+      invariant marked[index]
+        and every done in question.asked_if.tests[..place] { marked[done.question] }
+
+      prove every start in chosen {
+        if descends(questions, start, index) { descends(questions, start, test.question) }
+      } by {
+        descent_goes_on(questions, start, index, test.question)
+      }
+
+      marked[test.question] = true
+    }
+  }
+
+  prove every start in chosen {
+    every index in 0..questions.size {
+      if descends(questions, start, index) { marked[index] }
+    }
+  } by {
+    marks_reach_ancestors(marked, questions, start, index)
   }
 
   marked
+}
+
+// The chosen questions are marked, and any other that's marked is a parent of one at some remove.
+spec fn are_parents(marked: [Bool], questions: [Question], chosen: [Size]) -> Bool {
+  marked.size == questions.size and every index, is_marked in marked {
+    if is_marked {
+      any question in chosen { descends(questions, question, index) }
+    } else {
+      not chosen.has(index)
+    }
+  }
+}
+
+// From `first` on, each marked question's parents are marked too.
+spec fn have_parents(marked: [Bool], questions: [Question], first: Int) -> Bool {
+  every index, question in questions {
+    if index >= first and marked.get(index) == true {
+      every test in question.asked_if.tests { marked.get(test.question) == true }
+    }
+  }
+}
+
+proof fn marks_reach_ancestors(
+  marked: [Bool],
+  questions: [Question],
+  question: Int,
+  ancestor: Int,
+) {
+  decreases question
+  require have_parents(marked, questions, 0), marked.get(question) == true
+  require descends(questions, question, ancestor)
+
+  claim marked.get(ancestor) == true
+
+  if question != ancestor {
+    prove every test in questions[question].asked_if.tests {
+      if test.question < question and descends(questions, test.question, ancestor) {
+        marked.get(ancestor) == true
+      }
+    } by {
+      marks_reach_ancestors(marked, questions, test.question, ancestor)
+    }
+  }
 }
 
 // Whether the question is `ancestor`, or a follow-up of it at any remove.
@@ -115,4 +183,21 @@ fn marking(questions: [Question], chosen: [Size]) -> List<Bool> {
   var marked = List.filled(questions.size, false)
   for index in chosen { marked[index] = true }
   marked
+}
+
+pub proof fn descent_goes_on(questions: [Question], question: Int, child: Int, parent: Int) {
+  decreases question
+  require descends(questions, question, child), descends(questions, child, parent)
+
+  claim descends(questions, question, parent)
+
+  if question != child {
+    prove every test in questions[question].asked_if.tests {
+      if test.question < question and descends(questions, test.question, child) {
+        descends(questions, test.question, parent)
+      }
+    } by {
+      descent_goes_on(questions, test.question, child, parent)
+    }
+  }
 }

@@ -69,16 +69,18 @@ pub spec fn bears_on(question: Int, condition: Condition, questions: [Question])
   any test in condition.tests { descends(questions, test.question, question) }
 }
 
-// The condition is that of a row in some region's table, and can still hold.
-pub spec fn is_live(when: Condition, form: Questionnaire, given: [Answer]) -> Bool {
-  (any region in form.regions {
+pub spec fn is_a_row(when: Condition, form: Questionnaire) -> Bool {
+  any region in form.regions {
     any row in region.rows { row.when == when }
-  }) and any picks: List<Int> { completes(form, given, picks) and when.holds(picks) }
+  }
 }
 
+// A row that can still hold tests the question, or a follow-up of it.
 pub spec fn is_rated(question: Int, form: Questionnaire, given: [Answer]) -> Bool {
   any when: Condition {
-    is_live(when, form, given) and bears_on(question, when, form.questions)
+    is_a_row(when, form)
+      and bears_on(question, when, form.questions)
+      and any picks: List<Int> { completes(form, given, picks) and when.holds(picks) }
   }
 }
 
@@ -127,20 +129,6 @@ pub proof fn worth_is_the_same(question: Size, form: Questionnaire, a: [Answer],
   }
 }
 
-pub proof fn nothing_changes_by_itself(form: Questionnaire, given: [Answer]) {
-  claim not can_change([], form, given)
-
-  prove every a: List<Int> {
-    every b: List<Int> {
-      if completes(form, given, a) and completes(form, given, b) and differ_only_in([], a, b) {
-        a == b
-      }
-    }
-  } by {
-    the_rest_are_equal(form.questions, [], a, b, form.questions.size)
-  }
-}
-
 pub proof fn what_matters_is_unsettled(question: Size, form: Questionnaire, given: [Answer]) {
   require matters(question, form, given)
 
@@ -165,23 +153,6 @@ pub proof fn detours_come_last(tried: [Size], form: Questionnaire, given: [Answe
   }
 
   claim only_detours_are_left(form, given)
-}
-
-pub proof fn descent_goes_on(questions: [Question], question: Int, child: Int, parent: Int) {
-  decreases question
-  require descends(questions, question, child), descends(questions, child, parent)
-
-  claim descends(questions, question, parent)
-
-  if question != child {
-    prove every test in questions[question].asked_if.tests {
-      if test.question < question and descends(questions, test.question, child) {
-        descends(questions, test.question, parent)
-      }
-    } by {
-      descent_goes_on(questions, test.question, child, parent)
-    }
-  }
 }
 
 // One way to finish asks the question, and another has a different pick for it.
@@ -232,29 +203,6 @@ pub proof fn the_unused_is_not_worth_asking(unused: Size, form: Questionnaire, g
   } by {
     the_unused_has_no_follow_ups(unused, follow_up, form)
   }
-
-  prove every others: List<Size> {
-    every a: List<Int> {
-      every b: List<Int> {
-        if completes(form, given, a)
-            and completes(form, given, b)
-            and differ_only_in(others + [unused], a, b)
-            and not same_outcome(form, a, b) {
-          can_change(others, form, given)
-        }
-      }
-    }
-  } by {
-    if twins.disagree(unused, a, b) {
-      spec mended = b.with_item_at(unused, a[unused])
-      the_unused_can_be_changed(unused, b, mended, form)
-      prove completes(form, given, mended)
-        and differ_only_in(others, a, mended)
-        and not same_outcome(form, a, mended)
-    } else {
-      prove differ_only_in(others, a, b)
-    }
-  }
 }
 
 proof fn the_unused_has_no_follow_ups(unused: Size, question: Size, form: Questionnaire) {
@@ -271,25 +219,5 @@ proof fn the_unused_has_no_follow_ups(unused: Size, question: Size, form: Questi
         the_unused_has_no_follow_ups(unused, test.question, form)
       }
     }
-  }
-}
-
-proof fn the_unused_can_be_changed(
-  unused: Size,
-  before: List<Int>,
-  after: List<Int>,
-  form: Questionnaire,
-) {
-  require is_unused(unused, form), completions.is_complete(form, before)
-  require unused < before.size, after.size == before.size, before[unused] != not_asked
-  require 0 <= after[unused] < form.questions[unused].options.size
-  require every question in 0..before.size {
-    question == unused or after[question] == before[question]
-  }
-
-  claim completions.is_complete(form, after), same_outcome(form, before, after)
-
-  prove every condition: Condition {
-    if ignores(condition, unused) { condition.holds(after) == condition.holds(before) }
   }
 }
