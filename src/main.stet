@@ -71,6 +71,9 @@ fn check(form: Questionnaire) -> u8 {
 
 // Asks until the ratings are final or the input ends.
 fn ask(form: Questionnaire, take start: List<Answer>) -> u8 {
+  // Nothing else keeps the answers, so they're printed even if it fails.
+  claim print_answers called
+
   var input = io.stdin(), given = start, assessment = interview.assess(form, given)
   if assessment is :open(_, _) { Console.print(dialogue.how_to_correct) }
   while dialogue.prompt(form, assessment) is some(prompt) {
@@ -84,8 +87,12 @@ fn ask(form: Questionnaire, take start: List<Answer>) -> u8 {
     assessment = interview.assess(form, given)
   }
 
-  Console.print("\n{dialogue.transcript(form, given)}")
+  print_answers(form, given)
   conclude(form, assessment)
+}
+
+fn print_answers(form: Questionnaire, given: [Answer]) {
+  Console.print("\n{dialogue.transcript(form, given)}")
 }
 
 fn run(command: Command) -> u8 {
