@@ -32,7 +32,8 @@ Each line under "Kept out of" is enough by itself.
 A file of answers has one `QUESTION = OPTION` on each line, and comment lines start with `#`. Two
 different answers to one question are a contradiction. In `ask`, type an option to answer,
 `QUESTION = OPTION` to correct any answer, or `QUESTION =` to withdraw one. It saves nothing, but
-prints your answers when it ends, and `--answers FILE` starts from such a list.
+prints your answers when it ends, and `--answers FILE` starts from such a list. To stop early, end
+the input with Ctrl-D. Ctrl-C prints nothing.
 
 The exit code is 0 for final ratings, 1 for contradictory answers, 2 for bad input and 3 for an
 interview that isn't finished.
@@ -148,6 +149,8 @@ takes isn't proved. That its answers are options of the questionnaire is checked
   they give exactly the answers that they name. Splitting the file into lines is only tested.
 - A line that's typed in `ask` answers, corrects or withdraws just the question that it's about, and
   leaves the other answers alone. Any other line is refused. The loop around that is only tested.
+- `ask` reaches the step that prints your answers even if its input fails. What that prints is only
+  tested.
 - An assessment's exit code is 1 if there's no way to finish, 3 if the outcome can still change, and
   otherwise 0. That the command exits with that code, or with 2 for bad input, is only tested.
 

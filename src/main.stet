@@ -78,7 +78,12 @@ fn ask(form: Questionnaire, take start: List<Answer>) -> u8 {
   if assessment is :open(_, _) { Console.print(dialogue.how_to_correct) }
   while dialogue.prompt(form, assessment) is some(prompt) {
     Console.print(prompt)
-    line = input.read_line() else break
+    typed = input.read_line() catch e {
+      print_answers(form, given)
+      fail e
+    }
+
+    line = typed else break
     given = dialogue.reply(form, given, assessment, line.utf8_lossy()) catch e {
       io.print_error(e.message)
       continue
