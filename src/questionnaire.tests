@@ -83,3 +83,13 @@ test "every text has to be one line, so that none can pass for another line of a
   text = each(`""`, `" a"`, `"a "`, `"a\nb"`, `"a\u001b[2Kb"`)
   expect refusal(field, text).ends_with(" has to be one line of text, with no space around it")
 }
+
+test "a text can't be invisible, or hide a space or a byte-order mark at either end" {
+  field = each(`"calm"`, `"Calm?"`, `"mild"`, `"That isn't calm."`, `"North"`, `"3"`, `"Fun"`)
+  text = each(`"\u00a0"`, `"\u200b"`, `"a\u00a0"`, `"\u3000a"`, `"\ufeffa"`, `"a\ufeff"`)
+  expect refusal(field, text).ends_with(" has to be one line of text, with no space around it")
+}
+
+test "a text may have such a space or a joiner inside it" {
+  expect refusal(`"Calm?"`, each(`"Calme\u00a0?"`, `"a\u200cb"`)) == "accepted"
+}
