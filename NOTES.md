@@ -43,3 +43,4 @@
   looks like a correction or a withdrawal.
 - Ids, options and bands are case-sensitive. A questionnaire with an unknown or repeated name, an
   empty list of choices, a row with neither a band nor a notice, or no way to finish is refused.
+  So is a text that's invisible, isn't one line, or has any kind of space around it.

@@ -3,6 +3,7 @@
 part of questionnaire
 
 import json { Json }
+import unicode
 
 pub data InvalidQuestionnaire { message: Text }
 
@@ -200,7 +201,8 @@ fn check_names(place: Str, names: [Text]) {
 
 // Every text is shown on one line, and a name has to read back from a line of answers.
 fn check_line(place: Str, text: Str) {
-  if text.is_empty() or text != text.trim() or text.char_list().any(c => c.is_unsafe_to_print()) {
+  has_bad_char = text.char_list().any(c => c.is_unsafe_to_print() or c == '\u{feff}')
+  if text.is_blank() or text != unicode.trim(text) or has_bad_char {
     fail invalid(place, "{json.quote(text)} has to be one line of text, with no space around it")
   }
 }
