@@ -73,13 +73,17 @@ pub fn pairs(given: [Answer], goal: Problem) -> List<List<Answer>> {
     every second in given { is_listed(first, second, result, goal) }
   }
 
-  var found = List<List<Answer>>()
+  // One solution often keeps many pairs, as along a chain of follow-ups, which saves their
+  // searches.
+  var found = List<List<Answer>>(), solution: List<Int>? = none
   for index, last in given {
+    invariant if solution is some(picks) { goal.allows(picks) }
     invariant every first in given[..index] {
       every second in given[..index] { is_listed(first, second, found, goal) }
     }
 
     for place, other in given[..index + 1] {
+      invariant if solution is some(picks) { goal.allows(picks) }
       invariant every first in given[..index] {
         every second in given[..index] { is_listed(first, second, found, goal) }
       }
@@ -89,7 +93,10 @@ pub fn pairs(given: [Answer], goal: Problem) -> List<List<Answer>> {
       }
 
       pair = answers.in_order([other, last])
-      if goal.solve(answers.as_condition(pair)) is none { found.push(pair) }
+      wanted = answers.as_condition(pair)
+      if solution is some(picks) and wanted.holds(picks) { continue }
+      solution = goal.solve(wanted)
+      if solution is none { found.push(pair) }
     }
   }
 

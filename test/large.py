@@ -128,3 +128,14 @@ denial = rate({question: "no" if question.startswith("topic") else option for qu
 assert denial.returncode == 1
 assert all(f"  topic{t} = no and intensity{t} = " in denial.stdout for t in range(TOPICS))
 print(f"named the contradictions in {time.time() - start:.2f} s")
+
+# Every pair of answers is tried for a clash, and here each search has a long way to go.
+chain = [{"id": f"q{n}", "text": "?", "asked_if": {f"q{n - 1}": ["yes"]} if n else {}} for n in range(300)]
+with open("form.json", "w") as file:
+    json.dump({"questions": chain, "regions": [{"name": "R", "bands": BANDS, "rows": []}]}, file)
+
+start = time.time()
+denial = rate({f"q{n}": "yes" if n else "no" for n in range(300)})
+assert denial.returncode == 1
+assert denial.stdout.splitlines()[1::2] == [f"  q0 = no and q{n} = yes" for n in range(1, 300)]
+print(f"named the contradictions along a chain in {time.time() - start:.2f} s")
