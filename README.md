@@ -162,6 +162,7 @@ claims of Stet's own library as given.
 ten questions. Those have rows with a band, a notice or both, one to six bands in each region, and
 awkward names.
 - Notices are in alphabetical order without repeats, and no quoted contradiction could be left out.
+- No contradiction or reason is listed twice, or has the same answer twice.
 - All that `rate` prints, with its names of regions, bands, notices and answers, and its exit code.
 - The same for whole sessions of `ask`, with corrections, withdrawals and typing slips. The tests of
   these two commands draw up to six questions.

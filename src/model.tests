@@ -37,6 +37,11 @@ fn is_true_of(app: [Int], replies: [Reply]) -> Bool {
   replies.all(((question, option)) => app[question] == option)
 }
 
+fn has_no_repeats(groups: [List<Reply>]) -> Bool {
+  Set.of(groups.map(group => group.sorted())).size == groups.size
+    and groups.all(group => Set.of(group).size == group.size)
+}
+
 // Every app of which these replies are true.
 pub fn World.apps(self, replies: [Reply]) -> List<App> {
   var apps: List<App> = [[]]
@@ -130,6 +135,7 @@ pub fn World.check_contradiction(self, group: [Reply], whys: [Text], replies: [R
 
 // The groups have every pair that clashes and every ban that's broken, and leave nothing else.
 pub fn World.check_all_are_named(self, groups: [List<Reply>], replies: [Reply]) {
+  expect has_no_repeats(groups)
   var suspects = @bans.map(ban => replies.filter(reply => asks_for(ban, reply)))
   for index, first in replies {
     for second in replies[..index] { suspects.push([first, second]) }
@@ -151,6 +157,7 @@ pub fn World.check_reasons(
   rules: [Rule],
   replies: [Reply],
 ) {
+  expect has_no_repeats(reasons)
   for reason in reasons {
     expect reason.all(reply => replies.has(reply)) and not @can_get(younger, rules, reason)
     for dropped in reason {
