@@ -105,8 +105,6 @@ proof fn every_pair_is_named(
         }
       }
     }
-  } by {
-    prove blame.rules_out([first, second], finishing)
   }
 }
 

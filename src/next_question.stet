@@ -170,7 +170,6 @@ fn stakes_of(form: Questionnaire, open: Problem, outlooks: [Outlook]) -> List<St
   var stakes = List<Stake>()
   for index, prospect in outlooks {
     invariant every stake in stakes { stay_within(stake.triggers, form.questions.size) }
-    invariant are_live(stakes, form, open)
     invariant every a: List<Int> {
       every b: List<Int> {
         if open.allows(a) and open.allows(b) {

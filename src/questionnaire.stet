@@ -75,6 +75,7 @@ pub fn with_parents(questions: [Question], chosen: [Size]) -> List<Bool> {
 
   var marked = marking(questions, chosen)
   for index, question in reverse questions {
+    // A parent comes before its follow-ups, so one pass from the end reaches them all.
     invariant are_parents(marked, questions, chosen), have_parents(marked, questions, index)
 
     if not marked[index] { continue }
