@@ -10,6 +10,15 @@
 - **Are the reasons part of "the outcome"?** The same answers give the same reasons in any order. But
   two interviews about one app may skip different questions. Their ratings and notices are the same,
   and their reasons name only the answers that each was given.
+- **Should answering a follow-up settle its parents?** We say yes, even if the answer is "no". So in
+  the sample, `blood = no` by itself means strong or graphic violence, and at least 12 in Northland.
+  The alternative is to set such an answer aside until its parents are answered.
+- **Does every possible contradiction and reason have to be listed?** We say no, since there can be
+  exponentially many. Rules 4 and 6 say which always are. The alternative is a full list, which could
+  be very long and slow, and would give reasons such as `blood = no`.
+- **Should a row that can never hold be refused,** such as one for "no violence" and "the violence is
+  strong"? We accept it, since a table that lists every combination has such rows. But one that's
+  a slip rates apps too young, and `check` still says OK. The alternative is to refuse it, or warn.
 
 ## Rules that must always hold
 1. However I finish the interview, my rating is within the range that I was shown, and both ends of
@@ -33,7 +42,7 @@
 - A combination that no row covers adds nothing, so a gap in a table means the youngest band.
 - A notice is shown whenever its row holds, whatever the final band is.
 - A reason names the parent, and not a follow-up, if the parent alone is enough. A follow-up that
-  sets off a row is named as well, unless it can't be given without that parent's answer.
+  sets off a row by itself is named as well, unless it can't be given without that parent's answer.
 - Not every possible reason is listed, but withdrawing those that are, with their follow-ups, makes
   the band possible again. Changing an answer, and not withdrawing it, may bring up a new reason.
 - Of two questions that the editors' contradictions tie together, just one is asked, and never one

@@ -96,11 +96,13 @@ and doesn't promise the shortest interview.
 Ranges are exact, which takes a search. With 201 questions and 4,000 rows in 10 regions, a question
 takes about 40 ms and the final reasons about half a second. With three times that many, those are
 0.3 s and 10 s. Tables that tangle dozens of questions together like a logic puzzle can take
-exponentially longer.
+exponentially longer. So can one that spells out every combination, including those of a question
+that makes no difference: with 6,561 such rows, choosing a question takes over 20 s.
 
 ## What's proved, and what's only tested
 A "way to finish" is one that keeps the given answers and has no contradiction. These are proved of
-`assess`, for every questionnaire and every list of its options as answers.
+`assess`, for every questionnaire and every list of its options as answers. The proofs are about the
+functions in src/, which those in age_rating.stet just call.
 
 **Ratings and notices**
 - Every way to finish gets a rating within the range, and some way reaches each end of it.
@@ -156,7 +158,8 @@ takes isn't proved. That its answers are options of the questionnaire is checked
 
 The proofs and the code share the two short functions in src/conditions.stet that say when a
 condition holds. Each has its own claim, and the model below doesn't use them. The proofs take the
-claims of Stet's own library as given.
+claims of Stet's own library as given. One of those isn't proved there: that `sort_by`, which ranks
+the questions, only asks for the keys of items in the list.
 
 **Only tested,** against a model that lists every possible app for random questionnaires of up to
 ten questions. Those have rows with a band, a notice or both, one to six bands in each region, and

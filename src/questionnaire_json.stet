@@ -1,5 +1,5 @@
-// Reads the editors' JSON. A slip there could rate an app too young, so anything that's misspelled,
-// repeated or without effect is refused.
+// Reads the editors' JSON. A slip there could rate an app too young, so a name that's misspelled or
+// repeated is refused. A row that can never hold is accepted.
 part of questionnaire
 
 import json { Json }
