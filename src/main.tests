@@ -163,6 +163,176 @@ test "ask prints the answers so far if the input ends early" with scenarios {
   })
 }
 
+const spending_json = `
+  {"questions": [
+    {"id": "gambling", "text": "Can people gamble for real money?"},
+    {"id": "stakes", "text": "How high are the stakes?", "options": ["low", "high"], "asked_if": {"gambling": ["yes"]}},
+    {"id": "purchases", "text": "Can people spend real money?"},
+    {"id": "loot_boxes", "text": "Can they pay for random items?", "asked_if": {"purchases": ["yes"]}}
+  ], "contradictions": [
+    {"when": {"gambling": ["yes"], "purchases": ["no"]}, "why": "Gambling is spending."}
+  ], "regions": [{"name": "North", "bands": ["3", "12", "18"], "rows": [
+    {"when": {"gambling": ["yes"]}, "band": "18"},
+    {"when": {"stakes": ["high"]}, "notice": "High stakes"},
+    {"when": {"loot_boxes": ["yes"]}, "band": "12"},
+    {"when": {"purchases": ["yes"]}, "notice": "In-app purchases"}
+  ]}]}
+  `
+
+test "an answer to a follow-up doesn't earn its parent's notice" with scenarios {
+  with_tool(() => {
+    rated = rate("""
+      violence = no
+      language = none
+      nudity = no
+      fear = no
+      gambling = no
+      online = no
+      chat = no
+      loot_boxes = no
+      """)
+    expect rated == CommandResult {
+      exit_code: 3,
+      stdout: """
+        Set aside, as it may not apply: loot_boxes = no
+        Northland: 3 (not final)
+          Possible notices: In-app purchases
+        Westmark: Everyone (final)
+        Southport: G to M (not final)
+          Possible notices: Paid random items
+        Next question: Can people spend real money in the app? (purchases = no / yes)
+
+        """,
+    }
+  })
+}
+
+test "a follow-up's answer counts only while a contradiction decides its parent" with scenarios {
+  with_tool(() => {
+    write_file("store.json", spending_json)
+    expect rate("gambling = no\nloot_boxes = no\n") == CommandResult {
+      exit_code: 3,
+      stdout: """
+        Set aside, as it may not apply: loot_boxes = no
+        North: 3 to 12 (not final)
+          Possible notices: In-app purchases
+        Next question: Can people spend real money? (purchases = no / yes)
+
+        """,
+    }
+
+    expect rate("loot_boxes = no\nstakes = low\ngambling = yes\n") == CommandResult {
+      stdout: """
+        North: 18 (final)
+          Notices: In-app purchases
+          Kept out of 3 by:
+            gambling = yes
+          Kept out of 12 by:
+            gambling = yes
+
+        """,
+    }
+  })
+}
+
+test "ask asks about a parent once the answer that decided it is corrected" with scenarios {
+  with_tool(() => {
+    write_file("store.json", spending_json)
+    write_file("answers.txt", "gambling = yes\nloot_boxes = no\n")
+    typed = "gambling = no\nno\nloot_boxes =\n"
+    expect run_command("ask store.json --answers answers.txt", input: typed) == CommandResult {
+      stdout: """
+        {how_to_correct}
+        [North: 18]
+        How high are the stakes? (stakes = low / high)
+        [North: 3 to 12]
+        Can people spend real money? (purchases = no / yes)
+        No rating, because these answers contradict each other:
+          purchases = no and loot_boxes = no
+            A follow-up is answered, though it doesn't apply.
+        {how_to_correct}
+
+        # Your answers
+        gambling = no
+        purchases = no
+
+        North: 3 (final)
+
+        """,
+    }
+  })
+}
+
+// Replaces the sample with a questionnaire that has a chain of follow-ups, and these regions.
+fn write_regions(regions: Str) {
+  start = `
+    {"questions": [
+      {"id": "violence", "text": "Is there violence?"},
+      {"id": "intensity", "text": "How intense is it?", "options": ["mild", "strong"], "asked_if": {"violence": ["yes"]}},
+      {"id": "blood", "text": "Is blood shown?", "asked_if": {"intensity": ["strong"]}},
+      {"id": "online", "text": "Is it online?"},
+      {"id": "chat", "text": "Is there chat?", "options": ["no", "friends", "open"]}
+    ], "contradictions": [
+      {"when": {"online": ["no"], "chat": ["friends", "open"]}, "why": "Chat needs a connection."}
+    ], "regions":
+    `
+  write_file("store.json", "{start} [{regions}]}")
+}
+
+test "answers that are set aside are listed in order, and can still contradict" with scenarios {
+  with_tool(() => {
+    write_regions(`
+      {"name": "North", "bands": ["3", "7", "16"], "rows": [
+        {"when": {"violence": ["yes"]}, "band": "7"},
+        {"when": {"blood": ["yes"]}, "band": "16"}
+      ]}
+      `)
+    expect rate("blood = yes\nintensity = strong\nblood = yes\n") == CommandResult {
+      exit_code: 3,
+      stdout: """
+        Set aside, as it may not apply: intensity = strong
+        Set aside, as it may not apply: blood = yes
+        North: 3 to 16 (not final)
+        Next question: Is there violence? (violence = no / yes)
+
+        """,
+    }
+
+    expect rate("blood = no\nintensity = mild\n") == CommandResult {
+      exit_code: 1,
+      stdout: """
+        No rating, because these answers contradict each other:
+          intensity = mild and blood = no
+            A follow-up is answered, though it doesn't apply.
+
+        """,
+    }
+  })
+}
+
+const north_with_a_slip = `
+  {"name": "North", "bands": ["3", "16"], "rows": [
+    {"when": {"chat": ["open"]}, "band": "16"},
+    {"when": {"blood": ["yes"]}, "band": "16"},
+    {"when": {"intensity": ["strong", "mild"], "violence": ["no"]}, "band": "16"}
+  ]}
+  `
+
+test "a rating can be final with an answer set aside, which is never a reason" with scenarios {
+  with_tool(() => {
+    write_regions(north_with_a_slip)
+    expect rate("blood = yes\nchat = open\n") == CommandResult {
+      stdout: """
+        Set aside, as it may not apply: blood = yes
+        North: 16 (final)
+          Kept out of 3 by:
+            chat = open
+
+        """,
+    }
+  })
+}
+
 fn any_replies(edit rng: random.Rng, world: model.World) -> List<model.Reply> {
   if rng.chance(0.7) { world.honest_replies(edit rng) } else { world.careless_replies(edit rng) }
 }
