@@ -1,5 +1,5 @@
 // A developer's answers.
-import ./conditions { Condition, Test }
+import ./conditions { Condition, Test, not_asked }
 
 // The positions of a question, and of one of its options.
 pub data Answer { question: Size, option: Size }
@@ -12,6 +12,13 @@ pub spec fn Answer.is_kept_by(self, picks: [Int]) -> Bool {
 
 pub spec fn agrees(given: [Answer], picks: [Int]) -> Bool {
   every answer in given { answer.is_kept_by(picks) }
+}
+
+// The picks keep each answer whose question they ask.
+pub spec fn agrees_where_asked(given: [Answer], picks: [Int]) -> Bool {
+  every answer in given {
+    answer.is_kept_by(picks) or picks.get(answer.question) == not_asked
+  }
 }
 
 pub spec fn agrees_except(dropped: Answer, given: [Answer], picks: [Int]) -> Bool {

@@ -71,6 +71,28 @@ pub proof fn every_question_is_new_and_fair(form: Questionnaire, given: [Answer]
   }
 }
 
+// Nobody gets a band or a notice that isn't their app's, or a question that doesn't apply to it,
+// whatever they said to follow-ups that don't apply.
+pub proof fn the_outcome_is_the_apps(form: Questionnaire, given: [Answer], app: List<Int>) {
+  require given.all(answer => form.offers(answer))
+  require completions.is_complete(form, app), answers.agrees_where_asked(given, app)
+
+  claim if assess(form, given) returns :final(ratings) {
+    ratings.size == form.regions.size and every index, region in form.regions {
+      band_of(region.rows, app) == ratings[index].band and every notice: Text {
+        shows(region.rows, notice, app) == ratings[index].notices.has(notice)
+      }
+    }
+  }
+
+  claim if assess(form, given) returns :open(outlooks, next) {
+    next < app.size
+      and app[next] != conditions.not_asked
+      and outlooks.size == form.regions.size
+      and every index, region in form.regions { outlooks[index].covers(region.rows, app) }
+  }
+}
+
 // Nobody is asked a question that no row, ban or follow-up mentions.
 pub proof fn unused_questions_are_skipped(form: Questionnaire, given: [Answer], unused: Size) {
   require given.all(answer => form.offers(answer)), relevance.is_unused(unused, form)

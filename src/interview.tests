@@ -96,3 +96,30 @@ test "an interview ends with the app's true ratings, and with reasons that hold 
     }
   }
 }
+
+test "answers to follow-ups that don't apply never change an app's ratings or notices" (
+  seed: u64,
+  is_large: Bool,
+) {
+  var rng = random.new(seed)
+  world = model.world(edit rng, is_large)
+  form = questionnaire.parse(world.json())
+  truth = rng.choice(world.apps([])) else panic("a world has some app")
+  var replies = world.eager_replies(edit rng, truth)
+  loop {
+    match assess(form, fixtures.from_replies(replies)) {
+      :blocked(_) => {
+        stray = replies.find_where(reply => truth[reply.0] < 0) else panic("honest, but blocked")
+        _ = replies.remove(stray)
+      }
+      :open(_, question) => {
+        expect truth[question] >= 0 and not replies.any(reply => reply.0 == question)
+        replies.push((question, truth[question]))
+      }
+      :final(ratings) => {
+        expect ratings.map(rating => (Int(rating.band), rating.notices)) == world.outcome(truth)
+        break
+      }
+    }
+  }
+}

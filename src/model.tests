@@ -248,6 +248,22 @@ pub fn World.honest_replies(self, edit rng: random.Rng) -> List<Reply> {
   replies
 }
 
+// Some of the true answers about this app, and any answers to follow-ups that don't apply to it.
+pub fn World.eager_replies(self, edit rng: random.Rng, app: [Int]) -> List<Reply> {
+  share = rng.float()
+  var replies = List<Reply>()
+  for question, option in app {
+    if option < 0 and rng.chance(0.5) {
+      replies.push((question, rng.below(@topics[question].options.size)))
+    } else if option >= 0 and rng.chance(share) {
+      replies.push((question, option))
+    }
+  }
+
+  rng.shuffle(edit replies)
+  replies
+}
+
 // Replies that may repeat or contradict each other.
 pub fn World.careless_replies(self, edit rng: random.Rng) -> List<Reply> {
   var replies = List<Reply>()
