@@ -10,9 +10,6 @@
 - **Are the reasons part of "the outcome"?** The same answers give the same reasons in any order. But
   two interviews about one app may skip different questions. Their ratings and notices are the same,
   and their reasons name only the answers that each was given.
-- **Should answering a follow-up settle its parents?** We say yes, even if the answer is "no". So in
-  the sample, `blood = no` by itself means strong or graphic violence, and at least 12 in Northland.
-  The alternative is to set such an answer aside until its parents are answered.
 - **Does every possible contradiction and reason have to be listed?** We say no, since there can be
   exponentially many. Rules 4 and 6 say which always are. The alternative is a full list, which could
   be very long and slow, and would give reasons such as `blood = no`.
@@ -21,22 +18,31 @@
   a slip rates apps too young, and `check` still says OK. The alternative is to refuse it, or warn.
 
 ## Rules that must always hold
+Rules 1, 2, 5 and 6 speak of the answers that count, and rules 3 and 4 of all my answers.
+
 1. However I finish the interview, my rating is within the range that I was shown, and both ends of
    that range can really happen.
 2. A rating is final only when no unanswered question could change it, or any of its notices. Once
    that's so in every region, the interview is over.
-3. The order of my answers never changes the outcome.
+3. The order of my answers never changes the outcome, or which of them are set aside.
 4. If my answers contradict each other, I get no rating, and I'm told which ones clash,
    including every two that can't both be true. If they don't, I'm never blocked.
 5. I'm never asked a question that doesn't apply to my app, that my answers already settle, or that
    can't affect a rating or a notice.
 6. For each younger band, I'm shown answers of mine that really keep the app out of it, with no
    bystanders among them. Every row that my answers set off is behind one of those reasons.
+7. An answer to a question that isn't a follow-up always counts. One to a follow-up counts once the
+   answers that count make it sure to apply, whether its parents are answered or the editors'
+   contradictions decide them. Until then it's set aside: it's kept, I'm told so, and the ranges,
+   notices, finality, reasons and next question are just what they would be without it. It's never
+   asked again.
+8. If my answers are true wherever their questions apply to my app, a final rating and its notices
+   are my app's, whatever I said to follow-ups that don't apply.
 
 ## Other rules that a user would notice
-- Answering a follow-up implies that it applies, so "the violence is strong" settles "is there
-  violence?", which then isn't asked. Any answer to a follow-up that doesn't apply is a
-  contradiction, even "no".
+- Answers that are set aside can't make each other count, even if each would decide the other's
+  parent.
+- Any answer to a follow-up that doesn't apply is a contradiction, even "no".
 - One contradiction blocks every region, even one whose table doesn't use those answers. Correcting
   it can uncover another of three or more answers that it was hiding.
 - A combination that no row covers adds nothing, so a gap in a table means the youngest band.

@@ -35,6 +35,12 @@ different answers to one question are a contradiction. In `ask`, type an option 
 prints your answers when it ends, and `--answers FILE` starts from such a list. To stop early, end
 the input with Ctrl-D. Ctrl-C prints nothing.
 
+An answer to a follow-up doesn't settle its parents. It *counts* once the answers that count make it
+sure to apply, and is set aside until then, though it can still be part of a contradiction. A report
+of ranges or ratings begins with a line for each such answer:
+
+    Set aside, as it may not apply: loot_boxes = no
+
 The exit code is 0 for final ratings, 1 for contradictory answers, 2 for bad input and 3 for an
 interview that isn't finished.
 
@@ -70,7 +76,8 @@ interview that isn't finished.
 ## The library
 Add it to your project with `stet add PATH/TO/THIS/FOLDER editors/age_rating`. age_rating.stet lists
 all that you can call. `assess` takes a questionnaire and the answers so far, and keeps no state.
-Results refer to questions, options and bands by position.
+Results refer to questions, options and bands by position. An open or final assessment ends with the
+answers that were set aside.
 
 ```stet
 import editors/age_rating
@@ -79,8 +86,8 @@ pub fn status(questionnaire_json: [u8], answers_text: Str) -> Text {
   form = age_rating.parse_questionnaire(questionnaire_json)
   match age_rating.assess(form, age_rating.parse_answers(form, answers_text)) {
     :blocked(contradictions) => "Contradictions: {contradictions.size}"
-    :open(_outlooks, next) => form.questions[next].text
-    :final(ratings) => form.regions[0].bands[ratings[0].band]
+    :open(_outlooks, next, _set_aside) => form.questions[next].text
+    :final(ratings, _set_aside) => form.regions[0].bands[ratings[0].band]
   }
 }
 ```
@@ -100,9 +107,15 @@ exponentially longer. So can one that spells out every combination, including th
 that makes no difference: with 6,561 such rows, choosing a question takes over 20 s.
 
 ## What's proved, and what's only tested
-A "way to finish" is one that keeps the given answers and has no contradiction. These are proved of
-`assess`, for every questionnaire and every list of its options as answers. The proofs are about the
-functions in src/, which those in age_rating.stet just call.
+A "way to finish" is one that keeps the answers that count and has no contradiction. These are proved
+of `assess`, for every questionnaire and every list of its options as answers. The proofs are about
+the functions in src/, which those in age_rating.stet just call.
+
+**Answers that are set aside**
+- The answers that count are the smallest group that has every given answer whose question it makes
+  sure to apply. Exactly the others are returned as set aside.
+- If the answers are true of an app wherever their questions apply to it, every range covers that
+  app, the next question applies to it, and a final rating and its notices are its own.
 
 **Ratings and notices**
 - Every way to finish gets a rating within the range, and some way reaches each end of it.
@@ -113,8 +126,9 @@ functions in src/, which those in age_rating.stet just call.
 - The order of the answers, and repeating one, change nothing in the result.
 
 **The next question**
-- It applies however the interview is finished. It isn't answered yet, so an interview without
-  corrections has at most one turn for each question. The other answers don't decide it either.
+- It applies however the interview is finished. It has no answer yet, even one that's set aside, so
+  an interview without corrections has at most one turn for each question. The answers that count
+  don't decide it either.
 - It can affect the outcome: there's a set of questions whose answers can change a band or a notice,
   and can't without this one. The exception is the parent, at any remove, of a follow-up that can
   affect it. That's asked only if the questions that are sure to apply can't change anything.
@@ -122,18 +136,19 @@ functions in src/, which those in age_rating.stet just call.
   contradictions mention is never asked.
 
 **Contradictions and reasons**
-- The rating is blocked just when there's no way to finish. At least one group of given answers is
-  then named. No app could have all of a group, and one could have all but any one of its answers.
+- The rating is blocked just when no app could have all of the given answers, whether they count or
+  not. At least one group of them is then named. No app could have all of a group, and one could
+  have all but any one of its answers.
 - Any two answers that can't both be true are named together, unless one is impossible by itself.
   If the answers that one of the editors' contradictions asks for can't all be true, a group is made
   of them.
 - Each group has its true cause. If that's the editors' contradictions, any app with those answers
   would break one that's quoted, and each quote is of one that such an app could break.
 - Withdrawing the named answers and their follow-ups leaves no contradiction.
-- Each younger band has a reason. Each reason is a group of given answers that keeps any app out of
-  that band, and wouldn't without any one of them.
-- If the answers that an older band's row asks for are enough to make it hold, one of the reasons is
-  made of those answers, or of others that they imply.
+- Each younger band has a reason. Each reason is a group of answers that count, which keeps any app
+  out of that band, and wouldn't without any one of them.
+- If the answers that count and that an older band's row asks for are enough to make it hold, one of
+  the reasons is made of those answers, or of others that they imply.
 - Withdrawing a band's reasons and their follow-ups lets the app get that band or a younger one,
   unless no app can.
 
@@ -153,8 +168,9 @@ takes isn't proved. That its answers are options of the questionnaire is checked
   leaves the other answers alone. Any other line is refused. The loop around that is only tested.
 - `ask` reaches the step that prints your answers even if its input fails. What that prints is only
   tested.
-- An assessment's exit code is 1 if there's no way to finish, 3 if the outcome can still change, and
-  otherwise 0. That the command exits with that code, or with 2 for bad input, is only tested.
+- An assessment's exit code is 1 if no app could have all the answers, 3 if the outcome can still
+  change, and otherwise 0. That the command exits with that code, or with 2 for bad input, is only
+  tested.
 
 The proofs and the code share the two short functions in src/conditions.stet that say when a
 condition holds. Each has its own claim, and the model below doesn't use them. The proofs take the
@@ -165,6 +181,8 @@ the questions, only asks for the keys of items in the list.
 ten questions. Those have rows with a band, a notice or both, one to six bands in each region, and
 awkward names.
 - Notices are in alphabetical order without repeats, and no quoted contradiction could be left out.
+- The answers that are set aside are in the questionnaire's order without repeats. Leaving them out
+  doesn't even change which of the useful questions is next, or which of the true reasons are given.
 - No contradiction or reason is listed twice, or has the same answer twice.
 - All that `rate` prints, with its names of regions, bands, notices and answers, and its exit code.
 - The same for whole sessions of `ask`, with corrections, withdrawals and typing slips. The tests of

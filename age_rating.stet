@@ -45,7 +45,8 @@ pub fn parse_answers(form: Questionnaire, text: Str) -> List<Answer> fails Inval
   answer_lines.parse(form, text)
 }
 
-// The answers may come in any order, and may answer questions that haven't been asked yet.
+// The answers may come in any order, and may answer questions that haven't been asked yet. One to
+// a follow-up that may not apply is set aside, and only matters if it's part of a contradiction.
 pub fn assess(form: Questionnaire, given: [Answer]) -> Assessment {
   require given.all(answer => form.offers(answer))
 

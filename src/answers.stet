@@ -41,6 +41,13 @@ pub spec fn are_among(group: [Answer], given: [Answer]) -> Bool {
   every answer in group { given.has(answer) }
 }
 
+// `rest` has just the given answers that aren't in the group.
+pub spec fn are_the_rest(rest: [Answer], group: [Answer], given: [Answer]) -> Bool {
+  every answer: Answer {
+    rest.has(answer) == (given.has(answer) and not group.has(answer))
+  }
+}
+
 // The answers are to the first `count` questions.
 pub spec fn stay_within(given: [Answer], count: Int) -> Bool {
   every answer in given { answer.question < count }

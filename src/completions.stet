@@ -28,6 +28,10 @@ pub spec fn completes(form: Questionnaire, given: [Answer], picks: [Int]) -> Boo
   is_complete(form, picks) and answers.agrees(given, picks)
 }
 
+pub spec fn are_consistent(form: Questionnaire, given: [Answer]) -> Bool {
+  any picks: List<Int> { completes(form, given, picks) }
+}
+
 // The completions that keep the given answers.
 pub fn of(form: Questionnaire, given: [Answer]) -> Problem {
   proved require answers.stay_within(given, form.questions.size)

@@ -13,6 +13,11 @@ pub data Condition { tests: List<Test> }
 
 pub const always = Condition { tests: [] }
 
+// Holds if the question doesn't apply.
+pub fn left_out(question: Size) -> Condition {
+  Condition { tests: [Test { question, choices: [not_asked] }] }
+}
+
 // Every other claim rests on this function and the next, so each says what it has to mean.
 pub fn Test.passes(self, picks: [Int]) -> Bool {
   claim result == any choice in @choices { picks.get(@question) == choice }

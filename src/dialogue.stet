@@ -12,22 +12,22 @@ pub const how_to_correct =
 pub fn prompt(form: Questionnaire, assessment: Assessment) -> Text? {
   match assessment {
     :blocked(_) => "{report.describe(form, assessment)}\n{how_to_correct}"
-    :open(outlooks, next) =>
+    :open(outlooks, next, _) =>
       "[{report.ranges(form, outlooks)}]\n{report.prompt(form.questions[next])}"
-    :final(_) => none
+    :final(_, _) => none
   }
 }
 
 // Whether the line is an option of the question that was asked. If so, it means nothing else.
 spec fn is_bare_option(typed: [u8], form: Questionnaire, assessment: Assessment) -> Bool {
-  assessment is :open(_, asked)
+  assessment is :open(_, asked, _)
     and asked < form.questions.size
     and any option in form.questions[asked].options { option.bytes == typed }
 }
 
 spec fn gives(typed: [u8], answer: Answer, form: Questionnaire, assessment: Assessment) -> Bool {
   if not is_bare_option(typed, form, assessment) { return answer_lines.spells(typed, form, answer) }
-  assessment is :open(_, asked)
+  assessment is :open(_, asked, _)
     and answer.question == asked
     and form.offers(answer)
     and form.questions[asked].options[answer.option].bytes == typed
@@ -76,7 +76,7 @@ pub fn reply(
 
   typed = line.trim()
   (id, option) = typed.cut('=')
-  if assessment is :open(_, asked)
+  if assessment is :open(_, asked, _)
       and (option is none or form.questions[asked].options.any(each => each == typed)) {
     return answers.correcting(given, answer_lines.find_answer(form, asked, typed))
   }

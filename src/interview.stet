@@ -4,17 +4,19 @@ import ./blame
 import ./completions { completes }
 import ./conditions { Condition }
 import ./contradictions { Contradiction }
+import ./counting { what_counts }
 import ./next_question
 import ./outlook { Outlook, band_of, shows }
 import ./questionnaire { Questionnaire, Row }
 import ./relevance
 import ./search { Problem }
 
-// `outlooks` and `ratings` have one item for each region.
+// `outlooks` and `ratings` have one item for each region. `set_aside` has the answers to follow-ups
+// that may not apply, in the order of the questions. The rest is as it would be without them.
 pub type Assessment =
   | blocked(contradictions: List<Contradiction>)
-  | open(outlooks: List<Outlook>, next_question: Size)
-  | final(ratings: List<Rating>)
+  | open(outlooks: List<Outlook>, next_question: Size, set_aside: List<Answer>)
+  | final(ratings: List<Rating>, set_aside: List<Answer>)
 
 // `barriers` has one item for each younger band, from the youngest up.
 pub data Rating { band: Size, notices: List<Text>, barriers: List<Barrier> }
@@ -51,7 +53,9 @@ pub proof fn final_just_when_nothing_can_change(form: Questionnaire, given: [Ans
   require given.all(answer => form.offers(answer))
 
   claim if assess(form, given) returns assessment {
-    (assessment is :open(_, _)) == relevance.is_undecided(form, given)
+    (assessment is :open(_, _, _))
+      == (completions.are_consistent(form, given)
+        and relevance.is_undecided(form, what_counts(form, given)))
   }
 }
 
@@ -63,11 +67,19 @@ pub proof fn every_question_is_new_and_fair(form: Questionnaire, given: [Answer]
   claim if assess(form, given) returns assessment {
     match assessment {
       :blocked(_) => false
-      :open(_, next) => next < form.questions.size
+      :open(_, next, _) => next < form.questions.size
         and 0 <= app[next] < form.questions[next].options.size
         and every answer in given { answer.question != next }
-      :final(_) => true
+      :final(_, _) => true
     }
+  }
+
+  spec counted = what_counts(form, given)
+  prove completes(form, counted, app)
+  prove every answer in given {
+    if relevance.is_sure_to_apply(answer.question, form, counted) { counted.has(answer) }
+  } by {
+    counting.the_sure_count(answer, counted, form, given)
   }
 }
 
@@ -77,7 +89,7 @@ pub proof fn the_outcome_is_the_apps(form: Questionnaire, given: [Answer], app: 
   require given.all(answer => form.offers(answer))
   require completions.is_complete(form, app), answers.agrees_where_asked(given, app)
 
-  claim if assess(form, given) returns :final(ratings) {
+  claim if assess(form, given) returns :final(ratings, _) {
     ratings.size == form.regions.size and every index, region in form.regions {
       band_of(region.rows, app) == ratings[index].band and every notice: Text {
         shows(region.rows, notice, app) == ratings[index].notices.has(notice)
@@ -85,24 +97,28 @@ pub proof fn the_outcome_is_the_apps(form: Questionnaire, given: [Answer], app: 
     }
   }
 
-  claim if assess(form, given) returns :open(outlooks, next) {
+  claim if assess(form, given) returns :open(outlooks, next, _) {
     next < app.size
       and app[next] != conditions.not_asked
       and outlooks.size == form.regions.size
       and every index, region in form.regions { outlooks[index].covers(region.rows, app) }
   }
+
+  counting.what_counts_is_true(form, given, app)
 }
 
 // Nobody is asked a question that no row, ban or follow-up mentions.
 pub proof fn unused_questions_are_skipped(form: Questionnaire, given: [Answer], unused: Size) {
   require given.all(answer => form.offers(answer)), relevance.is_unused(unused, form)
 
-  claim if assess(form, given) returns :open(_, next) { next != unused }
+  claim if assess(form, given) returns :open(_, next, _) { next != unused }
 
-  relevance.the_unused_is_not_worth_asking(unused, form, given)
+  relevance.the_unused_is_not_worth_asking(unused, form, what_counts(form, given))
 }
 
+// Contradictions are about all the answers, and everything else is about those that count.
 pub spec fn is_right(assessment: Assessment, form: Questionnaire, given: [Answer]) -> Bool {
+  counted = what_counts(form, given)
   match assessment {
     :blocked(found) => not found.is_empty()
       and (every picks: List<Int> { not completes(form, given, picks) })
@@ -113,17 +129,26 @@ pub spec fn is_right(assessment: Assessment, form: Questionnaire, given: [Answer
       and contradictions.leave_no_other(found, form, given)
       and contradictions.name_every_pair(found, form, given)
       and contradictions.name_every_ban(found, form, given)
-    :open(outlooks, next) => outlooks.size == form.regions.size
+    :open(_, _, set_aside) | :final(_, set_aside) => completions.are_consistent(form, given)
+      and answers.are_the_rest(set_aside, counted, given)
+      and rests_on(counted, assessment, form)
+  }
+}
+
+// The ranges and the next question, or the ratings and their reasons, are right for these answers.
+spec fn rests_on(counted: [Answer], assessment: Assessment, form: Questionnaire) -> Bool {
+  match assessment {
+    :blocked(_) => false
+    :open(outlooks, next, _) => outlooks.size == form.regions.size
       and (every index, region in form.regions {
-        is_exact(outlooks[index], region.rows, form, given)
+        is_exact(outlooks[index], region.rows, form, counted)
       })
       and (any prospect in outlooks { not prospect.is_final() })
-      and relevance.is_worth_asking(next, form, given)
-    :final(ratings) => ratings.size == form.regions.size
-      and (any picks: List<Int> { completes(form, given, picks) })
+      and relevance.is_worth_asking(next, form, counted)
+    :final(ratings, _) => ratings.size == form.regions.size
       and every index, region in form.regions {
-        is_certain(ratings[index], region.rows, form, given)
-          and is_explained(ratings[index], region.rows, form, given)
+        is_certain(ratings[index], region.rows, form, counted)
+          and is_explained(ratings[index], region.rows, form, counted)
       }
   }
 }
@@ -258,25 +283,34 @@ proof fn is_right_in_any_order(
 
   claim is_right(assessment, form, b)
 
+  spec counted_a = what_counts(form, a)
+  spec counted_b = what_counts(form, b)
+  counting.order_is_ignored(form, a, b)
+
   // Taking the definition a part at a time keeps the search short.
   prove every picks: List<Int> { completes(form, a, picks) == completes(form, b, picks) }
+  prove every picks: List<Int> {
+    completes(form, counted_a, picks) == completes(form, counted_b, picks)
+  }
 
   match assessment {
     :blocked(found) => prove contradictions.leave_no_other(found, form, b)
-    :open(_, next) => relevance.worth_is_the_same(next, form, a, b)
-    :final(ratings) => {
+    :open(_, next, _) => relevance.worth_is_the_same(next, form, counted_a, counted_b)
+    :final(ratings, _) => {
       prove every when: Condition {
         every reasons: List<List<Answer>> {
-          if account_for(when, reasons, form, a) { account_for(when, reasons, form, b) }
+          if account_for(when, reasons, form, counted_a) {
+            account_for(when, reasons, form, counted_b)
+          }
         }
       } by {
         prove every picks: List<Int> {
-          answers.agrees_on(when, a, picks) == answers.agrees_on(when, b, picks)
+          answers.agrees_on(when, counted_a, picks) == answers.agrees_on(when, counted_b, picks)
         }
       }
 
       prove every index, region in form.regions {
-        is_explained(ratings[index], region.rows, form, b)
+        is_explained(ratings[index], region.rows, form, counted_b)
       }
     }
   }
@@ -287,25 +321,43 @@ fn assess_in_order(form: Questionnaire, given: [Answer]) -> Assessment {
 
   claim is_right(result, form, given)
 
-  open = completions.of(form, given).warmed_up()
-  example = open.solve() else return :blocked(contradictions.among(form, given))
-  outlooks = form.regions.map(region => outlook_in(region.rows, form, given, open, example))
+  example =
+    completions.of(form, given).solve() else return :blocked(contradictions.among(form, given))
+  counting.Split { counted, set_aside } = counting.split(form, given)
+  assess_counted(form, counted, set_aside, example)
+}
+
+// `example` is one way to finish.
+fn assess_counted(
+  form: Questionnaire,
+  counted: [Answer],
+  set_aside: List<Answer>,
+  example: List<Int>,
+) -> Assessment {
+  proved require answers.stay_within(counted, form.questions.size),
+    completes(form, counted, example)
+
+  claim rests_on(counted, result, form)
+  claim result is :open(_, _, kept) | :final(_, kept) and kept == set_aside
+
+  open = completions.of(form, counted).warmed_up()
+  outlooks = form.regions.map(region => outlook_in(region.rows, form, counted, open, example))
   if not outlooks.all(prospect => prospect.is_final()) {
-    prove relevance.is_undecided(form, given) by {
+    prove relevance.is_undecided(form, counted) by {
       if outlooks.find_where(prospect => not prospect.is_final()) is some(index) {
-        an_open_outlook_can_change(outlooks[index], index, form, given)
+        an_open_outlook_can_change(outlooks[index], index, form, counted)
       }
     }
 
-    return :open(outlooks, next_question.choose(form, given, open, outlooks))
+    return :open(outlooks, next_question.choose(form, counted, open, outlooks), set_aside)
   }
 
   var ratings = List<Rating>()
   for index, region in form.regions {
-    ratings.push(rating_of(outlooks[index], region.rows, form, given))
+    ratings.push(rating_of(outlooks[index], region.rows, form, counted))
   }
 
-  :final(ratings)
+  :final(ratings, set_aside)
 }
 
 proof fn an_open_outlook_can_change(

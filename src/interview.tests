@@ -8,13 +8,14 @@ test "a harmless app gets the youngest bands, with nothing to explain" {
   form = fixtures.sample()
   youngest = Rating { band: 0, notices: [], barriers: [] }
   expect assess(form, said(form, "{harmless} violence=no"))
-    == :final([youngest, youngest, youngest])
+    == :final([youngest, youngest, youngest], [])
 }
 
 test "a rating isn't final while a notice is undecided, though every band is" {
   form = fixtures.sample()
-  words = "{harmless} violence_intensity=graphic violence_frequency=often violence_context=cartoon"
-  :open(outlooks, next) = assess(form, said(form, words)) else panic("it should be open")
+  details = "violence_intensity=graphic violence_frequency=often violence_context=cartoon"
+  words = "{harmless} violence=yes {details}"
+  :open(outlooks, next, _) = assess(form, said(form, words)) else panic("it should be open")
   expect outlooks.all(prospect => prospect.lowest == prospect.highest)
   expect outlooks[1].undecided_notices == ["Blood"] and form.questions[next].id == "blood"
 }
@@ -24,7 +25,7 @@ test "each younger band has the answers that keep the app out of it" {
   words =
     "violence=yes violence_intensity=strong violence_context=realistic violence_frequency=often"
   rest = "blood=no language=mild nudity=no fear=no gambling=no online=no purchases=no"
-  :final(ratings) = assess(form, said(form, "{words} {rest}")) else panic("it should be final")
+  :final(ratings, _) = assess(form, said(form, "{words} {rest}")) else panic("it should be final")
   expect ratings[0].band == 3 and ratings[0].notices == ["Bad language", "Violence"]
   expect ratings[0].barriers.map(barrier => barrier.reasons) == [
     [said(form, "violence=yes"), said(form, "language=mild")],
@@ -49,7 +50,7 @@ test "a follow-up that has its own row is a reason, though its parent's answer i
       {"when": {"to_children": ["yes"]}, "band": "18"}
     ]}]}
     `)
-  :final(ratings) = assess(form, said(form, "violence=yes intensity=graphic to_children=yes"))
+  :final(ratings, _) = assess(form, said(form, "violence=yes intensity=graphic to_children=yes"))
     else panic("it should be final")
   expect ratings[0].barriers.map(barrier => barrier.reasons) == [
     [said(form, "violence=yes")],  // Neither follow-up can be given without this.
@@ -82,17 +83,18 @@ test "an interview ends with the app's true ratings, and with reasons that hold 
   form = questionnaire.parse(world.json())
   var replies = world.honest_replies(edit rng)
   truth = rng.choice(world.apps(replies)) else panic("honest replies fit some app")
-  while assess(form, fixtures.from_replies(replies)) is :open(_, question) {
+  while assess(form, fixtures.from_replies(replies)) is :open(_, question, _) {
     replies.push((question, truth[question]))
   }
 
-  :final(ratings) = assess(form, fixtures.from_replies(replies)) else panic("honest, but blocked")
+  :final(ratings, _) =
+    assess(form, fixtures.from_replies(replies)) else panic("honest, but blocked")
   expect ratings.map(rating => (Int(rating.band), rating.notices)) == world.outcome(truth)
   for index, rating in ratings {
     expect rating.barriers.size == rating.band
     for band, barrier in rating.barriers {
       reasons = barrier.reasons.map(reason => fixtures.to_replies(reason))
-      world.check_reasons(reasons, band, world.regions[index].rules, replies)
+      world.check_reasons(reasons, band, world.regions[index].rules, world.counted(replies))
     }
   }
 }
@@ -112,14 +114,31 @@ test "answers to follow-ups that don't apply never change an app's ratings or no
         stray = replies.find_where(reply => truth[reply.0] < 0) else panic("honest, but blocked")
         _ = replies.remove(stray)
       }
-      :open(_, question) => {
+      :open(_, question, _) => {
         expect truth[question] >= 0 and not replies.any(reply => reply.0 == question)
         replies.push((question, truth[question]))
       }
-      :final(ratings) => {
+      :final(ratings, _) => {
         expect ratings.map(rating => (Int(rating.band), rating.notices)) == world.outcome(truth)
         break
       }
     }
+  }
+}
+
+test "the assessment is just what it would be without the answers that are set aside" (
+  seed: u64,
+  is_large: Bool,
+) {
+  var rng = random.new(seed)
+  world = model.world(edit rng, is_large)
+  form = questionnaire.parse(world.json())
+  replies = world.honest_replies(edit rng)
+  set_aside = fixtures.from_replies(world.set_aside(replies))
+  found = assess(form, fixtures.from_replies(replies))
+  match assess(form, fixtures.from_replies(world.counted(replies))) {
+    :open(outlooks, next, []) => expect found == :open(outlooks, next, set_aside)
+    :final(ratings, []) => expect found == :final(ratings, set_aside)
+    else => panic("the answers that count should all count by themselves")
   }
 }

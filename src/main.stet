@@ -5,6 +5,7 @@ import system
 import ./answer_lines
 import ./answers { Answer }
 import ./completions
+import ./counting
 import ./dialogue
 import ./interview { Assessment }
 import ./questionnaire { Questionnaire }
@@ -41,9 +42,9 @@ fn load_answers(form: Questionnaire, file: cli.File) -> List<Answer> {
 
 // 2 is left for bad input.
 table exit_code(assessment: Assessment) -> u8 {
-  :final(_)   => 0
-  :blocked(_) => 1
-  :open(_, _) => 3
+  :final(_, _)   => 0
+  :blocked(_)    => 1
+  :open(_, _, _) => 3
 }
 
 // A script can trust the exit code: it's 0 only for answers that leave exactly one outcome.
@@ -51,10 +52,11 @@ pub proof fn the_exit_code_is_true(form: Questionnaire, given: [Answer]) {
   require given.all(answer => form.offers(answer))
 
   spec can_finish = any picks: List<Int> { completions.completes(form, given, picks) }
+  spec counted = counting.what_counts(form, given)
 
   claim if interview.assess(form, given) returns assessment {
     exit_code(assessment)
-      == if not can_finish { 1 } else if relevance.is_undecided(form, given) { 3 } else { 0 }
+      == if not can_finish { 1 } else if relevance.is_undecided(form, counted) { 3 } else { 0 }
   }
 }
 
@@ -75,7 +77,7 @@ fn ask(form: Questionnaire, take start: List<Answer>) -> u8 {
   claim print_answers called
 
   var input = io.stdin(), given = start, assessment = interview.assess(form, given)
-  if assessment is :open(_, _) { Console.print(dialogue.how_to_correct) }
+  if assessment is :open(_, _, _) { Console.print(dialogue.how_to_correct) }
   while dialogue.prompt(form, assessment) is some(prompt) {
     Console.print(prompt)
     typed = input.read_line() catch e {

@@ -72,7 +72,7 @@ test "rate gives ranges and the next question until then" with scenarios {
   with_tool(() => {
     partial =
       "violence = no\nnudity = no\nfear = no\ngambling = simulated\nchat = no\nloot_boxes = no"
-    expect rate(partial) == CommandResult {
+    expect rate("{partial}\npurchases = yes") == CommandResult {
       exit_code: 3,
       stdout: """
         Northland: 18 (not final)
@@ -441,9 +441,11 @@ fn check_session(session: CommandResult, input: [Typed], world: model.World, sta
         at += length + 1
       }
       else => {
-        apps = world.apps(replies)
+        counted = world.counted(replies)
+        apps = world.apps(counted)
         expect lines[at] == "[{world.regions.map(land => reader.range(land, apps)).join(", ")}]"
-        asked = reader.question_in(world, replies, lines[at + 1])
+        asked = reader.question_in(world, counted, lines[at + 1])
+        expect not replies.any(reply => asked == reply.0)
         at += 2
       }
     }

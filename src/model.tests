@@ -61,6 +61,22 @@ pub fn World.apps(self, replies: [Reply]) -> List<App> {
   apps.filter(app => not @bans.any(ban => matches(ban, app)) and is_true_of(app, replies))
 }
 
+// The replies that count. One to a follow-up does once those that count make it sure to apply.
+pub fn World.counted(self, replies: [Reply]) -> List<Reply> {
+  var counted = replies.filter(reply => @topics[reply.0].asked_if.is_empty())
+  loop {
+    apps = @apps(counted)
+    sure = replies.filter(reply => apps.all(app => matches(@topics[reply.0].asked_if, app)))
+    if sure == counted { return counted }
+    counted = sure
+  }
+}
+
+// The other replies, in the order of the questions.
+pub fn World.set_aside(self, replies: [Reply]) -> List<Reply> {
+  Set.of(replies).difference(Set.of(@counted(replies))).keys().sorted()
+}
+
 // The replies that are left once the named questions and their follow-ups are withdrawn.
 fn World.withdrawing(self, named: [Reply], replies: [Reply]) -> List<Reply> {
   replies.filter(reply => not named.any(other => @descends(reply.0, other.0)))

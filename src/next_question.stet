@@ -5,7 +5,7 @@
 // others, those may differ too.
 import ./answers { Answer }
 import ./completions { completes }
-import ./conditions { Condition, Test, not_asked }
+import ./conditions { Condition, left_out, not_asked }
 import ./outlook { Outlook, rates_alike }
 import ./questionnaire { Question, Questionnaire, Row }
 import ./relevance { can_change, is_sure_to_apply, is_unsettled, same_outcome }
@@ -404,10 +404,6 @@ spec fn is_always_asked(question: Int, open: Problem) -> Bool {
   0 <= question < open.domains.size and every picks: List<Int> {
     if open.allows(picks) { picks[question] != not_asked }
   }
-}
-
-fn left_out(question: Size) -> Condition {
-  Condition { tests: [Test { question, choices: [not_asked] }] }
 }
 
 // Whether it's a follow-up whose parents have all been answered.

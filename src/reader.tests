@@ -8,18 +8,24 @@ pub fn written(world: World, reply: Reply) -> Text {
 }
 
 pub fn exit_code(world: World, replies: [Reply]) -> Int {
-  apps = world.apps(replies)
-  first = apps.first() else return 1
-  if apps.all(app => world.outcome(app) == world.outcome(first)) { 0 } else { 3 }
+  if world.apps(replies).is_empty() { return 1 }
+  apps = world.apps(world.counted(replies))
+  if apps.all(app => world.outcome(app) == world.outcome(apps[0])) { 0 } else { 3 }
 }
 
 // The lines have to be the whole report on these replies.
 pub fn check_report(world: World, replies: [Reply], lines: [Str]) {
-  match exit_code(world, replies) {
-    0 => check_ratings(world, replies, lines)
-    1 => check_contradictions(world, replies, lines)
-    else => check_outlooks(world, replies, lines)
+  code = exit_code(world, replies)
+  if code == 1 { return check_contradictions(world, replies, lines) }
+
+  set_aside = world.set_aside(replies)
+  for index, reply in set_aside {
+    expect lines[index] == "Set aside, as it may not apply: {written(world, reply)}"
   }
+
+  counted = world.counted(replies)
+  rest = lines[set_aside.size..]
+  if code == 0 { check_ratings(world, counted, rest) } else { check_outlooks(world, counted, rest) }
 }
 
 fn check_contradictions(world: World, replies: [Reply], lines: [Str]) {

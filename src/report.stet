@@ -13,12 +13,14 @@ pub fn describe(form: Questionnaire, assessment: Assessment) -> Text {
       lines.push("No rating, because these answers contradict each other:")
       for contradiction in found { lines.append(contradiction_lines(form, contradiction)) }
     }
-    :open(outlooks, next) => {
+    :open(outlooks, next, set_aside) => {
+      lines.append(set_aside_lines(form, set_aside))
       for index, region in form.regions { lines.append(outlook_lines(region, outlooks[index])) }
       lines.push("Next question: {prompt(form.questions[next])}")
     }
-    :final(ratings) => for index, region in form.regions {
-      lines.append(rating_lines(form, region, ratings[index]))
+    :final(ratings, set_aside) => {
+      lines.append(set_aside_lines(form, set_aside))
+      for index, region in form.regions { lines.append(rating_lines(form, region, ratings[index])) }
     }
   }
 
@@ -37,6 +39,10 @@ pub fn ranges(form: Questionnaire, outlooks: [Outlook]) -> Text {
 
 pub fn prompt(question: Question) -> Text {
   "{question.text} ({question.id} = {question.options.join(" / ")})"
+}
+
+fn set_aside_lines(form: Questionnaire, set_aside: [Answer]) -> List<Text> {
+  set_aside.map(answer => "Set aside, as it may not apply: {answer_lines.show(form, answer)}")
 }
 
 fn contradiction_lines(form: Questionnaire, contradiction: Contradiction) -> List<Text> {
