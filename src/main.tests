@@ -333,6 +333,46 @@ test "a rating can be final with an answer set aside, which is never a reason" w
   })
 }
 
+test "check names a row that can never hold" with scenarios {
+  with_tool(() => {
+    write_regions(north_with_a_slip)
+    expect run_command("check store.json") == CommandResult {
+      exit_code: 1,
+      stdout: """
+        North, row 3 can never hold: violence = no and intensity = mild or strong
+        Not OK: 1 row can never hold
+
+        """,
+    }
+  })
+}
+
+test "check names such rows by region and row, whatever the cause, and no others" with scenarios {
+  with_tool(() => {
+    write_regions(`
+      {"name": "North", "bands": ["3", "7", "16"], "rows": [
+        {"when": {"violence": ["yes"]}, "band": "7"},
+        {"when": {"intensity": ["strong", "mild"], "violence": ["no"]}, "band": "16"},
+        {"when": {"intensity": ["mild"]}, "band": "7"},
+        {"when": {"blood": ["yes"], "violence": ["no"]}, "notice": "Blood"}
+      ]}, {"name": "South", "bands": ["G", "M"], "rows": [
+        {"when": {"chat": ["open", "friends"], "online": ["no"]}, "band": "M"},
+        {"when": {"chat": ["no", "open"], "online": ["no"]}, "band": "M"}
+      ]}
+      `)
+    expect run_command("check store.json") == CommandResult {
+      exit_code: 1,
+      stdout: """
+        North, row 2 can never hold: violence = no and intensity = mild or strong
+        North, row 4 can never hold: violence = no and blood = yes
+        South, row 1 can never hold: online = no and chat = friends or open
+        Not OK: 3 rows can never hold
+
+        """,
+    }
+  })
+}
+
 fn any_replies(edit rng: random.Rng, world: model.World) -> List<model.Reply> {
   if rng.chance(0.7) { world.honest_replies(edit rng) } else { world.careless_replies(edit rng) }
 }
