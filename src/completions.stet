@@ -32,6 +32,11 @@ pub spec fn are_consistent(form: Questionnaire, given: [Answer]) -> Bool {
   any picks: List<Int> { completes(form, given, picks) }
 }
 
+// Some app meets the condition.
+pub spec fn can_hold(condition: Condition, form: Questionnaire) -> Bool {
+  any picks: List<Int> { is_complete(form, picks) and condition.holds(picks) }
+}
+
 // The completions that keep the given answers.
 pub fn of(form: Questionnaire, given: [Answer]) -> Problem {
   proved require answers.stay_within(given, form.questions.size)

@@ -66,6 +66,12 @@ fn conclude(form: Questionnaire, assessment: Assessment) -> u8 {
 }
 
 fn check(form: Questionnaire) -> u8 {
+  spec is_ok = every region in form.regions {
+    every row in region.rows { completions.can_hold(row.when, form) }
+  }
+
+  claim result == if is_ok { 0 } else { 1 }
+
   questions = form.questions.size.with_noun("question", "questions")
   Console.print("OK: {questions}, {form.regions.size.with_noun("region", "regions")}")
   0

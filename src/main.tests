@@ -410,6 +410,27 @@ test "rate's report and exit code agree with the model" (seed: u64) with scenari
   })
 }
 
+test "check names a row just when no app could set it off" (seed: u64, is_large: Bool)
+    with scenarios {
+  with_tool(() => {
+    var rng = random.new(seed)
+    world = model.world(edit rng, is_large)
+    write_file("store.json", world.json())
+    checked = run_command("check store.json")
+    named = reader.dead_row_lines(world)
+    if named.is_empty() {
+      expect checked.exit_code == 0 and checked.stderr == ""
+      expect checked.stdout.lines() is [line] and line.starts_with("OK: ")
+    } else {
+      rows = if named.size == 1 { "row" } else { "rows" }
+      expect checked == CommandResult {
+        exit_code: 1,
+        stdout: "{named.join("\n")}\nNot OK: {named.size} {rows} can never hold\n",
+      }
+    }
+  })
+}
+
 // What a line is meant to do, unless it's an option of the question that was just asked.
 type Intent = answer(model.Reply) | withdraw(Size) | nothing
 data Typed { line: Text, intent: Intent }

@@ -13,6 +13,27 @@ pub fn exit_code(world: World, replies: [Reply]) -> Int {
   if apps.all(app => world.outcome(app) == world.outcome(apps[0])) { 0 } else { 3 }
 }
 
+// The line that check has to print for each row that no app sets off.
+pub fn dead_row_lines(world: World) -> List<Text> {
+  apps = world.apps([])
+  var lines = List<Text>()
+  for land in world.regions {
+    for index, row in land.rules {
+      if apps.any(app => model.matches(row.when, app)) { continue }
+      var parts = List<Text>()
+      for question, topic in world.topics {
+        clause = row.when.first_where(each => each.question == question) else continue
+        named = topic.options.filter(name => clause.options.any(at => topic.options[at] == name))
+        parts.push("{topic.id} = {named.join(" or ")}")
+      }
+
+      lines.push("{land.name}, row {index + 1} can never hold: {parts.join(" and ")}")
+    }
+  }
+
+  lines
+}
+
 // The lines have to be the whole report on these replies.
 pub fn check_report(world: World, replies: [Reply], lines: [Str]) {
   code = exit_code(world, replies)
