@@ -13,9 +13,6 @@
 - **Does every possible contradiction and reason have to be listed?** We say no, since there can be
   exponentially many. Rules 4 and 6 say which always are. The alternative is a full list, which could
   be very long and slow, and would give reasons such as `blood = no`.
-- **Should a row that can never hold be refused,** such as one for "no violence" and "the violence is
-  strong"? We accept it, since a table that lists every combination has such rows. But one that's
-  a slip rates apps too young, and `check` still says OK. The alternative is to refuse it, or warn.
 
 ## Rules that must always hold
 Rules 1, 2, 5 and 6 speak of the answers that count, and rules 3 and 4 of all my answers.
@@ -38,6 +35,8 @@ Rules 1, 2, 5 and 6 speak of the answers that count, and rules 3 and 4 of all my
    asked again.
 8. If my answers are true wherever their questions apply to my app, a final rating and its notices
    are my app's, whatever I said to follow-ups that don't apply.
+9. `check` names a row just when no app could set it off. `rate`, `ask` and the library still accept
+   a questionnaire that has such a row.
 
 ## Other rules that a user would notice
 - Answers that are set aside can't make each other count, even if each would decide the other's
@@ -56,6 +55,7 @@ Rules 1, 2, 5 and 6 speak of the answers that count, and rules 3 and 4 of all my
 - If only follow-ups that may not apply can change the outcome, their parent is asked to find out.
 - In `ask`, a line that's exactly an option of the question just asked is that answer, even if it
   looks like a correction or a withdrawal.
+- A count in the last line of `check` has commas, as in "1,200 rows". A row's number doesn't.
 - Ids, options and bands are case-sensitive. A questionnaire with an unknown or repeated name, an
   empty list of choices, a row with neither a band nor a notice, or no way to finish is refused.
   So is a text that's invisible, isn't one line, or has any kind of space around it.

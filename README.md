@@ -44,6 +44,12 @@ of ranges or ratings begins with a line for each such answer:
 The exit code is 0 for final ratings, 1 for contradictory answers, 2 for bad input and 3 for an
 interview that isn't finished.
 
+`check` names each row that no app could set off, because of follow-ups or the editors'
+contradictions, and then exits with 1. `rate` and `ask` still accept such a questionnaire.
+
+    North, row 2 can never hold: violence = no and intensity = mild or strong
+    Not OK: 1 row can never hold
+
 ## The questionnaire
 ```json
 {
@@ -93,7 +99,7 @@ pub fn status(questionnaire_json: [u8], answers_text: Str) -> Text {
 ```
 `correcting` and `withdrawing` change a list of answers, and `describe` puts an assessment into
 words. `assess` panics on an answer that the questionnaire doesn't have, so test one that you build
-from outside input with `form.offers(answer)`.
+from outside input with `form.offers(answer)`. `find_dead_rows` lists the rows that can never hold.
 
 The next question is a follow-up of an answered question if one matters, and otherwise the question
 that bears on the most undecided bands and notices. If contradictions tie several such questions
@@ -105,6 +111,9 @@ takes about 40 ms and the final reasons about half a second. With three times th
 0.3 s and 10 s. Tables that tangle dozens of questions together like a logic puzzle can take
 exponentially longer. So can one that spells out every combination, including those of a question
 that makes no difference: with 6,561 such rows, choosing a question takes over 20 s.
+
+`check` makes one search for each row. Those 4,000 rows take about 0.1 s, and 4,000 rows about a
+chain of follow-ups that's 300 deep take about 3 s.
 
 ## What's proved, and what's only tested
 A "way to finish" is one that keeps the answers that count and has no contradiction. These are proved
@@ -162,6 +171,8 @@ takes isn't proved. That its answers are options of the questionnaire is checked
 - A questionnaire that's accepted has the questions, contradictions, bands, rows and notices of its
   decoded JSON, and there's a way to finish it. Decoding the JSON, accepting every good
   questionnaire and the other refusals are only tested.
+- A row is listed as one that can never hold just when no app could set it off. `check` returns 1 if
+  there's such a row, and otherwise 0. The list's order, and what `check` prints, are only tested.
 - The lines of an answers file are accepted just when each is an answer, a comment or blank, and
   they give exactly the answers that they name. Splitting the file into lines is only tested.
 - A line that's typed in `ask` answers, corrects or withdraws just the question that it's about, and
@@ -184,10 +195,11 @@ awkward names.
 - The answers that are set aside are in the questionnaire's order without repeats. Leaving them out
   doesn't even change which of the useful questions is next, or which of the true reasons are given.
 - No contradiction or reason is listed twice, or has the same answer twice.
+- The rows that `check` names, with their order and wording, and its exit code.
 - All that `rate` prints, with its names of regions, bands, notices and answers, and its exit code.
 - The same for whole sessions of `ask`, with corrections, withdrawals and typing slips. The tests of
   these two commands draw up to six questions.
 
 **Tested by examples:** which of several useful questions comes first, that a reason names a parent
-and not its follow-up, and the messages for bad input. test/large.py holds whole interviews at the
-size above.
+and not its follow-up, and the messages for bad input. test/large.py holds whole interviews, and
+checks the rows, at the size above.

@@ -8,6 +8,7 @@ import ./src/answer_lines
 import ./src/answers
 import ./src/conditions
 import ./src/contradictions
+import ./src/dead_rows
 import ./src/interview
 import ./src/outlook
 import ./src/questionnaire
@@ -22,6 +23,7 @@ pub type Row = questionnaire.Row
 pub type Condition = conditions.Condition
 pub type Test = conditions.Test
 pub type InvalidQuestionnaire = questionnaire.InvalidQuestionnaire
+pub type DeadRow = dead_rows.DeadRow
 
 // What a developer says.
 pub type Answer = answers.Answer
@@ -39,6 +41,9 @@ pub type Barrier = interview.Barrier
 pub fn parse_questionnaire(source: [u8]) -> Questionnaire fails InvalidQuestionnaire {
   questionnaire.parse(source)
 }
+
+// The rows that no app could set off, by region and then by row.
+pub fn find_dead_rows(form: Questionnaire) -> List<DeadRow> { dead_rows.of(form) }
 
 // Reads a `QUESTION = OPTION` from each line that isn't blank or a comment.
 pub fn parse_answers(form: Questionnaire, text: Str) -> List<Answer> fails InvalidAnswer {

@@ -19,3 +19,13 @@ test "a caller can tell which answers are set aside, until they're sure to apply
   expect assess(form, early) is :open(_, _, set_aside) and set_aside == early
   expect assess(form, early + parse_answers(form, "purchases = yes")) is :open(_, _, [])
 }
+
+test "a caller can list the rows that can never hold, and still assess" {
+  expect find_dead_rows(parse_questionnaire(fixtures.sample_json)).is_empty()
+
+  form = parse_questionnaire(
+    fixtures.sample_json.replace(`{"blood": ["yes"]}`, `{"blood": ["yes"], "violence": ["no"]}`)
+  )
+  expect find_dead_rows(form) == [DeadRow { region: 1, row: 4 }]
+  expect assess(form, []) is :open(_, _, _)
+}

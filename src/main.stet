@@ -6,6 +6,7 @@ import ./answer_lines
 import ./answers { Answer }
 import ./completions
 import ./counting
+import ./dead_rows
 import ./dialogue
 import ./interview { Assessment }
 import ./questionnaire { Questionnaire }
@@ -71,6 +72,13 @@ fn check(form: Questionnaire) -> u8 {
   }
 
   claim result == if is_ok { 0 } else { 1 }
+
+  dead = dead_rows.of(form)
+  if not dead.is_empty() {
+    for place in dead { Console.print(report.dead_row(form, place)) }
+    Console.print("Not OK: {dead.size.with_noun("row", "rows")} can never hold")
+    return 1
+  }
 
   questions = form.questions.size.with_noun("question", "questions")
   Console.print("OK: {questions}, {form.regions.size.with_noun("region", "regions")}")

@@ -1,5 +1,5 @@
 // Reads the editors' JSON. A slip there could rate an app too young, so a name that's misspelled or
-// repeated is refused. A row that can never hold is accepted.
+// repeated is refused. A row that can never hold is accepted, and left for dead_rows to find.
 part of questionnaire
 
 import json { Json }

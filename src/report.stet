@@ -1,7 +1,8 @@
-// Puts an assessment into words.
+// Puts an assessment, or a row that can never hold, into words.
 import ./answer_lines
 import ./answers { Answer }
 import ./contradictions { Cause, Contradiction }
+import ./dead_rows { DeadRow }
 import ./interview { Assessment, Rating }
 import ./outlook { Outlook }
 import ./questionnaire { Question, Questionnaire, Region }
@@ -39,6 +40,17 @@ pub fn ranges(form: Questionnaire, outlooks: [Outlook]) -> Text {
 
 pub fn prompt(question: Question) -> Text {
   "{question.text} ({question.id} = {question.options.join(" / ")})"
+}
+
+pub fn dead_row(form: Questionnaire, place: DeadRow) -> Text {
+  region = form.regions[place.region]
+  tests = region.rows[place.row].when.tests.sorted_by(test => test.question).map(test => {
+    question = form.questions[test.question]
+    options = test.choices.sorted().map(choice => question.options[choice])
+    "{question.id} = {options.join(" or ")}"
+  })
+
+  "{region.name}, row {place.row + 1} can never hold: {tests.join(" and ")}"
 }
 
 fn set_aside_lines(form: Questionnaire, set_aside: [Answer]) -> List<Text> {

@@ -101,6 +101,12 @@ def rate(app):
     return subprocess.run([PROGRAM, "rate", "form.json", "answers.txt"], stdout=-1, text=True)
 
 
+def check(questionnaire):
+    with open("checked.json", "w") as file:
+        json.dump(questionnaire, file)
+    return subprocess.run([PROGRAM, "check", "checked.json"], stdout=-1, text=True, timeout=10)
+
+
 form = {
     "questions": make_questions(),
     "contradictions": [
@@ -128,6 +134,18 @@ denial = rate({question: "no" if question.startswith("topic") else option for qu
 assert denial.returncode == 1
 assert all(f"  topic{t} = no and intensity{t} = " in denial.stdout for t in range(TOPICS))
 print(f"named the contradictions in {time.time() - start:.2f} s")
+
+start = time.time()
+assert check(form).returncode == 0
+slips = []
+for region in form["regions"]:
+    for t in range(TOPICS):
+        region["rows"][10 * t + 7]["when"][f"topic{t}"] = ["no"]
+        slips.append(f"{region['name']}, row {10 * t + 8} can never hold: topic{t} = no and detail{t} = yes")
+checked = check(form)
+assert checked.returncode == 1
+assert checked.stdout.splitlines() == slips + [f"Not OK: {len(slips):,} rows can never hold"]
+print(f"checked the rows twice in {time.time() - start:.2f} s")
 
 # Every pair of answers is tried for a clash, and here each search has a long way to go.
 chain = [{"id": f"q{n}", "text": "?", "asked_if": {f"q{n - 1}": ["yes"]} if n else {}} for n in range(300)]
