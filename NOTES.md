@@ -1,19 +1,5 @@
 # Notes
 
-## Open questions about the spec
-- **Does a question "change the rating" if its only other answers would be contradictions?** We say
-  no. The developer is trusted, so only ways of finishing the interview that have no contradiction
-  count. A question that other answers already decide is skipped, and isn't asked as a cross-check.
-- **What about a follow-up that's answered although its parent rules it out,** such as "no violence"
-  and "the violence is strong"? We call it a contradiction. Ignoring the follow-up could give a
-  violent app a young rating. So changing a parent to "no" also takes withdrawing its follow-ups.
-- **Are the reasons part of "the outcome"?** The same answers give the same reasons in any order. But
-  two interviews about one app may skip different questions. Their ratings and notices are the same,
-  and their reasons name only the answers that each was given.
-- **Does every possible contradiction and reason have to be listed?** We say no, since there can be
-  exponentially many. Rules 4 and 6 say which always are. The alternative is a full list, which could
-  be very long and slow, and would give reasons such as `blood = no`.
-
 ## Rules that must always hold
 Rules 1, 2, 5 and 6 speak of the answers that count, and rules 3 and 4 of all my answers.
 
@@ -37,19 +23,26 @@ Rules 1, 2, 5 and 6 speak of the answers that count, and rules 3 and 4 of all my
    are my app's, whatever I said to follow-ups that don't apply.
 9. `check` names a row just when no app could set it off. `rate`, `ask` and the library still accept
    a questionnaire that has such a row.
+10. A question whose other answers would all be contradictions is skipped, and isn't asked as a
+    cross-check.
+11. An answered follow-up that its parent rules out is a contradiction, even if the answer is "no".
+    So changing a parent to "no" also takes withdrawing its follow-ups.
+12. Reasons name only answers that were given. Two interviews about one app may skip different
+    questions, and so give different reasons for the same ratings and notices.
+13. Not every overlapping reason or contradiction has to be listed. Rules 4 and 6 say which always
+    are.
 
 ## Other rules that a user would notice
 - Answers that are set aside can't make each other count, even if each would decide the other's
   parent.
-- Any answer to a follow-up that doesn't apply is a contradiction, even "no".
 - One contradiction blocks every region, even one whose table doesn't use those answers. Correcting
   it can uncover another of three or more answers that it was hiding.
 - A combination that no row covers adds nothing, so a gap in a table means the youngest band.
 - A notice is shown whenever its row holds, whatever the final band is.
 - A reason names the parent, and not a follow-up, if the parent alone is enough. A follow-up that
   sets off a row by itself is named as well, unless it can't be given without that parent's answer.
-- Not every possible reason is listed, but withdrawing those that are, with their follow-ups, makes
-  the band possible again. Changing an answer, and not withdrawing it, may bring up a new reason.
+- Withdrawing the reasons that are listed for a band, with their follow-ups, makes the band possible
+  again. Changing an answer, and not withdrawing it, may bring up a new reason.
 - Of two questions that the editors' contradictions tie together, just one is asked, and never one
   that no table tests, either itself or through its follow-ups.
 - If only follow-ups that may not apply can change the outcome, their parent is asked to find out.
