@@ -38,8 +38,6 @@ pub proof fn order_is_ignored(form: Questionnaire, a: [Answer], b: [Answer]) {
   claim every answer: Answer {
     what_counts(form, a).has(answer) == what_counts(form, b).has(answer)
   }
-
-  prove every group: List<Answer> { is_closed(group, form, a) == is_closed(group, form, b) }
 }
 
 // An answer counts as soon as some that count make it sure to apply.
@@ -53,12 +51,6 @@ pub proof fn the_sure_count(
   require given.has(answer), is_sure_to_apply(answer.question, form, counted)
 
   claim counts(answer, form, given)
-
-  prove every group: List<Answer> {
-    if is_closed(group, form, given) { is_sure_to_apply(answer.question, form, group) }
-  } by {
-    prove answers.are_among(counted, group)
-  }
 }
 
 // An answer to a follow-up that doesn't apply to the app never counts.
@@ -85,11 +77,6 @@ pub fn split(form: Questionnaire, given: [Answer]) -> Split {
     decreases waiting.size
 
     invariant is_what_is_left(open, form, counted), answers.are_among(waiting, given)
-    invariant every answer in counted {
-      counts(answer, form, given) and is_sure_to_apply(answer.question, form, counted)
-    }
-
-    invariant every answer in given { counted.has(answer) or waiting.has(answer) }
 
     // One way to finish often leaves out many follow-ups, which saves their searches.
     var unsure = List<Answer>(), without: List<Int>? = none
@@ -104,7 +91,6 @@ pub fn split(form: Questionnaire, given: [Answer]) -> Split {
       }
 
       invariant if without is some(picks) { open.allows(picks) }
-      invariant unsure.size <= index
       invariant if unsure.size == index {
         every done in unsure { not is_sure_to_apply(done.question, form, counted) }
       }
@@ -128,11 +114,7 @@ pub fn split(form: Questionnaire, given: [Answer]) -> Split {
 
   prove is_closed(counted, form, given)
   prove every answer in waiting { not counted.has(answer) }
-  prove every answer in waiting { not counts(answer, form, given) }
   prove every answer in given { counted.has(answer) == counts(answer, form, given) }
-  prove given.filter(answer => counted.has(answer)) == what_counts(form, given) by {
-    unfold what_counts(form, given)
-  }
 
   Split { counted: given.filter(answer => counted.has(answer)), set_aside: waiting }
 }
