@@ -116,9 +116,9 @@ that makes no difference: with 6,561 such rows, choosing a question takes over 2
 chain of follow-ups that's 300 deep take about 3 s.
 
 ## What's proved, and what's only tested
-A "way to finish" is one that keeps the answers that count and has no contradiction. These are proved
-of `assess`, for every questionnaire and every list of its options as answers. The proofs are about
-the functions in src/, which those in age_rating.stet just call.
+A "way to finish" is one that keeps the answers that count and has no contradiction. These are
+proved of `assess`, for every questionnaire and every list of its options as answers. The proofs are
+about the functions in src/, which those in age_rating.stet just call.
 
 **Answers that are set aside**
 - The answers that count are the smallest group that has every given answer whose question it makes
