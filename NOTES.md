@@ -1,7 +1,15 @@
 # Notes
 
+## Open questions
+- Should a plan mention the answers that are set aside? Only answers that count take part, so it
+  doesn't. But after its changes, such an answer may start to count and be something to avoid, or be
+  a contradiction until it's withdrawn (rule 11).
+- Should a plan say how to make a `keep` answer go on applying? If a contradiction decided its
+  unanswered parent, a change can reopen that parent. By the ticket's definition, an app to which
+  the kept follow-up doesn't apply is then a changed app too, so nothing warns against it.
+
 ## Rules that must always hold
-Rules 1, 2, 5 and 6 speak of the answers that count, and rules 3 and 4 of all my answers.
+Rules 1, 2, 5, 6, 14 and 15 speak of the answers that count, and rules 3, 4 and 16 of all my answers.
 
 1. However I finish the interview, my rating is within the range that I was shown, and both ends of
    that range can really happen.
@@ -31,6 +39,11 @@ Rules 1, 2, 5 and 6 speak of the answers that count, and rules 3 and 4 of all my
     questions, and so give different reasons for the same ratings and notices.
 13. Not every overlapping reason or contradiction has to be listed. Rules 4 and 6 say which always
     are.
+14. Some app can follow the plan that `reach` gives, and every app that follows it, avoiding what it
+    says, meets my goals. I'm told "out of reach" only when that's true.
+15. A plan never loses a `keep` answer, and no app that has those and meets my goals loses fewer
+    answers.
+16. The order of my answers and goals never changes `reach`'s report.
 
 ## Other rules that a user would notice
 - Answers that are set aside can't make each other count, even if each would decide the other's
@@ -52,3 +65,8 @@ Rules 1, 2, 5 and 6 speak of the answers that count, and rules 3 and 4 of all my
 - Ids, options and bands are case-sensitive. A questionnaire with an unknown or repeated name, an
   empty list of choices, a row with neither a band nor a notice, or no way to finish is refused.
   So is a text that's invisible, isn't one line, or has any kind of space around it.
+- In goals, an empty part or an empty list of notices is accepted, so long as there's a band or a
+  notice somewhere. So is a region's oldest band, which every app meets. A `null` is refused.
+- A region gives a notice if one of its rows has it, even a row that can never hold.
+- Of several mistakes in the goals, just one is named. Of several `keep` questions with no answer
+  that counts, it's the first in the questionnaire.
