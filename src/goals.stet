@@ -1,0 +1,89 @@
+// What a developer wants of their ratings, and the JSON that says so.
+import json { Json }
+import ./questionnaire { Questionnaire }
+
+// `keep` has the questions whose answers must stay. Order and repeats make no difference.
+pub data Goals { at_most: List<BandGoal>, without: List<NoticeGoal>, keep: List<Size> }
+
+// The region has to give this band or a younger one.
+pub data BandGoal { region: Size, band: Size }
+
+// The region mustn't give this notice.
+pub data NoticeGoal { region: Size, notice: Text }
+
+pub data InvalidGoals { message: Text }
+
+data GoalsJson is Json {
+  at_most: Map<Text, Text> = Map(),
+  without: Map<Text, List<Text>> = Map(),
+  keep: List<Text> = [],
+}
+
+pub fn parse(form: Questionnaire, source: [u8]) -> Goals {
+  file = json.decode_strict<GoalsJson>(source) catch e {
+    // The error's usual text has * in place of a region's name.
+    fail InvalidGoals { message: e.public_message() }
+  }
+
+  read(form, file)
+}
+
+fn read(form: Questionnaire, file: GoalsJson) -> Goals {
+  var at_most = List<BandGoal>(), without = List<NoticeGoal>()
+  for name, band in file.at_most { at_most.push(read_band(form, name, band)) }
+  for name, notices in file.without { without.append(read_notices(form, name, notices)) }
+  keep = read_keep(form, file.keep)
+  if at_most.is_empty() and without.is_empty() {
+    fail InvalidGoals { message: "the goals need a band in at_most, or a notice in without" }
+  }
+
+  Goals { at_most, without, keep }
+}
+
+fn read_band(form: Questionnaire, name: Text, band_name: Text) -> BandGoal {
+  region = find_region(form, "at_most", name)
+  band = form.regions[region].bands.find(band_name)
+    else fail invalid("at_most", "{json.quote(name)} has no band {json.quote(band_name)}")
+  BandGoal { region, band }
+}
+
+fn read_notices(form: Questionnaire, name: Text, notices: [Text]) -> List<NoticeGoal> {
+  region = find_region(form, "without", name)
+  refuse_repeats("without, {json.quote(name)}", notices)
+  for notice in notices {
+    if not form.regions[region].rows.any(row => row.notice == notice) {
+      fail invalid("without", "{json.quote(name)} never gives the notice {json.quote(notice)}")
+    }
+  }
+
+  notices.map(notice => NoticeGoal { region, notice })
+}
+
+fn read_keep(form: Questionnaire, ids: [Text]) -> List<Size> {
+  refuse_repeats("keep", ids)
+  var keep = List<Size>()
+  for id in ids {
+    question = form.questions.find_where(each => each.id == id)
+      else fail invalid("keep", "there's no question {json.quote(id)}")
+    keep.push(question)
+  }
+
+  keep
+}
+
+fn find_region(form: Questionnaire, place: Str, name: Text) -> Size {
+  form.regions.find_where(region => region.name == name)
+    else fail invalid(place, "there's no region {json.quote(name)}")
+}
+
+fn refuse_repeats(place: Str, names: [Text]) {
+  var seen = Set<Text>()
+  for name in names {
+    if seen.has(name) { fail invalid(place, "{json.quote(name)} is listed twice") }
+    seen.add(name)
+  }
+}
+
+fn invalid(place: Str, problem: Str) -> InvalidGoals {
+  InvalidGoals { message: "{place}: {problem}" }
+}
