@@ -63,6 +63,16 @@ pub fn Problem.warmed_up(take self) -> Problem {
   claim result.domains.size == old @domains.size and result.forbidden == old @forbidden
 
   example = @solve() else return self
+  @starting_from(example)
+}
+
+// The same problem, with the example's picks put first.
+pub fn Problem.starting_from(take self, example: [Int]) -> Problem {
+  proved require example.size == @domains.size
+
+  claim every picks: List<Int> { result.allows(picks) == (old self).allows(picks) }
+  claim result.domains.size == old @domains.size and result.forbidden == old @forbidden
+
   for question, pick in example {
     if @domains[question].find(pick) is some(place) { @domains[question].swap(0, place) }
   }
@@ -89,13 +99,21 @@ pub fn Problem.solve(
     }
   }
 
-  var domains = copy @domains
-  narrow(edit domains, wanted)
-  if domains.any(domain => domain.is_empty()) { return none }
-  match search(edit domains, @forbidden, unwanted) {
+  match @attempt(wanted, unwanted) {
     :found(picks) => picks
     :stuck(_) => none
   }
+}
+
+// Like `solve`, but if there's no solution, it says which of `wanted`'s questions are to blame.
+pub fn Problem.attempt(self, wanted: Condition, unwanted: [Condition] = []) -> Outcome {
+  proved require stay_within(@forbidden, @domains.size), stay_within(unwanted, @domains.size)
+  proved require stays_within(wanted, @domains.size)
+
+  var domains = copy @domains
+  narrow(edit domains, wanted)
+  if domains.find_where(domain => domain.is_empty()) is some(question) { return :stuck([question]) }
+  search(edit domains, @forbidden, unwanted)
 }
 
 fn narrow(edit domains: List<List<Int>>, condition: Condition) {
@@ -112,7 +130,7 @@ fn narrow(edit domains: List<List<Int>>, condition: Condition) {
 }
 
 // `blamed` lists questions whose domains alone leave no solution, whatever the others pick.
-type Outcome = found(List<Int>) | stuck(blamed: List<Size>)
+pub type Outcome = found(List<Int>) | stuck(blamed: List<Size>)
 
 spec fn explains(
   blamed: [Size],
