@@ -212,7 +212,7 @@ fn rest_of(given: [Answer], named: [List<Answer>], questions: [Question]) -> Lis
 // Drops every answer that isn't needed to rule out the goal, or returns none if they don't rule it
 // out. Follow-ups are dropped first. If any violence at all is too much, that names "violence", and
 // not a follow-up that only implies it.
-fn narrow_down(given: [Answer], goal: Problem) -> List<Answer>? {
+pub fn narrow_down(given: [Answer], goal: Problem) -> List<Answer>? {
   proved require goal.is_over(goal.domains.size), answers.stay_within(given, goal.domains.size)
 
   claim (result is none) == not rules_out(given, goal)

@@ -1,6 +1,6 @@
 // What a developer wants of their ratings, and the JSON that says so.
 import json { Json }
-import ./questionnaire { Questionnaire }
+import ./questionnaire { Questionnaire, Row }
 
 // `keep` has the questions whose answers must stay. Order and repeats make no difference.
 pub data Goals { at_most: List<BandGoal>, without: List<NoticeGoal>, keep: List<Size> }
@@ -10,6 +10,24 @@ pub data BandGoal { region: Size, band: Size }
 
 // The region mustn't give this notice.
 pub data NoticeGoal { region: Size, notice: Text }
+
+// Whether the questionnaire has each of these regions, bands, notices and questions.
+pub fn Goals.are_about(self, form: Questionnaire) -> Bool {
+  @at_most.all(
+    goal => form.regions.get(goal.region) is some(region) and goal.band < region.bands.size
+  )
+    and @without.all(goal => {
+      form.regions.get(goal.region) is some(region)
+        and region.rows.any(row => row.notice == goal.notice)
+    })
+    and @keep.all(question => question < form.questions.size)
+}
+
+// Whether an app that sets off this row of the region misses a goal.
+pub fn Goals.are_broken_by(self, region: Size, row: Row) -> Bool {
+  @at_most.any(goal => goal.region == region and row.band > goal.band)
+    or @without.any(goal => goal.region == region and row.notice == goal.notice)
+}
 
 pub data InvalidGoals { message: Text }
 
