@@ -8,16 +8,19 @@ import ./completions
 import ./counting
 import ./dead_rows
 import ./dialogue
+import ./goals
 import ./interview { Assessment }
+import ./plans { Advice }
 import ./questionnaire { Questionnaire }
 import ./relevance
 import ./report
 
 // Works out an app's age rating in several regions from one questionnaire.
 type Command =
-  | check(questionnaire: cli.File)                    // look for mistakes in a questionnaire
+  | check(questionnaire: cli.File)  // look for mistakes in a questionnaire
   | rate(questionnaire: cli.File, answers: cli.File)  // show where some answers stand
-  | ask(questionnaire: cli.File, Start)               // hold the interview on standard input
+  | ask(questionnaire: cli.File, Start)  // hold the interview on standard input
+  | reach(questionnaire: cli.File, answers: cli.File, goals: cli.File)  // plan for a younger rating
 
 data Start {
   answers: cli.File?,  // begin with these answers
@@ -85,6 +88,24 @@ fn check(form: Questionnaire) -> u8 {
   0
 }
 
+fn advice_exit_code(advice: Advice) -> u8 {
+  match advice {
+    :blocked(_) => 1
+    :out_of_reach(_, _) => 4
+    :plan(plan, _) => if plan.pitfalls.is_empty() { 0 } else { 3 }
+  }
+}
+
+fn reach(form: Questionnaire, given: [Answer], goals_file: cli.File) -> u8 {
+  source = io.read(goals_file.path())
+  advice = plans.reach(form, given, goals.parse(form, source)) catch goals.InvalidGoals(e) {
+    fail BadInput { message: "{goals_file.text()}: {e.message}" }
+  }
+
+  Console.print(report.describe_advice(form, advice))
+  advice_exit_code(advice)
+}
+
 // Asks until the ratings are final or the input ends.
 fn ask(form: Questionnaire, take start: List<Answer>) -> u8 {
   // Nothing else keeps the answers, so they're printed even if it fails.
@@ -129,6 +150,10 @@ fn run(command: Command) -> u8 {
         form,
         if start.answers is some(answers_file) { load_answers(form, answers_file) } else { [] },
       )
+    }
+    :reach(file, answers_file, goals_file) => {
+      form = load(file)
+      reach(form, load_answers(form, answers_file), goals_file)
     }
   }
 }

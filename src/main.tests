@@ -577,3 +577,176 @@ test "bad input of any kind exits with 2, and gives no rating" with scenarios {
     expect failed.exit_code == 2 and failed.stdout == "" and failed.stderr != ""
   })
 }
+
+const two_regions_json = `
+  {"questions": [
+    {"id": "violence", "text": "Does the app show violence?"},
+    {"id": "intensity", "text": "How intense is it?", "options": ["mild", "strong", "graphic"], "asked_if": {"violence": ["yes"]}},
+    {"id": "context", "text": "In what setting?", "options": ["cartoon", "realistic", "educational"], "asked_if": {"violence": ["yes"]}},
+    {"id": "blood", "text": "Is blood shown?", "asked_if": {"intensity": ["strong", "graphic"]}},
+    {"id": "language", "text": "What is the strongest language?", "options": ["none", "mild", "strong"]},
+    {"id": "gambling", "text": "Can people gamble for real money?"},
+    {"id": "purchases", "text": "Can people spend real money?"},
+    {"id": "loot_boxes", "text": "Can they pay for random items?", "asked_if": {"purchases": ["yes"]}}
+  ], "contradictions": [
+    {"when": {"gambling": ["yes"], "purchases": ["no"]}, "why": "Gambling is spending."}
+  ], "regions": [{"name": "North", "bands": ["3", "7", "12", "18"], "rows": [
+    {"when": {"violence": ["yes"]}, "band": "7"},
+    {"when": {"intensity": ["strong"]}, "band": "12"},
+    {"when": {"intensity": ["strong"], "context": ["realistic"]}, "band": "18"},
+    {"when": {"intensity": ["graphic"]}, "band": "18"},
+    {"when": {"language": ["strong"]}, "band": "18"},
+    {"when": {"gambling": ["yes"]}, "band": "18"},
+    {"when": {"purchases": ["yes"]}, "notice": "Purchases"}
+  ]}, {"name": "South", "bands": ["G", "PG", "M"], "rows": [
+    {"when": {"intensity": ["graphic"]}, "band": "M"},
+    {"when": {"blood": ["yes"]}, "band": "PG", "notice": "Blood"},
+    {"when": {"language": ["mild", "strong"]}, "band": "PG"},
+    {"when": {"loot_boxes": ["yes"]}, "band": "M"}
+  ]}]}
+  `
+
+const gory_answers = """
+  violence = yes
+  intensity = strong
+  context = realistic
+  blood = yes
+  language = strong
+  gambling = no
+  purchases = no
+  """
+
+fn run_reach(answers: Str, goals_json: Str) -> CommandResult {
+  write_file("store.json", two_regions_json)
+  write_file("answers.txt", answers)
+  write_file("goals.json", goals_json)
+  run_command("reach store.json answers.txt goals.json")
+}
+
+test "reach changes the fewest answers, each to the nearest option that will do" with scenarios {
+  with_tool(() => {
+    expect run_reach(gory_answers, `{"at_most": {"North": "12"}}`) == CommandResult {
+      stdout: """
+        Change context from realistic to cartoon
+        Change language from strong to mild
+        Then North: 12, South: PG
+
+        """,
+    }
+  })
+}
+
+test "reach works around an answer that has to stay, and withdraws a follow-up" with scenarios {
+  with_tool(() => {
+    reached = run_reach(gory_answers, `{"at_most": {"North": "12"}, "keep": ["context"]}`)
+    expect reached == CommandResult {
+      stdout: """
+        Change intensity from strong to mild
+        Withdraw blood, which won't apply
+        Change language from strong to mild
+        Then North: 7, South: PG
+
+        """,
+    }
+  })
+}
+
+test "reach says what to avoid in the questions that have no answer" with scenarios {
+  with_tool(() => {
+    reached = run_reach(
+      "violence = yes\nintensity = graphic\nblood = yes\npurchases = no\n",
+      `{"at_most": {"North": "12"}, "without": {"South": ["Blood"]}}`,
+    )
+    expect reached == CommandResult {
+      exit_code: 3,
+      stdout: """
+        Change intensity from graphic to strong
+        Change blood from yes to no
+        Avoid context = realistic
+        Avoid language = strong
+        Then North: 12, South: G to PG
+
+        """,
+    }
+  })
+}
+
+test "reach changes a follow-up whose parent a contradiction decided" with scenarios {
+  with_tool(() => {
+    reached = run_reach(
+      "loot_boxes = yes\ngambling = yes\nviolence = no\n",
+      `{"at_most": {"South": "G", "North": "7"}}`,
+    )
+    expect reached == CommandResult {
+      exit_code: 3,
+      stdout: """
+        Change gambling from yes to no
+        Change loot_boxes from yes to no
+        Avoid language = mild or strong
+        Then North: 3, South: G
+
+        """,
+    }
+  })
+}
+
+test "reach lists an answer that's set aside, and leaves it out of the plan" with scenarios {
+  with_tool(() => {
+    reached = run_reach(
+      "violence = no\ngambling = no\nloot_boxes = yes\n",
+      `{"without": {"North": ["Purchases"]}}`,
+    )
+    expect reached == CommandResult {
+      exit_code: 3,
+      stdout: """
+        Set aside, as it may not apply: loot_boxes = yes
+        Change nothing
+        Avoid purchases = yes
+        Then North: 3 to 18, South: G to PG
+
+        """,
+    }
+  })
+}
+
+test "reach names the kept answers that prevent the goals" with scenarios {
+  with_tool(() => {
+    reached = run_reach(
+      gory_answers,
+      `{"at_most": {"North": "12"}, "keep": ["purchases", "context", "violence", "intensity"]}`,
+    )
+    expect reached == CommandResult {
+      exit_code: 4,
+      stdout: "Out of reach while keeping intensity = strong and context = realistic\n",
+    }
+  })
+}
+
+test "reach refuses bad goals, then contradictions, then keeping what doesn't count"
+    with scenarios {
+  with_tool(() => {
+    clashing = "gambling = yes\npurchases = no\n"
+    misplaced = `{"without": {"North": ["Blood"]}}`
+    never_given = refused(`goals.json: without: "North" never gives the notice "Blood"`)
+    expect run_reach(gory_answers, misplaced) == never_given
+    expect run_reach(clashing, misplaced) == never_given
+
+    keeping = `{"at_most": {"North": "12"}, "keep": ["loot_boxes"]}`
+    blocked = CommandResult {
+      exit_code: 1,
+      stdout: """
+        No rating, because these answers contradict each other:
+          gambling = yes and purchases = no
+            Gambling is spending.
+
+        """,
+    }
+
+    expect run_reach(clashing, `{"at_most": {"North": "12"}}`) == blocked
+    expect run_reach(clashing, keeping) == blocked
+
+    expect run_reach(each("", "loot_boxes = no"), keeping)
+      == refused(`goals.json: keep: "loot_boxes" has no answer that counts`)
+    expect run_command("reach store.json answers.txt x") == refused(`"x": no such file or folder`)
+  })
+}

@@ -1,19 +1,19 @@
-// Puts an assessment, or a row that can never hold, into words.
+// Puts an assessment, some advice, or a row that can never hold, into words.
 import ./answer_lines
 import ./answers { Answer }
+import ./changes { Change }
+import ./conditions { Condition }
 import ./contradictions { Cause, Contradiction }
 import ./dead_rows { DeadRow }
 import ./interview { Assessment, Rating }
 import ./outlook { Outlook }
+import ./plans { Advice, Plan }
 import ./questionnaire { Question, Questionnaire, Region }
 
 pub fn describe(form: Questionnaire, assessment: Assessment) -> Text {
   var lines = List<Text>()
   match assessment {
-    :blocked(found) => {
-      lines.push("No rating, because these answers contradict each other:")
-      for contradiction in found { lines.append(contradiction_lines(form, contradiction)) }
-    }
+    :blocked(found) => lines.append(blocked_lines(form, found))
     :open(outlooks, next, set_aside) => {
       lines.append(set_aside_lines(form, set_aside))
       for index, region in form.regions { lines.append(outlook_lines(region, outlooks[index])) }
@@ -23,6 +23,17 @@ pub fn describe(form: Questionnaire, assessment: Assessment) -> Text {
       lines.append(set_aside_lines(form, set_aside))
       for index, region in form.regions { lines.append(rating_lines(form, region, ratings[index])) }
     }
+  }
+
+  lines.join("\n")
+}
+
+pub fn describe_advice(form: Questionnaire, advice: Advice) -> Text {
+  lines = match advice {
+    :blocked(found) => blocked_lines(form, found)
+    :out_of_reach(keeping, set_aside) =>
+      set_aside_lines(form, set_aside) + [out_of_reach(form, keeping)]
+    :plan(plan, set_aside) => set_aside_lines(form, set_aside) + plan_lines(form, plan)
   }
 
   lines.join("\n")
@@ -44,17 +55,47 @@ pub fn prompt(question: Question) -> Text {
 
 pub fn dead_row(form: Questionnaire, place: DeadRow) -> Text {
   region = form.regions[place.region]
-  tests = region.rows[place.row].when.tests.sorted_by(test => test.question).map(test => {
+  when = condition_text(form, region.rows[place.row].when)
+  "{region.name}, row {place.row + 1} can never hold: {when}"
+}
+
+fn condition_text(form: Questionnaire, when: Condition) -> Text {
+  tests = when.tests.sorted_by(test => test.question).map(test => {
     question = form.questions[test.question]
     options = test.choices.sorted().map(choice => question.options[choice])
     "{question.id} = {options.join(" or ")}"
   })
 
-  "{region.name}, row {place.row + 1} can never hold: {tests.join(" and ")}"
+  tests.join(" and ")
+}
+
+fn plan_lines(form: Questionnaire, plan: Plan) -> List<Text> {
+  var lines = plan.changes.map(change => change_line(form, change))
+  if lines.is_empty() { lines.push("Change nothing") }
+  for pitfall in plan.pitfalls { lines.push("Avoid {condition_text(form, pitfall.when)}") }
+  lines.push("Then {ranges(form, plan.outlooks)}")
+  lines
+}
+
+fn change_line(form: Questionnaire, change: Change) -> Text {
+  question = form.questions[change.answer.question]
+  to = change.to else return "Withdraw {question.id}, which won't apply"
+  "Change {question.id} from {question.options[change.answer.option]} to {question.options[to]}"
+}
+
+fn out_of_reach(form: Questionnaire, keeping: [Answer]) -> Text {
+  if keeping.is_empty() { return "Out of reach, whatever the answers" }
+  "Out of reach while keeping {together(form, keeping)}"
 }
 
 fn set_aside_lines(form: Questionnaire, set_aside: [Answer]) -> List<Text> {
   set_aside.map(answer => "Set aside, as it may not apply: {answer_lines.show(form, answer)}")
+}
+
+fn blocked_lines(form: Questionnaire, found: [Contradiction]) -> List<Text> {
+  var lines: List<Text> = ["No rating, because these answers contradict each other:"]
+  for contradiction in found { lines.append(contradiction_lines(form, contradiction)) }
+  lines
 }
 
 fn contradiction_lines(form: Questionnaire, contradiction: Contradiction) -> List<Text> {
