@@ -3,6 +3,7 @@ import random
 import server/scenarios { CommandResult, run_command, write_file }
 import ./fixtures
 import ./model
+import ./plan_model
 import ./reader
 
 const brawler: [u8] = embed "../sample/brawler.txt"
@@ -748,5 +749,55 @@ test "reach refuses bad goals, then contradictions, then keeping what doesn't co
     expect run_reach(each("", "loot_boxes = no"), keeping)
       == refused(`goals.json: keep: "loot_boxes" has no answer that counts`)
     expect run_command("reach store.json answers.txt x") == refused(`"x": no such file or folder`)
+  })
+}
+
+fn check_reach(
+  reached: CommandResult,
+  world: model.World,
+  replies: [model.Reply],
+  wish: plan_model.Wish,
+) {
+  if world.apps(replies).is_empty() {
+    expect reached == run_command("rate store.json answers.txt")
+    return
+  }
+
+  if wish.unanswered(world, replies) is some(question) {
+    id = world.topics[question].id
+    expect reached == refused("goals.json: keep: \"{id}\" has no answer that counts")
+    return
+  }
+
+  expect reached.stderr == ""
+  printed = reached.stdout.lines()
+  lines = reader.after_set_aside(world, replies, printed)
+  if wish.route(world, replies) is some(route) {
+    expect lines.join("\n") == reader.route_lines(world, route).join("\n")
+    expect reached.exit_code == if route.warnings.is_empty() { 0 } else { 3 }
+  } else {
+    expect reached.exit_code == 4 and lines.size == 1
+    wish.check_obstacle(world, replies, reader.read_obstacle(world, lines[0]))
+  }
+}
+
+test "reach's report and exit code agree with the model, in any order" (seed: u64) with scenarios {
+  with_tool(() => {
+    var rng = random.new(seed)
+    for _ in 0..5 {
+      world = model.world(edit rng, is_large: rng.chance(0.3))
+      var replies = plan_model.draw_replies(edit rng, world)
+      var wish = plan_model.draw_wish(edit rng, world, replies)
+      write_world(edit rng, world, replies)
+      write_file("goals.json", wish.json(world))
+      reached = run_command("reach store.json answers.txt goals.json")
+      check_reach(reached, world, replies, wish)
+
+      rng.shuffle(edit replies)
+      wish.shuffle(edit rng)
+      write_world(edit rng, world, replies + replies.first_items(1))
+      write_file("goals.json", wish.json(world))
+      expect run_command("reach store.json answers.txt goals.json") == reached
+    }
   })
 }

@@ -337,11 +337,11 @@ fn World.clauses_json(self, all: [Clause]) -> Text {
   }))
 }
 
-fn quoted(name: Str) -> Text { "\"{name}\"" }
-fn names(all: [Text]) -> Text { array(all.map(name => quoted(name))) }
+pub fn quoted(name: Str) -> Text { "\"{name}\"" }
+pub fn names(all: [Text]) -> Text { array(all.map(name => quoted(name))) }
 fn array(items: [Text]) -> Text { "[{items.join(",")}]" }
 
-fn object(members: [(Text, Text)]) -> Text {
+pub fn object(members: [(Text, Text)]) -> Text {
   "\{{members.map(((name, value)) => "\"{name}\":{value}").join(",")}}"
 }
 

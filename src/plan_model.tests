@@ -135,3 +135,16 @@ pub fn Wish.shuffle(edit self, edit rng: random.Rng) {
   rng.shuffle(edit @without)
   rng.shuffle(edit @keep)
 }
+
+// The wish as a developer would write it.
+pub fn Wish.json(self, world: World) -> Text {
+  lands = world.regions
+  bands = @at_most.map(((at, band)) => (lands[at].name, model.quoted(lands[at].bands[band])))
+  var notices = Map<Text, List<Text>>()
+  for (at, notice) in @without { notices.get_or_insert(lands[at].name, []).push(notice) }
+  model.object([
+    ("at_most", model.object(bands)),
+    ("without", model.object(notices.map((name, all) => (name, model.names(all))))),
+    ("keep", model.names(@keep.map(question => world.topics[question].id))),
+  ])
+}

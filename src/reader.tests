@@ -1,6 +1,7 @@
 // Reads what the command prints as a developer would, by its names, and holds it against the model.
 // Like the model, it calls nothing of the library's.
 import ./model { App, Land, Reply, World }
+import ./plan_model { Route }
 
 pub fn written(world: World, reply: Reply) -> Text {
   topic = world.topics[reply.0]
@@ -20,18 +21,22 @@ pub fn dead_row_lines(world: World) -> List<Text> {
   for land in world.regions {
     for index, row in land.rules {
       if apps.any(app => model.matches(row.when, app)) { continue }
-      var parts = List<Text>()
-      for question, topic in world.topics {
-        clause = row.when.first_where(each => each.question == question) else continue
-        named = topic.options.filter(name => clause.options.any(at => topic.options[at] == name))
-        parts.push("{topic.id} = {named.join(" or ")}")
-      }
-
-      lines.push("{land.name}, row {index + 1} can never hold: {parts.join(" and ")}")
+      lines.push("{land.name}, row {index + 1} can never hold: {worded(world, row.when)}")
     }
   }
 
   lines
+}
+
+fn worded(world: World, clauses: [model.Clause]) -> Text {
+  var parts = List<Text>()
+  for question, topic in world.topics {
+    clause = clauses.first_where(each => each.question == question) else continue
+    named = topic.options.filter(name => clause.options.any(at => topic.options[at] == name))
+    parts.push("{topic.id} = {named.join(" or ")}")
+  }
+
+  parts.join(" and ")
 }
 
 // The lines have to be the whole report on these replies.
@@ -39,14 +44,42 @@ pub fn check_report(world: World, replies: [Reply], lines: [Str]) {
   code = exit_code(world, replies)
   if code == 1 { return check_contradictions(world, replies, lines) }
 
+  counted = world.counted(replies)
+  rest = after_set_aside(world, replies, lines)
+  if code == 0 { check_ratings(world, counted, rest) } else { check_outlooks(world, counted, rest) }
+}
+
+// The lines have to begin with one for each reply that's set aside. Returns the others.
+pub fn after_set_aside(world: World, replies: [Reply], lines: [Str]) -> [Str] {
   set_aside = world.set_aside(replies)
   for index, reply in set_aside {
     expect lines[index] == "Set aside, as it may not apply: {written(world, reply)}"
   }
 
-  counted = world.counted(replies)
-  rest = lines[set_aside.size..]
-  if code == 0 { check_ratings(world, counted, rest) } else { check_outlooks(world, counted, rest) }
+  lines[set_aside.size..]
+}
+
+// The lines that reach has to print for a plan.
+pub fn route_lines(world: World, route: Route) -> List<Text> {
+  var lines = List<Text>()
+  if route.lost.is_empty() { lines.push("Change nothing") }
+  for ((question, option), to) in route.lost {
+    topic = world.topics[question]
+    if to < 0 {
+      lines.push("Withdraw {topic.id}, which won't apply")
+    } else {
+      lines.push("Change {topic.id} from {topic.options[option]} to {topic.options[to]}")
+    }
+  }
+
+  for warning in route.warnings { lines.push("Avoid {worded(world, warning.parts)}") }
+  lines + ["Then {world.regions.map(land => range(land, route.careful)).join(", ")}"]
+}
+
+// The kept replies that a line blames.
+pub fn read_obstacle(world: World, line: Str) -> List<Reply> {
+  if line == "Out of reach, whatever the answers" { return [] }
+  read_group(world, line.strip_prefix("Out of reach while keeping ") else panic("it's in reach"))
 }
 
 fn check_contradictions(world: World, replies: [Reply], lines: [Str]) {
