@@ -40,7 +40,7 @@ fn settle(
   goal: Problem,
   fixed: [Answer],
   later: [Answer],
-  example: List<Int>,
+  take example: List<Int>,
   edit known: Clashes,
 ) -> List<Int> {
   budget = losses.count([answer], example) + losses.count(later, example)

@@ -17,7 +17,7 @@ pub fn any_number(
 ) -> List<Int>? {
   var rest = copy loose
   loop {
-    match try_keeping(fixed + rest, goal) {
+    match try_keeping(fixed + copy rest, goal) {
       :kept(picks) => return picks
       :clash(clash) => {
         known.push(clash)

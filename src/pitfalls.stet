@@ -29,7 +29,7 @@ fn is_covered(index: Size, rows: [Pitfall], apps: Problem, example: List<Int>) -
     if place == index or not examples.all(app => other.when.holds(app)) { continue }
     if apps.solve(when, unwanted: [other.when]) is some(app) {
       examples.push(app)
-    } else if place < index or apps.solve(other.when, unwanted: [when]) is not none {
+    } else if place < index or apps.solve(other.when, unwanted: [copy when]) is not none {
       return true
     }
   }
