@@ -6,11 +6,15 @@ pub module
 
 import ./src/answer_lines
 import ./src/answers
+import ./src/changes
 import ./src/conditions
 import ./src/contradictions
 import ./src/dead_rows
+import ./src/goals
 import ./src/interview
 import ./src/outlook
+import ./src/pitfalls
+import ./src/plans
 import ./src/questionnaire
 import ./src/report
 
@@ -36,6 +40,16 @@ pub type Cause = contradictions.Cause
 pub type Outlook = outlook.Outlook
 pub type Rating = interview.Rating
 pub type Barrier = interview.Barrier
+
+// What a developer wants, and how to get there.
+pub type Goals = goals.Goals
+pub type BandGoal = goals.BandGoal
+pub type NoticeGoal = goals.NoticeGoal
+pub type InvalidGoals = goals.InvalidGoals
+pub type Advice = plans.Advice
+pub type Plan = plans.Plan
+pub type Change = changes.Change
+pub type Pitfall = pitfalls.Pitfall
 
 // Reads and checks the editors' JSON.
 pub fn parse_questionnaire(source: [u8]) -> Questionnaire fails InvalidQuestionnaire {
@@ -75,4 +89,22 @@ pub fn withdrawing(given: [Answer], question: Size) -> List<Answer> {
 // Puts an assessment of this questionnaire into words.
 pub fn describe(form: Questionnaire, assessment: Assessment) -> Text {
   report.describe(form, assessment)
+}
+
+// Reads and checks a developer's goals, which are JSON.
+pub fn parse_goals(form: Questionnaire, source: [u8]) -> Goals fails InvalidGoals {
+  goals.parse(form, source)
+}
+
+// Works out which answers to change, and what to avoid, to meet the goals. Unless the answers
+// contradict each other, it fails if a `keep` question has no answer that counts.
+pub fn reach(form: Questionnaire, given: [Answer], wanted: Goals) -> Advice fails InvalidGoals {
+  require given.all(answer => form.offers(answer)), wanted.are_about(form)
+
+  plans.reach(form, given, wanted)
+}
+
+// Puts advice about this questionnaire into words.
+pub fn describe_advice(form: Questionnaire, advice: Advice) -> Text {
+  report.describe_advice(form, advice)
 }

@@ -29,3 +29,33 @@ test "a caller can list the rows that can never hold, and still assess" {
   expect find_dead_rows(form) == [DeadRow { region: 1, row: 4 }]
   expect assess(form, []) is :open(_, _, _)
 }
+
+test "a caller can get a plan as data and in words, from goals that are parsed or built" {
+  form = parse_questionnaire(fixtures.sample_json)
+  given = parse_answers(form, "gambling = no\npurchases = yes")
+  wanted = parse_goals(form, `{"without": {"Northland": ["In-app purchases"]}}`)
+  unwanted = NoticeGoal { region: 0, notice: "In-app purchases" }
+  expect wanted == Goals { at_most: [], without: [unwanted], keep: [] }
+
+  advice = reach(form, given, wanted)
+  expect advice is :plan(plan, []) and plan.changes == [Change { answer: given[1], to: 0 }]
+  expect describe_advice(form, advice).starts_with("Change purchases from yes to no\nThen ")
+
+  stubborn = Goals { ..wanted, keep: [given[1].question] }
+  expect reach(form, given, stubborn) == :out_of_reach([given[1]], [])
+  expect reach(form, [], stubborn) fails InvalidGoals { .. }
+}
+
+test "a caller can tell whether goals that it built are about the questionnaire" {
+  form = parse_questionnaire(fixtures.sample_json)
+  good = Goals { at_most: [BandGoal { region: 2, band: 0 }], without: [], keep: [16] }
+  expect good.are_about(form)
+
+  bad = each(
+    Goals { ..good, at_most: [BandGoal { region: 3, band: 0 }] },
+    Goals { ..good, at_most: [BandGoal { region: 0, band: 5 }] },
+    Goals { ..good, without: [NoticeGoal { region: 1, notice: "Open chat" }] },
+    Goals { ..good, keep: [17] },
+  )
+  expect not bad.are_about(form)
+}
