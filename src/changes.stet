@@ -1,6 +1,7 @@
 // Chooses which of a developer's answers to change, and to what.
 import ./answers { Answer }
-import ./losses { Clashes }
+import ./clashes { Clashes }
+import ./losses
 import ./search { Problem }
 
 // An answer that's lost. `to` is its new option, or none if its question stops applying.

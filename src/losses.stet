@@ -1,11 +1,8 @@
-// Finds a solution that loses as few of a developer's answers as it can.
-//
-// A *clash* is a group of answers that rules out the goal, so every solution loses one of them.
-// Clashes are learned as they're met, and the caller keeps them from one search to the next.
+// Finds a solution that loses as few of a developer's answers as it can. Clashes are learned as
+// they're met, and the caller keeps them from one search to the next.
 import ./answers { Answer }
+import ./clashes { Clashes }
 import ./search { Problem }
-
-pub type Clashes = List<List<Answer>>
 
 // A solution that has all of `fixed`, or none if there isn't one. It gives up the loose answers a
 // clash at a time, since a search is far quicker while most questions have an answer.
@@ -64,10 +61,9 @@ pub fn at_most(
     }
   }
 
-  // Without this bound, every unrelated topic would multiply the time.
-  open.sort_by_int(clash => clash.size)
-  if count_apart(open) > budget { return none }
+  if clashes.cost(open, budget) > budget { return none }
 
+  open.sort_by_int(clash => clash.size)
   answer = open[0].max_by(each => open.count(clash => clash.has(each))) else return none
   rest = loose.filter(other => other != answer)
   at_most(budget - 1, goal, fixed, rest, edit known)
@@ -95,16 +91,4 @@ fn unresolved(known: Clashes, fixed: [Answer], loose: [Answer]) -> Clashes {
   known
     .filter(clash => clash.all(answer => loose_set.has(answer) or fixed_set.has(answer)))
     .map(clash => clash.filter(answer => not fixed_set.has(answer)))
-}
-
-// Counts some clashes that have no answer in common, and so each cost one.
-fn count_apart(clashes: Clashes) -> Int {
-  var used = Set<Answer>(), apart = 0
-  for clash in clashes {
-    if clash.any(answer => used.has(answer)) { continue }
-    used.extend(clash)
-    apart += 1
-  }
-
-  apart
 }

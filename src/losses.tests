@@ -33,3 +33,12 @@ test "unrelated clashes don't multiply the time" {
   expect changed(90, groups)?.size == 30
   expect changed(90, groups + [[]]) is none
 }
+
+test "nor do unrelated topics whose clashes overlap" {
+  var groups = List<List<Size>>()
+  for first in 0..60 by 3 {
+    groups.append([[first, first + 1], [first + 1, first + 2], [first, first + 2]])
+  }
+
+  expect changed(60, groups)?.size == 40
+}
