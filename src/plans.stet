@@ -52,7 +52,7 @@ fn reach_in_order(form: Questionnaire, given: [Answer], keep: [Size], rows: [Pit
 
   counting.Split { counted, set_aside } = counting.split(form, given)
   kept = answers_to(keep, form, counted)
-  goal = completions.of(form, []).avoiding(rows.map(row => row.when))
+  goal = completions.of(form, []).avoiding(rows.map(row => row.when)).safest_first()
   app = changes.closest(goal, kept, counted) else {
     keeping = blame.narrow_down(kept, goal.warmed_up()) else panic("no app has the kept answers")
     return :out_of_reach(keeping, set_aside)

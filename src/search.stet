@@ -80,6 +80,26 @@ pub fn Problem.starting_from(take self, example: [Int]) -> Problem {
   self
 }
 
+// The same problem, with the picks that the fewest forbidden conditions ask for put first. If much
+// is forbidden, that saves the search from backing out of one topic after another.
+pub fn Problem.safest_first(take self) -> Problem {
+  claim every picks: List<Int> { result.allows(picks) == (old self).allows(picks) }
+  claim result.domains.size == old @domains.size and result.forbidden == old @forbidden
+
+  var risks = Map<(Size, Int), Int>()
+  for condition in @forbidden {
+    for test in condition.tests {
+      for pick in test.choices { risks.increment((test.question, pick)) }
+    }
+  }
+
+  for question in 0..@domains.size {
+    @domains[question].sort_by_int(pick => risks.get((question, pick)) else 0)
+  }
+
+  self
+}
+
 // A solution in which `wanted` holds and none of `unwanted` does, if there is one.
 pub fn Problem.solve(
   self,

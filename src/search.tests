@@ -27,3 +27,9 @@ test "unrelated choices aren't retried on the way out of a dead end" {
   expect coins(202).avoiding(forbidden).solve() is none
   expect coins(202).avoiding(forbidden[..103]).solve() is not none
 }
+
+test "the picks that the fewest conditions ask for can be tried first" {
+  problem = coins(3).avoiding([all_of([(0, 0), (1, 1)])])
+  expect problem.solve() == [0, 0, 0]
+  expect problem.safest_first().solve() == [1, 0, 0]
+}
