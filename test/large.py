@@ -4,6 +4,7 @@ a real store's, and compares each outcome with a direct reading of the tables.
 
 usage: large.py [TOPICS]
 """
+import itertools
 import json
 import os
 import random
@@ -95,10 +96,39 @@ def interview(app):
     return asked
 
 
-def rate(app):
+def write_answers(app):
     with open("answers.txt", "w") as file:
         file.writelines(f"{question} = {option}\n" for question, option in app.items())
+
+
+def rate(app):
+    write_answers(app)
     return subprocess.run([PROGRAM, "rate", "form.json", "answers.txt"], stdout=-1, text=True)
+
+
+def reach(app, band, keep=()):
+    """Aims for the band in every region, and returns the exit code and the lines."""
+    write_answers(app)
+    with open("goals.json", "w") as file:
+        json.dump({"at_most": {f"Region {r}": band for r in range(REGIONS)}, "keep": list(keep)}, file)
+    done = subprocess.run([PROGRAM, "reach", "form.json", "answers.txt", "goals.json"], stdout=-1, text=True, timeout=10)
+    return done.returncode, done.stdout.splitlines()
+
+
+def gets(band, app):
+    rows = [row for region in form["regions"] for row in region["rows"]]
+    return all(int(row.get("band", "3")) <= int(band) for row in rows if holds(row["when"], app))
+
+
+def following(plan, app):
+    changed = dict(app)
+    for line in plan:
+        if change := re.fullmatch(r"Change (\w+) from (\w+) to (\w+)", line):
+            assert changed[change[1]] == change[2]
+            changed[change[1]] = change[3]
+        else:
+            del changed[re.fullmatch(r"Withdraw (\w+), which won't apply", line)[1]]
+    return changed
 
 
 def check(questionnaire):
@@ -135,6 +165,24 @@ assert denial.returncode == 1
 assert all(f"  topic{t} = no and intensity{t} = " in denial.stdout for t in range(TOPICS))
 print(f"named the contradictions in {time.time() - start:.2f} s")
 
+for share, band in [(0.1, "3"), (0.2, "7"), (0.3, "12"), (1, "16"), (1, "12")]:
+    app, start = make_app(share), time.time()
+    code, lines = reach(app, band)
+    changed = following(lines[:-1], app)
+    assert code == 0 and gets(band, changed), lines
+    print(f"planned {len(lines) - 1} changes in {time.time() - start:.2f} s")
+    rated = rate(changed)
+    assert rated.returncode == 0
+    assert lines[-1] == "Then " + ", ".join(re.findall(r"(Region .*) \(final\)", rated.stdout))
+
+start = time.time()
+code, [line] = reach(app, "12", keep=app)
+assert code == 4 and line.startswith("Out of reach while keeping ")
+code, lines = reach({}, "3")
+assert code == 3 and lines[0] == "Change nothing" and len(set(lines)) == len(lines)
+assert lines[-1] == "Then " + ", ".join(f"Region {r}: 3" for r in range(REGIONS))
+print(f"kept every answer, and then listed {len(lines) - 2} things to avoid, in {time.time() - start:.2f} s")
+
 start = time.time()
 assert check(form).returncode == 0
 slips = []
@@ -157,3 +205,18 @@ denial = rate({f"q{n}": "yes" if n else "no" for n in range(300)})
 assert denial.returncode == 1
 assert denial.stdout.splitlines()[1::2] == [f"  q0 = no and q{n} = yes" for n in range(1, 300)]
 print(f"named the contradictions along a chain in {time.time() - start:.2f} s")
+
+# Each of six topics needs any two of its ten answers changed, so there are 45^6 cheapest plans.
+rows = [
+    {"when": {f"q{n}": ["yes"] for n in nine}, "band": "18"}
+    for first in range(0, 60, 10)
+    for nine in itertools.combinations(range(first, first + 10), 9)
+]
+with open("form.json", "w") as file:
+    regions = [{"name": f"Region {r}", "bands": BANDS, "rows": rows} for r in range(REGIONS)]
+    json.dump({"questions": [{"id": f"q{n}", "text": "?"} for n in range(201)], "regions": regions}, file)
+
+start = time.time()
+code, lines = reach({f"q{n}": "yes" for n in range(201)}, "3")
+assert code == 0 and lines[:-1] == [f"Change q{n} from yes to no" for n in range(60) if n % 10 >= 8]
+print(f"broke the ties among overlapping rows in {time.time() - start:.2f} s")
