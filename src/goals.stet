@@ -1,5 +1,6 @@
 // What a developer wants of their ratings, and the JSON that says so.
 import json { Json }
+import ./outlook { band_of, shows }
 import ./questionnaire { Questionnaire, Row }
 
 // `keep` has the questions whose answers must stay. Order and repeats make no difference.
@@ -21,6 +22,17 @@ pub fn Goals.are_about(self, form: Questionnaire) -> Bool {
         and region.rows.any(row => row.notice == goal.notice)
     })
     and @keep.all(question => question < form.questions.size)
+}
+
+pub spec fn Goals.are_met_by(self, form: Questionnaire, app: [Int]) -> Bool {
+  every index, region in form.regions {
+    (every goal in @at_most {
+      if goal.region == index { band_of(region.rows, app) <= goal.band }
+    })
+      and every goal in @without {
+        if goal.region == index { not shows(region.rows, goal.notice, app) }
+      }
+  }
 }
 
 // Whether an app that sets off this row of the region misses a goal.

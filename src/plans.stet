@@ -11,6 +11,7 @@ import ./goals { Goals, InvalidGoals }
 import ./outlook { Outlook }
 import ./pitfalls { Pitfall }
 import ./questionnaire { Questionnaire }
+import ./search
 
 // `keeping` is a group of the `keep` answers that prevents the goals. It's empty if no app at all
 // meets them. Every list of answers is in the order of the questions.
@@ -33,6 +34,11 @@ pub fn reach(form: Questionnaire, given: [Answer], wanted: Goals) -> Advice {
 
 // The rows that would break a goal, by region and then by row.
 fn breaking(form: Questionnaire, wanted: Goals) -> List<Pitfall> {
+  claim every pitfall in result { search.stays_within(pitfall.when, form.questions.size) }
+  claim every app: List<Int> {
+    pitfalls.are_avoided(result, app) == wanted.are_met_by(form, app)
+  }
+
   var found = List<Pitfall>()
   for region_index, region in form.regions {
     for row_index, row in region.rows {
@@ -45,7 +51,14 @@ fn breaking(form: Questionnaire, wanted: Goals) -> List<Pitfall> {
   found
 }
 
+spec fn are_about(form: Questionnaire, given: [Answer], rows: [Pitfall]) -> Bool {
+  answers.stay_within(given, form.questions.size)
+    and every row in rows { search.stays_within(row.when, form.questions.size) }
+}
+
 fn reach_in_order(form: Questionnaire, given: [Answer], keep: [Size], rows: [Pitfall]) -> Advice {
+  proved require are_about(form, given, rows)
+
   if completions.of(form, given).solve() is none {
     return :blocked(contradictions.among(form, given))
   }
@@ -74,6 +87,9 @@ fn answers_to(keep: [Size], form: Questionnaire, counted: [Answer]) -> List<Answ
 
 // The plan that turns my answers into those of an app that sets off none of the rows.
 fn plan_for(app: List<Int>, form: Questionnaire, mine: [Answer], rows: [Pitfall]) -> Plan {
+  proved require are_about(form, mine, rows)
+  proved require completions.is_complete(form, app), pitfalls.are_avoided(rows, app)
+
   changed = completions.of(form, []).requiring(remaining(mine, app)).starting_from(app)
   to_avoid = pitfalls.among(rows, changed)
   careful = changed.avoiding(to_avoid.map(pitfall => pitfall.when))

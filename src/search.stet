@@ -94,7 +94,7 @@ pub fn Problem.safest_first(take self) -> Problem {
   }
 
   for question in 0..@domains.size {
-    @domains[question].sort_by_int(pick => risks.get((question, pick)) else 0)
+    @domains[question].sort_by_int(pick => risks.get((Size(question), pick)) else 0)
   }
 
   self
@@ -130,6 +130,18 @@ pub fn Problem.attempt(self, wanted: Condition, unwanted: [Condition] = []) -> O
   proved require stay_within(@forbidden, @domains.size), stay_within(unwanted, @domains.size)
   proved require stays_within(wanted, @domains.size)
 
+  claim if result is :found(picks) {
+    @allows(picks) and wanted.holds(picks) and avoids(unwanted, picks)
+  }
+
+  claim if result is :stuck(blamed) {
+    every picks: List<Int> {
+      if @allows(picks) and avoids(unwanted, picks) {
+        any test in wanted.tests { blamed.has(test.question) and not test.passes(picks) }
+      }
+    }
+  }
+
   var domains = copy @domains
   narrow(edit domains, wanted)
   if domains.find_where(domain => domain.is_empty()) is some(question) { return :stuck([question]) }
@@ -142,6 +154,13 @@ fn narrow(edit domains: List<List<Int>>, condition: Condition) {
   claim domains.size == old domains.size
   claim every picks: List<Int> {
     fits(domains, picks) == (fits(old domains, picks) and condition.holds(picks))
+  }
+
+  claim every question in 0..domains.size {
+    every pick in (old domains)[question] {
+      domains[question].has(pick)
+        or any test in condition.tests { test.question == question and not test.choices.has(pick) }
+    }
   }
 
   for test in condition.tests {
