@@ -101,6 +101,10 @@ pub fn parse_goals(form: Questionnaire, source: [u8]) -> Goals fails InvalidGoal
 pub fn reach(form: Questionnaire, given: [Answer], wanted: Goals) -> Advice fails InvalidGoals {
   require given.all(answer => form.offers(answer)), wanted.are_about(form)
 
+  claim if succeeds {
+    plans.is_right(result, form, answers.in_order(given), wanted)
+  }
+
   plans.reach(form, given, wanted)
 }
 

@@ -10,7 +10,7 @@ import ./search { Problem }
 pub data Change { answer: Answer, to: Size? }
 
 // The option that an app has for the answer's question, or `not_asked` if it has none.
-pub spec fn option_for(answer: Answer, app: [Int]) -> Int {
+spec fn option_for(answer: Answer, app: [Int]) -> Int {
   if app.get(answer.question) is some(pick) and pick >= 0 { pick } else { not_asked }
 }
 
@@ -239,9 +239,27 @@ fn is_nearer(answer: Answer, pick: Int, other: Int) -> Bool {
   ((pick - answer.option).abs(), pick) < ((other - answer.option).abs(), other)
 }
 
+// There's a change for each answer that the app loses, to what the app has, and no other.
+pub spec fn lead_to(app: [Int], all: [Change], mine: [Answer]) -> Bool {
+  all.size == losses.of(mine, app)
+    and (every change in all {
+      mine.has(change.answer)
+        and not change.answer.is_kept_by(app)
+        and (change.to else not_asked) == option_for(change.answer, app)
+    })
+    and every answer in mine {
+      answer.is_kept_by(app) or any change in all { change.answer == answer }
+    }
+}
+
 // The answers that the app loses, in the same order.
 pub fn of(mine: [Answer], app: [Int]) -> List<Change> {
-  mine
-    .filter(answer => app[answer.question] != answer.option)
-    .map(answer => Change { answer, to: Size.of(app[answer.question]) })
+  proved require answers.stay_within(mine, app.size)
+
+  claim lead_to(app, result, mine)
+
+  mine.filter(answer => app[answer.question] != answer.option).map(answer => {
+    pick = app[answer.question]
+    Change { answer, to: if pick == not_asked { none } else { Size(pick) } }
+  })
 }

@@ -12,6 +12,9 @@ pub data BandGoal { region: Size, band: Size }
 // The region mustn't give this notice.
 pub data NoticeGoal { region: Size, notice: Text }
 
+BandGoal is Ordered
+NoticeGoal is Ordered
+
 // Whether the questionnaire has each of these regions, bands, notices and questions.
 pub fn Goals.are_about(self, form: Questionnaire) -> Bool {
   @at_most.all(
@@ -33,6 +36,38 @@ pub spec fn Goals.are_met_by(self, form: Questionnaire, app: [Int]) -> Bool {
         if goal.region == index { not shows(region.rows, goal.notice, app) }
       }
   }
+}
+
+// They differ only in order and repeats.
+pub spec fn Goals.are_like(self, other: Goals) -> Bool {
+  (every goal: BandGoal { @at_most.has(goal) == other.at_most.has(goal) })
+    and (every goal: NoticeGoal { @without.has(goal) == other.without.has(goal) })
+    and every question: Size { @keep.has(question) == other.keep.has(question) }
+}
+
+pub fn Goals.in_order(self) -> Goals {
+  claim result.are_like(self)
+
+  var ordered = Goals {
+    at_most: @at_most.sorted(),
+    without: @without.sorted(),
+    keep: @keep.sorted(),
+  }
+
+  ordered.at_most.dedup()
+  ordered.without.dedup()
+  ordered.keep.dedup()
+  ordered
+}
+
+pub proof fn order_is_forgotten(a: Goals, b: Goals) {
+  require a.are_like(b)
+
+  claim a.in_order() == b.in_order()
+
+  same_members_sorted(a.in_order().at_most, b.in_order().at_most, (x, y) => x < y)
+  same_members_sorted(a.in_order().without, b.in_order().without, (x, y) => x < y)
+  same_members_sorted(a.in_order().keep, b.in_order().keep, (x, y) => x < y)
 }
 
 // Whether an app that sets off this row of the region misses a goal.
