@@ -19,6 +19,8 @@ pub spec fn cost_at_least(all: [List<Answer>], least: Int) -> Bool {
 // The fewest answers that include one of each clash. If that's more than `limit`, it may stop at
 // any lower number that's still over the limit.
 pub fn cost(all: Clashes, limit: Int) -> Int {
+  decreases (all.size, all.sum(clash => clash.size))
+
   claim cost_at_least(all, result)
 
   smallest = all.min_by(clash => clash.size) else return 0
@@ -31,6 +33,7 @@ pub fn cost(all: Clashes, limit: Int) -> Int {
   others = all.filter(clash => not clash.any(each => topic.has(each)))
   if not others.is_empty() {
     linked = all.filter(clash => clash.all(each => topic.has(each)))
+    prove not others[0].is_empty() and not topic.has(others[0][0])
     first = cost(linked, limit - count_apart(others))
     rest = cost(others, limit - first)
     proof topics_add_up(all, topic, linked, first, others, rest)
@@ -108,12 +111,17 @@ fn count_apart(all: Clashes) -> Int {
 
 // The answers that a chain of overlapping clashes leads to from `start`.
 fn linked_to(start: [Answer], all: Clashes) -> Set<Answer> {
-  var linked = Set.of(start), size_before = 0
-  while linked.size > size_before {
+  claim every answer in start { result.has(answer) }
+
+  // Each pass adds at least one clash, or is the last.
+  var linked = Set.of(start)
+  for _ in 0..all.size {
     size_before = linked.size
     for clash in all {
       if clash.any(answer => linked.has(answer)) { linked.extend(clash) }
     }
+
+    if linked.size == size_before { break }
   }
 
   linked

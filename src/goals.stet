@@ -84,6 +84,39 @@ data GoalsJson is Json {
   keep: List<Text> = [],
 }
 
+// The goals are just what the developer wrote, with positions in place of names.
+spec fn GoalsJson.says(self, wanted: Goals, form: Questionnaire) -> Bool {
+  wanted.at_most.size == @at_most.size
+    and (every index, entry in @at_most.entry_list() {
+      wanted.at_most[index].is_named(entry.key, entry.value, form)
+    })
+    and (every name, notices in @without {
+      every notice in notices {
+        any goal in wanted.without { goal.is_named(name, notice, form) }
+      }
+    })
+    and (every goal in wanted.without {
+      any name, notices in @without {
+        any notice in notices { goal.is_named(name, notice, form) }
+      }
+    })
+    and wanted.keep.size == @keep.size
+    and every index, id in @keep { form.questions.get(wanted.keep[index])?.id == id }
+}
+
+spec fn BandGoal.is_named(self, name: Text, band: Text, form: Questionnaire) -> Bool {
+  form.regions.get(@region) is some(region)
+    and region.name == name
+    and region.bands.get(@band) == band
+}
+
+spec fn NoticeGoal.is_named(self, name: Text, notice: Text, form: Questionnaire) -> Bool {
+  form.regions.get(@region) is some(region)
+    and region.name == name
+    and @notice == notice
+    and any row in region.rows { row.notice == notice }
+}
+
 pub fn parse(form: Questionnaire, source: [u8]) -> Goals {
   file = json.decode_strict<GoalsJson>(source) catch e {
     // The error's usual text has * in place of a region's name.
@@ -94,6 +127,8 @@ pub fn parse(form: Questionnaire, source: [u8]) -> Goals {
 }
 
 fn read(form: Questionnaire, file: GoalsJson) -> Goals {
+  claim if succeeds { file.says(result, form) and result.are_about(form) }
+
   var at_most = List<BandGoal>(), without = List<NoticeGoal>()
   for name, band in file.at_most { at_most.push(read_band(form, name, band)) }
   for name, notices in file.without { without.append(read_notices(form, name, notices)) }
@@ -106,6 +141,8 @@ fn read(form: Questionnaire, file: GoalsJson) -> Goals {
 }
 
 fn read_band(form: Questionnaire, name: Text, band_name: Text) -> BandGoal {
+  claim if succeeds { result.is_named(name, band_name, form) }
+
   region = find_region(form, "at_most", name)
   band = form.regions[region].bands.find(band_name)
     else fail invalid("at_most", "{json.quote(name)} has no band {json.quote(band_name)}")
@@ -113,6 +150,11 @@ fn read_band(form: Questionnaire, name: Text, band_name: Text) -> BandGoal {
 }
 
 fn read_notices(form: Questionnaire, name: Text, notices: [Text]) -> List<NoticeGoal> {
+  claim if succeeds {
+    result.size == notices.size
+      and every index, goal in result { goal.is_named(name, notices[index], form) }
+  }
+
   region = find_region(form, "without", name)
   refuse_repeats("without, {json.quote(name)}", notices)
   for notice in notices {
@@ -125,6 +167,11 @@ fn read_notices(form: Questionnaire, name: Text, notices: [Text]) -> List<Notice
 }
 
 fn read_keep(form: Questionnaire, ids: [Text]) -> List<Size> {
+  claim if succeeds {
+    result.size == ids.size
+      and every index, question in result { form.questions.get(question)?.id == ids[index] }
+  }
+
   refuse_repeats("keep", ids)
   var keep = List<Size>()
   for id in ids {

@@ -30,6 +30,7 @@ pub fn reach(form: Questionnaire, given: [Answer], wanted: Goals) -> Advice {
 
   claim if succeeds { is_right(result, form, answers.in_order(given), wanted) }
   claim fails == cannot_keep(form, answers.in_order(given), wanted)
+  claim terminates
 
   ordered = answers.in_order(given)
   ordered_goals = wanted.in_order()
