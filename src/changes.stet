@@ -80,7 +80,8 @@ fn break_ties(
 
   var best = cheapest, fixed = copy keep
   for index, answer in mine {
-    invariant can_search(goal, fixed, mine), are_clashes(known, goal)
+    // An answer that doesn't apply adds nothing to `fixed`, since no tied rival has an option for
+    // it.
     invariant are_settled(index, best, fixed, goal, keep, mine)
 
     spec before = best
@@ -132,7 +133,6 @@ proof fn earlier_stay_settled(
 
   claim are_settled(count, best, fixed, goal, keep, mine)
 
-  only_later_losses_matter(count, best, before, mine)
   prove is_rival(best, before, goal, keep, mine)
   prove are_tied(best, before, mine, count)
 }
@@ -162,23 +162,7 @@ proof fn one_more_is_settled(
     if is_rival(app, best, goal, keep, mine) and are_tied(app, best, mine, count) {
       not is_better(mine[count], option_for(mine[count], app), option_for(mine[count], best))
     }
-  } by {
-    only_later_losses_matter(count, best, app, mine)
-    prove is_rival(app, best, goal, fixed, mine[count..])
   }
-}
-
-// If `a` keeps whichever of the first answers `b` does, it can only fall behind in the later ones.
-proof fn only_later_losses_matter(count: Int, a: [Int], b: [Int], mine: [Answer]) {
-  require 0 <= count <= mine.size
-  require every index, answer in mine {
-    if index < count and answer.is_kept_by(b) { answer.is_kept_by(a) }
-  }
-
-  claim losses.of(mine, a) - losses.of(mine, b)
-    <= losses.of(mine[count..], a) - losses.of(mine[count..], b)
-
-  prove losses.of(mine[..count], a) <= losses.of(mine[..count], b)
 }
 
 spec fn treats_first_best(best: [Int], goal: Problem, fixed: [Answer], rest: [Answer]) -> Bool {
@@ -214,7 +198,6 @@ fn settle_first(
 
   var best = example
   for index, option in options {
-    invariant are_clashes(known, goal), solves(best, goal, fixed), losses.of(rest, best) <= budget
     invariant every app: List<Int> {
       if solves(app, goal, fixed)
           and losses.of(rest, app) <= budget

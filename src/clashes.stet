@@ -87,7 +87,6 @@ proof fn lost_or_kept(all: Clashes, answer: Answer, fewer: Clashes, narrower: Cl
     if resolves(lost, all) { lost.size >= least }
   } by {
     prove resolves(lost.filter(each => each != answer), fewer)
-    prove lost.has(answer) or resolves(lost, narrower)
   }
 }
 

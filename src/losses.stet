@@ -52,8 +52,6 @@ pub fn any_number(
   loop {
     decreases rest.size
 
-    invariant answers.are_among(rest, loose), are_clashes(known, goal)
-
     match try_keeping(fixed + copy rest, goal) {
       :kept(picks) => return picks
       :clash(clash) => {
@@ -80,7 +78,6 @@ pub fn fewest(
   claim are_clashes(known, goal), is_cheapest(result, goal, fixed, loose)
 
   for budget in 0..count(loose, example) {
-    invariant are_clashes(known, goal)
     invariant every picks: List<Int> {
       if solves(picks, goal, fixed) { of(loose, picks) >= budget }
     }

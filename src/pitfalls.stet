@@ -72,8 +72,6 @@ pub fn among(rows: [Pitfall], apps: Problem) -> List<Pitfall> {
 
   var found = List<Pitfall>()
   for index, row in rows {
-    invariant can_search(found, apps), list_rows(found, index, rows, apps)
-
     example = apps.solve(row.when) else continue
     if is_covered(index, rows, apps, example) { continue }
     found.push(Pitfall { ..row, when: in_doubt(row.when, apps) })
@@ -97,7 +95,6 @@ proof fn the_list_is_enough(found: [Pitfall], rows: [Pitfall], apps: Problem) {
   } by {
     spec top = widest(index, rows.size, rows, apps)
     prove rows[top].when.holds(app)
-    prove is_worth_listing(top, rows, apps)
   }
 }
 
@@ -126,7 +123,6 @@ fn is_covered(index: Size, rows: [Pitfall], apps: Problem, example: List<Int>) -
   var examples: List<List<Int>> = [example]
   for place, other in rows {
     invariant every app in examples { apps.allows(app) and when.holds(app) }
-    invariant every done in 0..place { not covers(done, index, rows, apps) }
 
     if place == index or not examples.all(app => other.when.holds(app)) { continue }
     if apps.solve(when, unwanted: [other.when]) is some(app) {
