@@ -3,7 +3,8 @@
 Works out an app's age rating in several regions from one adaptive questionnaire. From partial
 answers it gives each region's lowest and highest possible rating, and a next question. It skips the
 questions that can no longer affect a rating or a content notice. It finishes with the ratings, the
-notices, and the answers that keep the app out of each younger band.
+notices, and the answers that keep the app out of each younger band. For a developer who needs a
+younger band, it works out the fewest answers to change.
 
 It's a Stet library, with a small command that drives it.
 
@@ -49,6 +50,32 @@ contradictions, and then exits with 1. `rate` and `ask` still accept such a ques
 
     North, row 2 can never hold: violence = no and intensity = mild or strong
     Not OK: 1 row can never hold
+
+### Reaching a younger rating
+    tmp/main reach sample/store.json sample/brawler.txt sample/goals.json
+
+The last file has the goals: the oldest band that you'll accept in a region, the notices that you
+don't want there, and the questions whose answers must stay. Each part is optional, but there has to
+be a band or a notice.
+
+    {"at_most": {"Northland": "12"}, "without": {"Southport": ["Online chat"]}, "keep": ["violence_context"]}
+
+The plan loses as few of your answers as it can, whether they change or stop applying. In a tie, it
+favors your earlier answers: leaving one is best, then the nearest option (the earlier, if two are
+equally near), and last withdrawing it. It ends with every region's range once you've followed it.
+
+    Change violence_intensity from strong to mild
+    Withdraw blood, which won't apply
+    Change chat from open to friends_only
+    Then Northland: 7, Westmark: Everyone, Southport: PG
+
+The interview needn't be finished, and only answers that count take part. If a question with no such
+answer could still break a goal, the plan has a line such as `Avoid language = strong`. If there's
+no plan, it says `Out of reach, whatever the answers`, or names `keep` answers that prevent one.
+
+The exit code is 0 for a plan, 3 for a plan with something to avoid and 4 for goals that are out of
+reach. As with `rate`, it's 1 for contradictory answers and 2 for bad input, which includes keeping
+a question that has no answer that counts.
 
 ## The questionnaire
 ```json
@@ -101,6 +128,13 @@ pub fn status(questionnaire_json: [u8], answers_text: Str) -> Text {
 words. `assess` panics on an answer that the questionnaire doesn't have, so test one that you build
 from outside input with `form.offers(answer)`. `find_dead_rows` lists the rows that can never hold.
 
+`reach` takes a questionnaire, the answers and the goals from `parse_goals`. It returns
+`:plan(plan, set_aside)`, `:out_of_reach(keeping, set_aside)` or `:blocked(contradictions)`, which
+`describe_advice` puts into words. A plan has its `changes`, the `pitfalls` to avoid and each
+region's `outlooks`. `reach` fails with `InvalidGoals` if a `keep` question has no answer that
+counts. Like `assess`, it panics on what the questionnaire doesn't have, so test goals that you
+build yourself with `goals.are_about(form)`.
+
 The next question is a follow-up of an answered question if one matters, and otherwise the question
 that bears on the most undecided bands and notices. If contradictions tie several such questions
 together, so that none can change alone, a lesser one may be asked first. That's a rule of thumb,
@@ -114,6 +148,17 @@ that makes no difference: with 6,561 such rows, choosing a question takes over 2
 
 `check` makes one search for each row. Those 4,000 rows take about 0.1 s, and 4,000 rows about a
 chain of follow-ups that's 300 deep take about 3 s.
+
+`reach` takes under 0.1 s for a dozen changes with 201 questions and 4,000 rows, and about 0.2 s to
+list what to avoid when nothing is answered. Finding the fewest changes is exponential at worst, and
+it gets slow in two ways:
+- **Very long plans.** Up to 40 changes took under half a second, 55 to 70 took up to 6 s, and 86
+  took 30 s. Taking an app that has all 40 topics to every youngest band didn't end in a minute.
+- **Many wide rows that overlap, and that your answers all set off.** Then even a dozen changes are
+  slow: about 2 s for 40 rows that each test 8 questions picked at random, and over a minute for 80
+  rows that test 12. Spelling out "any 7 of these 12" twice, in 1,584 rows, takes about 7 s.
+
+Tables that are slow for `rate` are slow for `reach` too, since its ranges take the same searches.
 
 ## What's proved, and what's only tested
 A "way to finish" is one that keeps the answers that count and has no contradiction. These are
@@ -167,6 +212,21 @@ named question, or to a follow-up of one. If it's a contradiction, it has at lea
 Every call of `assess` ends, and doesn't panic unless it runs out of stack or memory. How long it
 takes isn't proved. That its answers are options of the questionnaire is checked on every call.
 
+**Of `reach`,** these are proved, for the answers that count:
+- Some app that meets the goals and has the `keep` answers makes exactly the plan's changes, and
+  avoids what it says. No such app loses fewer answers, or as few and wins the tie. No `keep` answer
+  is lost.
+- An app that has the remaining answers, as changed, wherever their questions apply, meets the goals
+  just when it avoids what the plan says.
+- Every such app that avoids those is within each range, and some reach each end of it.
+- If the goals are out of reach, no app that has the named `keep` answers meets them, and one that
+  had all but any one of them could. If it names none, no app at all meets them.
+- It's blocked just when no app could have all of the given answers. Otherwise it fails just when a
+  `keep` question has no answer that counts, and returns exactly the answers that are set aside.
+- The order of the answers and goals, and repeating one, change nothing in the advice.
+- Every call ends. That it doesn't panic is only tested.
+- Goals that are accepted are those of their decoded JSON. The refusals are only tested.
+
 **Around `assess`,** these are proved too:
 - A questionnaire that's accepted has the questions, contradictions, bands, rows and notices of its
   decoded JSON, and there's a way to finish it. Decoding the JSON, accepting every good
@@ -199,7 +259,9 @@ awkward names.
 - All that `rate` prints, with its names of regions, bands, notices and answers, and its exit code.
 - The same for whole sessions of `ask`, with corrections, withdrawals and typing slips. The tests of
   these two commands draw up to six questions.
+- All that `reach` prints, and its exit code. That covers the order of its lines, which rows and
+  parts of rows it leaves out of what to avoid, and that its contradictions are those of `rate`.
 
 **Tested by examples:** which of several useful questions comes first, that a reason names a parent
-and not its follow-up, and the messages for bad input. test/large.py holds whole interviews, and
-checks the rows, at the size above.
+and not its follow-up, and the messages for bad input. test/large.py holds whole interviews, makes
+plans and checks the rows, at the size above.

@@ -1,0 +1,1 @@
+{"at_most": {"Northland": "12"}, "without": {"Southport": ["Online chat"]}, "keep": ["violence_context"]}
