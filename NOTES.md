@@ -9,7 +9,8 @@
   the kept follow-up doesn't apply is then a changed app too, so nothing warns against it.
 
 ## Rules that must always hold
-Rules 1, 2, 5, 6, 14 and 15 speak of the answers that count, and rules 3, 4 and 16 of all my answers.
+Rules 1, 2, 5, 6, 14 and 15 speak of the answers that count, and rules 3, 4 and 16 of all my
+answers.
 
 1. However I finish the interview, my rating is within the range that I was shown, and both ends of
    that range can really happen.
