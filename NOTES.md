@@ -32,11 +32,11 @@ answers.
    are my app's, whatever I said to follow-ups that don't apply.
 9. `check` names a row just when no app could set it off. `rate`, `ask` and the library still accept
    a questionnaire that has such a row.
-10. A question whose other answers would all be contradictions is skipped, and isn't asked as a
+10. A question whose other answers would all be contradictions is left out, and isn't asked as a
     cross-check.
 11. An answered follow-up that its parent rules out is a contradiction, even if the answer is "no".
     So changing a parent to "no" also takes withdrawing its follow-ups.
-12. Reasons name only answers that were given. Two interviews about one app may skip different
+12. Reasons name only answers that were given. Two interviews about one app may ask different
     questions, and so give different reasons for the same ratings and notices.
 13. Not every overlapping reason or contradiction has to be listed. Rules 4 and 6 say which always
     are.
@@ -45,6 +45,9 @@ answers.
 15. A plan never loses a `keep` answer, and no app that has those and meets my goals loses fewer
     answers.
 16. The order of my answers and goals never changes `reach`'s report.
+17. I'm never asked a question while it's skipped, even as a report's next question.
+18. Skipping never adds, changes or withdraws an answer of mine.
+19. If I skip nothing, I get the questions and the report that `rate` gives for my answers.
 
 ## Other rules that a user would notice
 - Answers that are set aside can't make each other count, even if each would decide the other's
@@ -57,8 +60,14 @@ answers.
   sets off a row by itself is named as well, unless it can't be given without that parent's answer.
 - Withdrawing the reasons that are listed for a band, with their follow-ups, makes the band possible
   again. Changing an answer, and not withdrawing it, may bring up a new reason.
-- Of two questions that the editors' contradictions tie together, just one is asked, and never one
-  that no table tests, either itself or through its follow-ups.
+- Of two questions that the editors' contradictions tie together, just one is asked, unless it's
+  skipped. One that no table tests, either itself or through its follow-ups, is never asked.
+- A follow-up is put off with a skipped question for as long as that question's answer could rule it
+  out. It isn't listed as skipped.
+- An interview that runs out of questions before its ratings are final ends at once, with the ranges,
+  no next question and exit code 3.
+- `skip` is case-sensitive, and may have spaces around it. A question that has it as an option can't
+  be put off.
 - If only follow-ups that may not apply can change the outcome, their parent is asked to find out.
 - In `ask`, a line that's exactly an option of the question just asked is that answer, even if it
   looks like a correction or a withdrawal.
