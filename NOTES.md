@@ -1,12 +1,7 @@
 # Notes
 
 ## Open questions
-- Should a plan mention the answers that are set aside? Only answers that count take part, so it
-  doesn't. But after its changes, such an answer may start to count and be something to avoid, or be
-  a contradiction until it's withdrawn (rule 11).
-- Should a plan say how to make a `keep` answer go on applying? If a contradiction decided its
-  unanswered parent, a change can reopen that parent. By the ticket's definition, an app to which
-  the kept follow-up doesn't apply is then a changed app too, so nothing warns against it.
+None.
 
 ## Rules that must always hold
 Rules 1, 2, 5, 6, 14 and 15 speak of the answers that count, and rules 3, 4 and 16 of all my

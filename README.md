@@ -73,6 +73,11 @@ The interview needn't be finished, and only answers that count take part. If a q
 answer could still break a goal, the plan has a line such as `Avoid language = strong`. If there's
 no plan, it says `Out of reach, whatever the answers`, or names `keep` answers that prevent one.
 
+Following a plan can reopen a parent question that your old answers had decided, even the parent of
+a `keep` answer. It can also leave a set-aside answer to correct or withdraw, because that answer
+starts to count or becomes a contradiction. The plan mentions neither, so run `rate` or `ask` on your
+new answers.
+
 The exit code is 0 for a plan, 3 for a plan with something to avoid and 4 for goals that are out of
 reach. As with `rate`, it's 1 for contradictory answers and 2 for bad input, which includes keeping
 a question that has no answer that counts.
