@@ -13,6 +13,11 @@ pub fn said(form: Questionnaire, words: Str) -> List<Answer> {
   answers.in_order(answer_lines.parse(form, words.replace(" ", "\n")))
 }
 
+// Reads questions that are written as in "violence blood".
+pub fn named(form: Questionnaire, ids: Str) -> List<Size> {
+  ids.words().map(id => answer_lines.find_question(form, id))
+}
+
 pub fn from_replies(replies: [model.Reply]) -> List<Answer> {
   replies.map(((question, option)) => Answer { question, option })
 }

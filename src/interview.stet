@@ -349,7 +349,9 @@ fn assess_counted(
       }
     }
 
-    return :open(outlooks, next_question.choose(form, counted, open, outlooks), set_aside)
+    next = next_question.choose(form, counted, open, outlooks, skipped: [])
+      else panic("an outcome that isn't final depends on some question")
+    return :open(outlooks, next, set_aside)
   }
 
   var ratings = List<Rating>()

@@ -99,10 +99,11 @@ pub fn World.outcome(self, app: [Int]) -> List<(Int, List<Text>)> {
   @regions.map(land => (band(land.rules, app), notices(land.rules, app)))
 }
 
-// Whether the question can affect the outcome. If only follow-ups that may not apply can do that,
-// their parents are worth asking too. Either way, a row that can hold has to test the question or
-// one of its follow-ups.
-pub fn World.is_worth_asking(self, question: Size, apps: [App]) -> Bool {
+// Whether the question can affect the outcome. If only skipped questions and follow-ups that may
+// not apply can do that, their parents are worth asking too. Either way, a row that can hold has to
+// test the question or one of its follow-ups.
+pub fn World.is_worth_asking(self, question: Size, apps: [App], skipped: [Size] = []) -> Bool {
+  if skipped.has(question) { return false }
   rows =
     @regions.flat_map(land => land.rules).filter(row => apps.any(app => matches(row.when, app)))
   if not rows.any(row => row.when.any(clause => @descends(clause.question, question))) {
@@ -111,8 +112,29 @@ pub fn World.is_worth_asking(self, question: Size, apps: [App]) -> Bool {
 
   differences = @smallest_differences(apps)
   if differences.any(difference => difference.has(question)) { return true }
-  differences.all(difference => difference.any(each => apps.any(app => app[each] < 0)))
+  @has_only_detours(apps, skipped)
     and differences.any(difference => difference.any(each => @descends(each, question)))
+}
+
+fn World.has_only_detours(self, apps: [App], skipped: [Size]) -> Bool {
+  @smallest_differences(apps).all(difference => {
+    difference.any(each => skipped.has(each) or apps.any(app => app[each] < 0))
+  })
+}
+
+// Whether the interview may end. Any two apps with different outcomes have to disagree in a skipped
+// question, or in a follow-up that some answer to one rules out.
+pub fn World.may_end(self, apps: [App], skipped: [Size]) -> Bool {
+  @smallest_differences(apps).all(difference => {
+    difference.any(each => skipped.any(other => each == other or @waits_for(each, other, apps)))
+  })
+}
+
+fn World.waits_for(self, question: Size, parent: Size, apps: [App]) -> Bool {
+  @topics[question].asked_if.any(clause => {
+    if clause.question != parent { return @waits_for(clause.question, parent, apps) }
+    apps.any(app => app[parent] >= 0 and not matches([clause], app))
+  })
 }
 
 // Each lists the answers in which two apps with different outcomes disagree, where no two such apps

@@ -10,6 +10,7 @@ import ./outlook { Outlook, rates_alike }
 import ./questionnaire { Question, Questionnaire, Row }
 import ./relevance { can_change, is_sure_to_apply, is_unsettled, same_outcome }
 import ./search { Problem, avoids, stay_within }
+import ./skipping
 import ./twins
 
 // Something that could still go either way: that a region reaches some band, or shows some notice.
@@ -22,24 +23,41 @@ pub spec fn is_what_is_left(open: Problem, form: Questionnaire, given: [Answer])
     and every picks: List<Int> { open.allows(picks) == completes(form, given, picks) }
 }
 
-// `outlooks` has one for each region, and they can't all be final.
-pub fn choose(form: Questionnaire, given: [Answer], open: Problem, outlooks: [Outlook]) -> Size {
+// `outlooks` has one for each region, and they can't all be final. Returns none if the outcome only
+// depends on questions that are put off.
+pub fn choose(
+  form: Questionnaire,
+  given: [Answer],
+  open: Problem,
+  outlooks: [Outlook],
+  skipped: [Size],
+) -> Size? {
   proved require is_what_is_left(open, form, given), cover_all(outlooks, form, open)
   proved require relevance.is_undecided(form, given)
 
-  claim relevance.is_worth_asking(result, form, given)
+  claim if result is some(next) { relevance.is_worth_asking(next, form, given) }
 
   stakes = stakes_of(form, open, outlooks)
   weights = weigh(form.questions, stakes)
   pair = twins.of(open)
+  put_off = skipping.put_off(form, open, skipped)
 
   // A question that makes no difference stays free to differ while the later ones are tried.
   // Otherwise two answers that the bans tie together would each look unable to change. Those that
   // bear on no stake are free from the start, so they're never asked in place of one that does.
   var free = weightless(weights)
-  spec idle = free
   proof the_weightless_change_nothing(free, stakes, form, given, open)
-  ranked = candidates(form.questions, open, weights)
+
+  // Those that are put off are tried next, so that they don't hold back a question that's tied to
+  // them. One that makes a difference can't be free, or every later question would seem to.
+  for question, is_put_off in put_off {
+    if not is_put_off or weights[question] == 0 { continue }
+    free.push(question)
+    if frees_a_stake(free, stakes, pair, form, given, open) { _ = free.pop() }
+  }
+
+  spec idle = free
+  ranked = candidates(form.questions, open, weights, put_off)
   prove every question in 0..form.questions.size {
     has_a_choice(question, open) == is_unsettled(question, form, given)
       and is_always_asked(question, open) == is_sure_to_apply(question, form, given)
@@ -67,8 +85,7 @@ pub fn choose(form: Questionnaire, given: [Answer], open: Problem, outlooks: [Ou
     }
   }
 
-  proof relevance.some_question_decides(free, form, given)
-  panic("an outcome that isn't final depends on some question")
+  none
 }
 
 pub spec fn cover_all(outlooks: [Outlook], form: Questionnaire, open: Problem) -> Bool {
@@ -349,24 +366,34 @@ fn weightless(weights: [Size]) -> List<Size> {
   found
 }
 
-// The questions that have some weight and still have a choice, with the most useful first. A topic
-// that has been opened is finished before another starts. After that, a heavier question is better,
-// so those that could reach the oldest bands come early. Follow-ups that may not apply come last,
-// since asking one takes a detour through its parents.
-fn candidates(questions: [Question], open: Problem, weights: [Size]) -> List<Size> {
+// The questions that have some weight, still have a choice and aren't put off, with the most useful
+// first. A topic that has been opened is finished before another starts. After that, a heavier
+// question is better, so those that could reach the oldest bands come early. Follow-ups that may
+// not apply come last, since asking one takes a detour through its parents.
+fn candidates(
+  questions: [Question],
+  open: Problem,
+  weights: [Size],
+  put_off: [Bool],
+) -> List<Size> {
   proved require questionnaire.are_in_order(questions), open.is_over(questions.size)
-  proved require weights.size == questions.size
+  proved require weights.size == questions.size, put_off.size == questions.size
 
-  claim every question in result { question < questions.size and weights[question] != 0 }
+  claim every question in result {
+    question < questions.size and weights[question] != 0 and not put_off[question]
+  }
 
   // None of those is missing, or comes after one that may not apply if it's sure to.
   claim every question in 0..open.domains.size {
-    if weights[question] != 0 and has_a_choice(question, open) { result.has(question) }
+    if weights[question] != 0 and not put_off[question] and has_a_choice(question, open) {
+      result.has(question)
+    }
   }
 
   claim every place in 0..=result.size {
     every question in 0..open.domains.size {
       if weights[question] != 0
+          and not put_off[question]
           and has_a_choice(question, open)
           and not result[..place].has(question) {
         place < result.size
@@ -379,11 +406,12 @@ fn candidates(questions: [Question], open: Problem, weights: [Size]) -> List<Siz
   for index, domain in open.domains {
     invariant every done in ready { is_always_asked(done, open) }
     invariant every done in 0..index {
-      if weights[done] != 0 and has_a_choice(done, open) {
+      if weights[done] != 0 and not put_off[done] and has_a_choice(done, open) {
         ready.has(done) or (waiting.has(done) and not is_always_asked(done, open))
       }
     }
 
+    if put_off[index] { continue }
     if weights[index] == 0 or domain.count(pick => pick != not_asked) < 2 { continue }
     if open.solve(left_out(index)) is none { ready.push(index) } else { waiting.push(index) }
   }

@@ -2,20 +2,20 @@ import random
 import ./fixtures
 import ./model
 
-// The next question, or none if every region is final.
-fn next(form: Questionnaire, given: [Answer]) -> Size? {
+// The next question, or none if there's nothing left to ask.
+fn next(form: Questionnaire, given: [Answer], skipped: [Size] = []) -> Size? {
   open = completions.of(form, given)
   example = open.solve() else panic("the answers contradict each other")
   outlooks = form.regions.map(region => outlook.of(region.rows, open, example))
   if outlooks.all(prospect => prospect.is_final()) {
     none
   } else {
-    choose(form, given, open, outlooks)
+    choose(form, given, open, outlooks, skipped)
   }
 }
 
-fn next_id(form: Questionnaire, words: Str) -> Text? {
-  form.questions[try next(form, fixtures.said(form, words))].id
+fn next_id(form: Questionnaire, words: Str, skipped: Str = "") -> Text? {
+  form.questions[try next(form, fixtures.said(form, words), fixtures.named(form, skipped))].id
 }
 
 test "the weightiest question comes first, and an opened topic is finished before the next" {
@@ -78,10 +78,9 @@ test "a question that applies is asked before the parent of one that may not" {
   expect next_id(form, "") == "b"
 }
 
-test "a parent that changes nothing is still asked, if that's the only way to its follow-ups" {
-  // Any answer to `a` opens two of the three follow-ups, and those two have to agree.
-  questions: List<Text> = [
-    `{"id": "a", "text": "?", "options": ["x", "y", "z"]}`,
+// The parents end with `a`. Any answer to it opens two of three follow-ups, which have to agree.
+fn with_a_detour(parents: List<Text>, triggers: List<Text>) -> Questionnaire {
+  follow_ups: List<Text> = [
     `{"id": "f", "text": "?", "asked_if": {"a": ["x", "y"]}}`,
     `{"id": "g", "text": "?", "asked_if": {"a": ["y", "z"]}}`,
     `{"id": "h", "text": "?", "asked_if": {"a": ["z", "x"]}}`,
@@ -91,7 +90,11 @@ test "a parent that changes nothing is still asked, if that's the only way to it
     bans.push("\{\"{pair[..1]}\": [\"yes\"], \"{pair[1..]}\": [\"no\"]}")
   }
 
-  form = tiny(questions, bans, [`{"f": ["yes"]}`, `{"g": ["yes"]}`])
+  tiny(parents + follow_ups, bans, triggers + [`{"f": ["yes"]}`, `{"g": ["yes"]}`])
+}
+
+test "a parent that changes nothing is still asked, if that's the only way to its follow-ups" {
+  form = with_a_detour([`{"id": "a", "text": "?", "options": ["x", "y", "z"]}`], [])
   expect next_id(form, "") == "a"
   expect next_id(form, "a=x") == "f"
   expect next_id(form, "a=x f=no") is none
@@ -117,4 +120,76 @@ test "an honest interview only gets questions that apply and matter, until the o
   }
 
   expect world.apps(replies).all(app => world.outcome(app) == world.outcome(truth))
+}
+
+test "a skipped question gives way to the most useful of the others" {
+  form = fixtures.sample()
+  expect next_id(form, "", skipped: "gambling") == "violence"
+  expect next_id(form, "violence=yes") == "violence_intensity"
+  expect next_id(form, "violence=yes", skipped: "violence_intensity") == "violence_frequency"
+}
+
+test "a skipped parent's follow-ups wait, until other answers make them sure to apply" {
+  form = fixtures.sample()
+  rest = "violence=no language=none nudity=no fear=no online=no"
+  expect next_id(form, "{rest} gambling=no", skipped: "purchases") is none
+  expect next_id(form, "{rest} gambling=real_money", skipped: "purchases") == "loot_boxes"
+}
+
+test "a question that makes no difference isn't asked in place of a skipped one" {
+  form = tiny(a_and_b, [], [`{"a": ["no"], "b": ["yes"]}`, `{"a": ["yes"], "b": ["yes"]}`])
+  expect next_id(form, "", skipped: "b") is none
+}
+
+test "a question is still asked if it shares a row or a follow-up with a skipped one" {
+  both = `{"id": "both", "text": "?", "asked_if": {"a": ["yes"], "b": ["yes"]}}`
+  form = tiny(a_and_b + [both], [], [each(`{"a": ["yes"], "b": ["yes"]}`, `{"both": ["yes"]}`)])
+  expect next_id(form, "", skipped: "a") == "b"
+  expect next_id(form, "", skipped: "b") == "a"
+  expect next_id(form, "b=yes", skipped: "a") is none
+}
+
+test "a question that's tied to a skipped one is asked, but only if a table tests it" {
+  bans: List<Text> = [`{"a": ["no"], "b": ["yes"]}`, `{"a": ["yes"], "b": ["no"]}`]
+  form = tiny(a_and_b, bans, [`{"a": ["yes"]}`, `{"b": ["yes"]}`])
+  expect next_id(form, "", skipped: "a") == "b"
+  expect next_id(form, "", skipped: "b") == "a"
+  expect next_id(form, "", skipped: "a b") is none
+  expect next_id(tiny(a_and_b, bans, [`{"b": ["yes"]}`]), "", skipped: "b") is none
+}
+
+test "a parent that changes nothing is asked, unless its follow-ups wait for a skipped question" {
+  parents: List<Text> = [
+    `{"id": "b", "text": "?"}`,
+    `{"id": "a", "text": "?", "options": ["x", "y", "z"], "asked_if": {"b": ["no", "yes"]}}`,
+  ]
+  form = with_a_detour(parents, [`{"b": ["yes"]}`])
+  expect next_id(form, "") == "b"
+  expect next_id(form, "", skipped: "b") == "a"
+  expect next_id(form, "", skipped: "a b") is none
+}
+
+test "an interview with skips only gets questions that matter, until the rest are put off" (
+  seed: u64,
+  is_large: Bool,
+) {
+  var rng = random.new(seed)
+  world = model.world(edit rng, is_large)
+  form = questionnaire.parse(world.json())
+  var replies = if rng.chance(0.5) { [] } else { world.honest_replies(edit rng) }
+  truth = rng.choice(world.apps(replies)) else panic("honest replies fit some app")
+
+  // A caller may skip any question, even one that's answered or doesn't apply.
+  var skipped = List<Size>()
+  for _ in 0..rng.below(3) { skipped.push(rng.below(world.topics.size)) }
+
+  while next(form, fixtures.from_replies(replies), skipped) is some(question) {
+    apps = world.apps(replies)
+    expect apps.all(app => app[question] >= 0)
+    expect apps.any(app => app[question] != truth[question])
+    expect world.is_worth_asking(question, apps, skipped)
+    if rng.chance(0.5) { skipped.push(question) } else { replies.push((question, truth[question])) }
+  }
+
+  expect world.may_end(world.apps(replies), skipped)
 }
