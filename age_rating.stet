@@ -76,6 +76,14 @@ pub fn assess(form: Questionnaire, given: [Answer]) -> Assessment {
   interview.assess(form, given)
 }
 
+// The most useful question that isn't skipped, or none if there's nothing to ask. Then `assess`
+// says whether the answers are blocked, final, or still open because of the skipped questions.
+pub fn next_question(form: Questionnaire, given: [Answer], skipped: [Size]) -> Size? {
+  require given.all(answer => form.offers(answer))
+
+  interview.question_to_ask(form, given, skipped, interview.assess(form, given))
+}
+
 // The answers with `correction` as the only one to its question.
 pub fn correcting(given: [Answer], correction: Answer) -> List<Answer> {
   answers.correcting(given, correction)

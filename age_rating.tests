@@ -13,6 +13,22 @@ test "a caller can hold an interview, correct an answer and show the result" {
   expect describe(form, assess(form, given)).starts_with("Northland: 12 (final)")
 }
 
+test "a caller can skip questions until none is left" {
+  form = parse_questionnaire(fixtures.sample_json)
+  given = parse_answers(form, "violence = no\nlanguage = none\nnudity = no\nonline = no")
+  var skipped = List<Size>()
+  while next_question(form, given, skipped) is some(question) { skipped.push(question) }
+  expect skipped == fixtures.named(form, "gambling fear purchases")
+  expect assess(form, given) is :open(_, first, _) and first == skipped[0]
+}
+
+test "a caller gets no next question for answers that are blocked or final" {
+  form = parse_questionnaire(fixtures.sample_json)
+  harmless = "violence=no language=none nudity=no fear=no gambling=no online=no purchases=no"
+  given = fixtures.said(form, each("online=no chat=open", harmless))
+  expect next_question(form, given, fixtures.named(form, each("", "blood"))) is none
+}
+
 test "a caller can tell which answers are set aside, until they're sure to apply" {
   form = parse_questionnaire(fixtures.sample_json)
   early = parse_answers(form, "loot_boxes = no")

@@ -39,6 +39,21 @@ pub fn assess(form: Questionnaire, given: [Answer]) -> Assessment {
   assessment
 }
 
+// The most useful question that isn't skipped. It's none if the answers are blocked or final, or if
+// no other question is left to ask. `assessment` is that of the given answers.
+pub fn question_to_ask(
+  form: Questionnaire,
+  given: [Answer],
+  skipped: [Size],
+  assessment: Assessment,
+) -> Size? {
+  :open(outlooks, next, _) = assessment else return none
+  if not skipped.has(next) { return next }
+
+  counted = counting.split(form, answers.in_order(given)).counted
+  next_question.choose(form, counted, completions.of(form, counted).warmed_up(), outlooks, skipped)
+}
+
 pub proof fn order_never_matters(form: Questionnaire, a: [Answer], b: [Answer]) {
   require a.all(answer => form.offers(answer)), b.all(answer => form.offers(answer))
   require every answer: Answer { a.has(answer) == b.has(answer) }

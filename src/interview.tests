@@ -142,3 +142,25 @@ test "the assessment is just what it would be without the answers that are set a
     else => panic("the answers that count should all count by themselves")
   }
 }
+
+test "the question after skips ignores order, repeats and the answers that are set aside" (
+  seed: u64,
+  is_large: Bool,
+) {
+  var rng = random.new(seed)
+  world = model.world(edit rng, is_large)
+  form = questionnaire.parse(world.json())
+  replies = world.honest_replies(edit rng)
+  given = fixtures.from_replies(replies)
+  counted = fixtures.from_replies(world.counted(replies).reversed())
+
+  var skipped = List<Size>()
+  loop {
+    next = question_to_ask(form, given, skipped, assess(form, given))
+    expect next
+      == question_to_ask(form, counted, skipped.reversed() + skipped, assess(form, counted))
+    question = next else break
+    expect not skipped.has(question) and not replies.any(reply => reply.0 == question)
+    skipped.push(question)
+  }
+}
