@@ -3,7 +3,8 @@ import ./fixtures { said }
 // The answers after a line is typed at the prompt that follows `before`.
 fn after(form: Questionnaire, before: Str, line: Str) -> List<Answer> {
   given = said(form, before)
-  answers.in_order(reply(form, given, interview.assess(form, given), line))
+  asked = interview.question_to_ask(form, given, [], interview.assess(form, given))
+  answers.in_order(reply(form, Progress { given }, asked, line).given)
 }
 
 test "a line answers the question that was asked, or corrects or withdraws any answer" {

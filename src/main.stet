@@ -7,7 +7,7 @@ import ./answers { Answer }
 import ./completions
 import ./counting
 import ./dead_rows
-import ./dialogue
+import ./dialogue { Progress }
 import ./goals
 import ./interview { Assessment }
 import ./plans { Advice }
@@ -106,35 +106,44 @@ fn reach(form: Questionnaire, given: [Answer], goals_file: cli.File) -> u8 {
   advice_exit_code(advice)
 }
 
-// Asks until the ratings are final or the input ends.
+// Asks until no question is left or the input ends.
 fn ask(form: Questionnaire, take start: List<Answer>) -> u8 {
   // Nothing else keeps the answers, so they're printed even if it fails.
   claim print_answers called
 
-  var input = io.stdin(), given = start, assessment = interview.assess(form, given)
-  if assessment is :open(_, _, _) { Console.print(dialogue.how_to_correct) }
-  while dialogue.prompt(form, assessment) is some(prompt) {
+  var input = io.stdin(), progress = Progress { given: start }, has_offered_skip = false
+  var assessment = interview.assess(form, progress.given)
+  var asked = interview.question_to_ask(form, progress.given, progress.skipped, assessment)
+  if asked is not none { Console.print(dialogue.how_to_correct) }
+  while dialogue.prompt(form, assessment, asked) is some(prompt) {
+    if asked is not none and not has_offered_skip {
+      Console.print(dialogue.how_to_skip)
+      has_offered_skip = true
+    }
+
     Console.print(prompt)
     typed = input.read_line() catch e {
-      print_answers(form, given)
+      print_answers(form, progress)
       fail e
     }
 
     line = typed else break
-    given = dialogue.reply(form, given, assessment, line.utf8_lossy()) catch e {
+    progress = dialogue.reply(form, progress, asked, line.utf8_lossy()) catch e {
       io.print_error(e.message)
       continue
     }
 
-    assessment = interview.assess(form, given)
+    assessment = interview.assess(form, progress.given)
+    asked = interview.question_to_ask(form, progress.given, progress.skipped, assessment)
   }
 
-  print_answers(form, given)
-  conclude(form, assessment)
+  print_answers(form, progress)
+  Console.print(dialogue.ending(form, assessment, asked))
+  exit_code(assessment)
 }
 
-fn print_answers(form: Questionnaire, given: [Answer]) {
-  Console.print("\n{dialogue.transcript(form, given)}")
+fn print_answers(form: Questionnaire, progress: Progress) {
+  Console.print("\n{dialogue.transcript(form, progress)}")
 }
 
 fn run(command: Command) -> u8 {

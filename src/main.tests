@@ -136,6 +136,7 @@ test "ask holds a whole interview, and asks again after a typo" with scenarios {
     expect finished.stderr == "gambling takes no / simulated / real_money, and not \"maybe\"\n"
     expect finished.stdout.starts_with("""
       Type QUESTION = OPTION to correct an answer, or QUESTION = to withdraw it.
+      Type skip to put a question off.
       [Northland: 3 to 18, Westmark: Everyone to Adults, Southport: G to R18]
       Can people gamble in the app? (gambling = no / simulated / real_money)
       """)
@@ -244,6 +245,7 @@ test "ask asks about a parent once the answer that decided it is corrected" with
     expect run_command("ask store.json --answers answers.txt", input: typed) == CommandResult {
       stdout: """
         {how_to_correct}
+        {how_to_skip}
         [North: 18]
         How high are the stakes? (stakes = low / high)
         [North: 3 to 12]
@@ -483,11 +485,12 @@ fn after_typing(
 }
 
 const how_to_correct = "Type QUESTION = OPTION to correct an answer, or QUESTION = to withdraw it."
+const how_to_skip = "Type skip to put a question off."
 
 // Follows ask's output from one prompt to the next, doing to the model what each line should do.
 fn check_session(session: CommandResult, input: [Typed], world: model.World, start: [model.Reply]) {
   lines = session.stdout.lines()
-  var replies = copy start, at = 0, refusals = 0
+  var replies = copy start, at = 0, refusals = 0, is_first_question = true
   if reader.exit_code(world, replies) == 3 {
     expect lines[0] == how_to_correct
     at = 1
@@ -503,6 +506,12 @@ fn check_session(session: CommandResult, input: [Typed], world: model.World, sta
         at += length + 1
       }
       else => {
+        if is_first_question {
+          expect lines[at] == how_to_skip
+          at += 1
+          is_first_question = false
+        }
+
         counted = world.counted(replies)
         apps = world.apps(counted)
         expect lines[at] == "[{world.regions.map(land => reader.range(land, apps)).join(", ")}]"
@@ -555,6 +564,241 @@ test "the answers that ask prints can be saved, and carried on from" with scenar
     (saved, some(verdict)) = ending.cut_text("\n\n") else panic("no report was printed")
     expect saved == "gambling = no\nchat = open"
     expect rate("# Your answers\n{saved}\n") == CommandResult { exit_code: 3, stdout: verdict }
+  })
+}
+
+const either_json = `
+  {"questions": [
+    {"id": "violence", "text": "Does the app show violence?"},
+    {"id": "gambling", "text": "Can people gamble?"}
+  ], "regions": [{"name": "North", "bands": ["3", "18"], "rows": [
+    {"when": {"violence": ["yes"]}, "band": "18"},
+    {"when": {"gambling": ["yes"]}, "band": "18"}
+  ]}]}
+  `
+
+const about_violence = "[North: 3 to 18]\nDoes the app show violence? (violence = no / yes)"
+const about_gambling = "[North: 3 to 18]\nCan people gamble? (gambling = no / yes)"
+
+fn run_ask(form_json: Str, input: Str) -> CommandResult {
+  write_file("store.json", form_json)
+  run_command("ask store.json", input: input)
+}
+
+test "a skipped question is listed, even if it no longer matters" with scenarios {
+  with_tool(() => {
+    expect run_ask(either_json, "skip\nyes\n") == CommandResult {
+      stdout: """
+        {how_to_correct}
+        {how_to_skip}
+        {about_violence}
+        {about_gambling}
+
+        # Your answers
+        gambling = yes
+        # Skipped: violence
+
+        North: 18 (final)
+          Kept out of 3 by:
+            gambling = yes
+
+        """,
+    }
+  })
+}
+
+test "a skipped question can still be answered" with scenarios {
+  with_tool(() => {
+    expect run_ask(either_json, "skip\nviolence = no\nno\n") == CommandResult {
+      stdout: """
+        {how_to_correct}
+        {how_to_skip}
+        {about_violence}
+        {about_gambling}
+        {about_gambling}
+
+        # Your answers
+        violence = no
+        gambling = no
+
+        North: 3 (final)
+
+        """,
+    }
+  })
+}
+
+test "a skip can be taken back" with scenarios {
+  with_tool(() => {
+    expect run_ask(either_json, "skip\nviolence =\nyes\n") == CommandResult {
+      stdout: """
+        {how_to_correct}
+        {how_to_skip}
+        {about_violence}
+        {about_gambling}
+        {about_violence}
+
+        # Your answers
+        violence = yes
+
+        North: 18 (final)
+          Kept out of 3 by:
+            violence = yes
+
+        """,
+    }
+  })
+}
+
+test "skips are listed in order, and the report names the waiting question" with scenarios {
+  with_tool(() => {
+    form_json = `
+      {"questions": [
+        {"id": "chat", "text": "Does it have open chat?"},
+        {"id": "language", "text": "Is there bad language?"},
+        {"id": "violence", "text": "Does the app show violence?"},
+        {"id": "gambling", "text": "Can people gamble?"}
+      ], "regions": [{"name": "North", "bands": ["3", "7", "12", "16", "18"], "rows": [
+        {"when": {"chat": ["yes"]}, "band": "7"},
+        {"when": {"language": ["yes"]}, "band": "12"},
+        {"when": {"violence": ["yes"]}, "band": "16"},
+        {"when": {"gambling": ["yes"]}, "band": "18"}
+      ]}]}
+      `
+    expect run_ask(form_json, "skip\nno\nskip\n") == CommandResult {
+      exit_code: 3,
+      stdout: """
+        {how_to_correct}
+        {how_to_skip}
+        {about_gambling}
+        {about_violence}
+        [North: 3 to 18]
+        Is there bad language? (language = no / yes)
+        [North: 3 to 18]
+        Does it have open chat? (chat = no / yes)
+
+        # Your answers
+        violence = no
+        # Skipped: language
+        # Skipped: gambling
+
+        North: 3 to 18 (not final)
+        Next question: Does it have open chat? (chat = no / yes)
+
+        """,
+    }
+  })
+}
+
+test "a skipped follow-up is listed, even if it no longer applies" with scenarios {
+  with_tool(() => {
+    form_json = `
+      {"questions": [
+        {"id": "violence", "text": "Does the app show violence?"},
+        {"id": "intensity", "text": "How intense is it?", "options": ["mild", "strong"], "asked_if": {"violence": ["yes"]}},
+        {"id": "gambling", "text": "Can people gamble?"}
+      ], "regions": [{"name": "North", "bands": ["3", "12", "18"], "rows": [
+        {"when": {"intensity": ["strong"]}, "band": "18"},
+        {"when": {"gambling": ["yes"]}, "band": "12"}
+      ]}]}
+      `
+    expect run_ask(form_json, "yes\nskip\nviolence = no\nno\n") == CommandResult {
+      stdout: """
+        {how_to_correct}
+        {how_to_skip}
+        {about_violence}
+        [North: 3 to 18]
+        How intense is it? (intensity = mild / strong)
+        {about_gambling}
+        [North: 3 to 12]
+        Can people gamble? (gambling = no / yes)
+
+        # Your answers
+        violence = no
+        gambling = no
+        # Skipped: intensity
+
+        North: 3 (final)
+
+        """,
+    }
+  })
+}
+
+test "skip is an answer if it's an option of the question asked" with scenarios {
+  with_tool(() => {
+    form_json = `
+      {"questions": [
+        {"id": "ads", "text": "What can people do about an advert?", "options": ["skip", "wait"]}
+      ], "regions": [{"name": "North", "bands": ["3", "7"], "rows": [
+        {"when": {"ads": ["wait"]}, "band": "7"}
+      ]}]}
+      `
+    expect run_ask(form_json, "skip\n") == CommandResult {
+      stdout: """
+        {how_to_correct}
+        {how_to_skip}
+        [North: 3 to 7]
+        What can people do about an advert? (ads = skip / wait)
+
+        # Your answers
+        ads = skip
+
+        North: 3 (final)
+
+        """,
+    }
+  })
+}
+
+test "skip is refused while answers contradict, and a saved skip is a comment" with scenarios {
+  with_tool(() => {
+    write_file("store.json", either_json)
+    write_file("answers.txt", "gambling = yes\ngambling = no\n# Skipped: violence\n")
+    typed = "skip\ngambling = no\nno\n"
+    expect run_command("ask store.json --answers answers.txt", input: typed) == CommandResult {
+      stderr: "expected QUESTION = OPTION\n",
+      stdout: """
+        No rating, because these answers contradict each other:
+          gambling = no and gambling = yes
+            A question can only have one answer.
+        {how_to_correct}
+        No rating, because these answers contradict each other:
+          gambling = no and gambling = yes
+            A question can only have one answer.
+        {how_to_correct}
+        {how_to_skip}
+        {about_violence}
+
+        # Your answers
+        violence = no
+        gambling = no
+
+        North: 3 (final)
+
+        """,
+    }
+  })
+}
+
+test "the interview ends with no next question once only skipped ones are left" with scenarios {
+  with_tool(() => {
+    expect run_ask(either_json, " skip \nno\nviolence = no\n") == CommandResult {
+      exit_code: 3,
+      stdout: """
+        {how_to_correct}
+        {how_to_skip}
+        {about_violence}
+        {about_gambling}
+
+        # Your answers
+        gambling = no
+        # Skipped: violence
+
+        North: 3 to 18 (not final)
+
+        """,
+    }
   })
 }
 

@@ -14,11 +14,7 @@ pub fn describe(form: Questionnaire, assessment: Assessment) -> Text {
   var lines = List<Text>()
   match assessment {
     :blocked(found) => lines.append(blocked_lines(form, found))
-    :open(outlooks, next, set_aside) => {
-      lines.append(set_aside_lines(form, set_aside))
-      for index, region in form.regions { lines.append(outlook_lines(region, outlooks[index])) }
-      lines.push("Next question: {prompt(form.questions[next])}")
-    }
+    :open(outlooks, next, set_aside) => lines.append(open_lines(form, outlooks, next, set_aside))
     :final(ratings, set_aside) => {
       lines.append(set_aside_lines(form, set_aside))
       for index, region in form.regions { lines.append(rating_lines(form, region, ratings[index])) }
@@ -26,6 +22,22 @@ pub fn describe(form: Questionnaire, assessment: Assessment) -> Text {
   }
 
   lines.join("\n")
+}
+
+// The report on ratings that aren't all final.
+pub fn open_lines(
+  form: Questionnaire,
+  outlooks: [Outlook],
+  next: Size?,
+  set_aside: [Answer],
+) -> List<Text> {
+  var lines = set_aside_lines(form, set_aside)
+  for index, region in form.regions { lines.append(outlook_lines(region, outlooks[index])) }
+  if next is some(question) {
+    lines.push("Next question: {prompt(form.questions[question])}")
+  }
+
+  lines
 }
 
 pub fn describe_advice(form: Questionnaire, advice: Advice) -> Text {
