@@ -435,7 +435,7 @@ test "check names a row just when no app could set it off" (seed: u64, is_large:
 }
 
 // What a line is meant to do, unless it's an option of the question that was just asked.
-type Intent = answer(model.Reply) | withdraw(Size) | nothing
+type Intent = answer(model.Reply) | withdraw(Size) | skip | nothing
 data Typed { line: Text, intent: Intent }
 
 fn type_something(edit rng: random.Rng, world: model.World) -> Typed {
@@ -453,8 +453,10 @@ fn type_something(edit rng: random.Rng, world: model.World) -> Typed {
       Typed { line: slips[rng.below(slips.size)], intent: :nothing }
     }
     else => {
-      // One of the options is "fear =", which is also how that question's answer is withdrawn.
       name = topic.options[option]
+      if name == "skip" { return Typed { line: " skip ", intent: :skip } }
+
+      // One of the options is "fear =", which is also how that question's answer is withdrawn.
       lookalike = world.topics.find_where(each => "{each.id} =" == name)
       Typed {
         line: " {name} ",
@@ -464,13 +466,10 @@ fn type_something(edit rng: random.Rng, world: model.World) -> Typed {
   }
 }
 
-// The replies after a line is typed, or none if it has to be refused.
-fn after_typing(
-  typed: Typed,
-  asked: Size?,
-  world: model.World,
-  replies: [model.Reply],
-) -> List<model.Reply>? {
+data Said { replies: List<model.Reply>, skipped: List<Size> }
+
+// What has been said after a line is typed, or none if it has to be refused.
+fn after_typing(typed: Typed, asked: Size?, world: model.World, said: Said) -> Said? {
   var intent = typed.intent
   if asked is some(question)
       and world.topics[question].options.find(typed.line.trim()) is some(option) {
@@ -478,8 +477,15 @@ fn after_typing(
   }
 
   match intent {
-    :answer(reply) => replies.filter(other => other.0 != reply.0) + [reply]
-    :withdraw(question) => replies.filter(other => other.0 != question)
+    :answer(reply) => Said {
+      replies: said.replies.filter(other => other.0 != reply.0) + [reply],
+      skipped: said.skipped.filter(other => other != reply.0),
+    }
+    :withdraw(question) => Said {
+      replies: said.replies.filter(other => other.0 != question),
+      skipped: said.skipped.filter(other => other != question),
+    }
+    :skip => Said { ..said, skipped: said.skipped + [try asked] }
     :nothing => none
   }
 }
@@ -490,54 +496,77 @@ const how_to_skip = "Type skip to put a question off."
 // Follows ask's output from one prompt to the next, doing to the model what each line should do.
 fn check_session(session: CommandResult, input: [Typed], world: model.World, start: [model.Reply]) {
   lines = session.stdout.lines()
-  var replies = copy start, at = 0, refusals = 0, is_first_question = true
-  if reader.exit_code(world, replies) == 3 {
+  var said = Said { replies: start, skipped: [] }, at = 0, refusals = 0, is_first_question = true
+  if reader.exit_code(world, start) == 3 {
     expect lines[0] == how_to_correct
     at = 1
   }
 
+  var waiting: Str? = none
   for turn in 0..=input.size {
     var asked: Size? = none
-    match reader.exit_code(world, replies) {
+    waiting = none
+    match reader.exit_code(world, said.replies) {
       0 => break
       1 => {
         length = lines[at..].find(how_to_correct) else panic("it should say how to correct")
-        reader.check_report(world, replies, lines[at..at + length])
+        reader.check_report(world, said.replies, lines[at..at + length])
         at += length + 1
       }
       else => {
+        counted = world.counted(said.replies)
+        apps = world.apps(counted)
+        if lines[at] == "" {
+          expect world.may_end(apps, said.skipped)
+          break
+        }
+
         if is_first_question {
           expect lines[at] == how_to_skip
           at += 1
           is_first_question = false
         }
 
-        counted = world.counted(replies)
-        apps = world.apps(counted)
         expect lines[at] == "[{world.regions.map(land => reader.range(land, apps)).join(", ")}]"
-        asked = reader.question_in(world, counted, lines[at + 1])
-        expect not replies.any(reply => asked == reply.0)
+        waiting = lines[at + 1]
+        asked = reader.question_in(world, counted, lines[at + 1], said.skipped)
+        expect not said.replies.any(reply => asked == reply.0)
         at += 2
       }
     }
 
     typed = input.get(turn) else break
-    match after_typing(typed, asked, world, replies) {
-      some(changed) => replies = changed
+    match after_typing(typed, asked, world, said) {
+      some(changed) => said = changed
       none => refusals += 1
     }
   }
 
-  kept = Set.of(replies).keys().sorted().map(reply => "{reader.written(world, reply)}\n")
-  report_at = at + kept.size + 3
-  expect lines[at..report_at].join("\n") == "\n# Your answers\n{kept.join("")}"
-  reader.check_report(world, replies, lines[report_at..])
-  expect session.exit_code == reader.exit_code(world, replies)
+  check_ending(lines[at..], waiting, world, said)
+  expect session.exit_code == reader.exit_code(world, said.replies)
   expect session.stderr.lines().size == refusals
 }
 
-test "ask agrees with the model through answers, corrections, withdrawals and slips" (seed: u64)
-    with scenarios {
+// `waiting` is the prompt of a question at which the input ended.
+fn check_ending(lines: [Str], waiting: Str?, world: model.World, said: Said) {
+  kept = Set.of(said.replies).keys().sorted().map(reply => "{reader.written(world, reply)}\n")
+    + said.skipped.sorted().map(question => "# Skipped: {world.topics[question].id}\n")
+  report_at = kept.size + 3
+  expect lines[..report_at].join("\n") == "\n# Your answers\n{kept.join("")}"
+  if reader.exit_code(world, said.replies) != 3 {
+    return reader.check_report(world, said.replies, lines[report_at..])
+  }
+
+  var expected = reader.summaries(world, world.counted(said.replies))
+  if waiting is some(prompt) { expected.push("Next question: {prompt}") }
+  expect reader.after_set_aside(world, said.replies, lines[report_at..]).join("\n")
+    == expected.join("\n")
+}
+
+test "ask agrees with the model through answers, corrections, withdrawals, skips and slips" (
+  seed: u64,
+  has_skips: Bool,
+) with scenarios {
   with_tool(() => {
     var rng = random.new(seed)
     for _ in 0..5 {
@@ -545,7 +574,11 @@ test "ask agrees with the model through answers, corrections, withdrawals and sl
       start = if rng.chance(0.4) { [] } else { any_replies(edit rng, world) }
       write_world(edit rng, world, start)
       var input = List<Typed>()
-      for _ in 0..rng.below(16) { input.push(type_something(edit rng, world)) }
+      for _ in 0..rng.below(16) {
+        while has_skips and rng.chance(0.4) { input.push(Typed { line: "skip", intent: :skip }) }
+        input.push(type_something(edit rng, world))
+      }
+
       text = input.map(typed => "{typed.line}\n").join("")
       check_session(
         run_command("ask store.json --answers answers.txt", input: text),
@@ -553,6 +586,22 @@ test "ask agrees with the model through answers, corrections, withdrawals and sl
         world,
         start,
       )
+    }
+  })
+}
+
+test "with nothing skipped, ask has the questions and the report that rate gives" (seed: u64)
+    with scenarios {
+  with_tool(() => {
+    var rng = random.new(seed)
+    world = model.world(edit rng)
+    replies = world.honest_replies(edit rng)
+    write_file("store.json", world.json())
+    for count in 0..=replies.size {
+      typed = replies[..count].map(reply => "{reader.written(world, reply)}\n").join("")
+      rated = rate(typed)
+      expect run_command("ask store.json", input: typed).stdout.ends_with("\n\n{rated.stdout}")
+      if rated.exit_code == 0 { break }
     }
   })
 }

@@ -20,7 +20,10 @@ pub const ids: List<Text> = [
   "fear", "Fear", "fear 2", "f", "chat#", "no", "épée", "10", "9", "blood", "x/y", "ads",
 ]
 
-pub const option_names: List<Text> = ["no", "yes", "No", "n", "stake >= 1", "#1", "fear", "fear ="]
+pub const option_names: List<Text> = [
+  "no", "yes", "No", "n", "stake >= 1", "#1", "fear", "fear =", "skip",
+]
+
 const band_names: List<Text> = ["3", "7", "12", "18", "All ages", "PG", "M", "0"]
 const region_names: List<Text> = ["West", "East", "Åland", "north"]
 pub const notice_names: List<Text> = ["Blood", "Fear", "Fear of heights"]  // in alphabetical order

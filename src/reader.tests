@@ -103,9 +103,7 @@ fn check_contradictions(world: World, replies: [Reply], lines: [Str]) {
 }
 
 fn check_outlooks(world: World, replies: [Reply], lines: [Str]) {
-  apps = world.apps(replies)
-  expect lines[..lines.size - 1].join("\n")
-    == world.regions.flat_map(land => summary(land, apps)).join("\n")
+  expect lines[..lines.size - 1].join("\n") == summaries(world, replies).join("\n")
   prompt = lines[lines.size - 1].strip_prefix("Next question: ") else panic("no next question")
   _ = question_in(world, replies, prompt)
 }
@@ -137,14 +135,14 @@ fn check_ratings(world: World, replies: [Reply], lines: [Str]) {
 }
 
 // The question that a prompt shows, which has to be one that's worth asking.
-pub fn question_in(world: World, replies: [Reply], prompt: Str) -> Size {
+pub fn question_in(world: World, replies: [Reply], prompt: Str, skipped: [Size] = []) -> Size {
   question = world.topics.find_where(topic => prompt.contains("({topic.id} = "))
     else panic("the prompt names no question")
   topic = world.topics[question]
   expect prompt == "Question {question}? ({topic.id} = {topic.options.join(" / ")})"
 
   apps = world.apps(replies)
-  expect apps.all(app => app[question] >= 0) and world.is_worth_asking(question, apps)
+  expect apps.all(app => app[question] >= 0) and world.is_worth_asking(question, apps, skipped)
   question
 }
 
@@ -153,6 +151,12 @@ pub fn range(land: Land, apps: [App]) -> Text {
   bands = apps.map(app => model.band(land.rules, app)).sorted()
   ends = Set.of([land.bands[bands[0]], land.bands[bands[bands.size - 1]]]).keys()
   "{land.name}: {ends.join(" to ")}"
+}
+
+// The lines that give every region's range and notices.
+pub fn summaries(world: World, replies: [Reply]) -> List<Text> {
+  apps = world.apps(replies)
+  world.regions.flat_map(land => summary(land, apps))
 }
 
 fn summary(land: Land, apps: [App]) -> List<Text> {
