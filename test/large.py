@@ -82,18 +82,35 @@ def expected_lines(app):
     return lines
 
 
-def interview(app):
+def converse(reply):
+    """Types reply(question) at each prompt, and returns the exit code, the questions and the other lines."""
     child = subprocess.Popen([PROGRAM, "ask", "form.json"], stdin=-1, stdout=-1, text=True)
-    asked, lines = 0, []
+    asked, lines = [], []
     for line in child.stdout:
         if question := re.match(r"\? \((\w+) = ", line):
-            asked += 1
-            print(app[question[1]], file=child.stdin, flush=True)
-        elif line.startswith(("Region", "  Notices")):
+            assert question[1] not in asked
+            asked.append(question[1])
+            print(reply(question[1]), file=child.stdin, flush=True)
+        else:
             lines.append(line.rstrip("\n"))
-    assert child.wait() == 0
-    assert lines == expected_lines(app), lines
-    return asked
+    return child.wait(), asked, lines
+
+
+def interview(app):
+    code, asked, lines = converse(lambda question: app[question])
+    assert code == 0
+    assert [line for line in lines if line.startswith(("Region", "  Notices"))] == expected_lines(app), lines
+    return len(asked)
+
+
+def interview_skipping(app, prefixes):
+    code, asked, lines = converse(lambda question: "skip" if question.startswith(prefixes) else app[question])
+    skipped = [question for question in app if question in asked and question.startswith(prefixes)]
+    assert [line for line in lines if line.startswith("# Skipped")] == [f"# Skipped: {id}" for id in skipped]
+    assert code == 3 and not lines[-1].startswith("Next question")
+    # Each topic's intensity has a notice of its own, so only a skip can leave that undecided.
+    assert all(f"topic{t}" in skipped or f"intensity{t}" in skipped for t in range(TOPICS))
+    return len(skipped), len(asked)
 
 
 def write_answers(app):
@@ -152,6 +169,11 @@ for share in [0, 0.1, 1]:
     app, start = make_app(share), time.time()
     asked = interview(app)
     print(f"asked {asked} of {len(app)} questions in {time.time() - start:.2f} s")
+
+for prefixes in [("topic", "audience"), ("intensity",), ("intensity", "frequency", "context")]:
+    start = time.time()
+    skipped, asked = interview_skipping(app, prefixes)
+    print(f"skipped {skipped} of {asked} questions in {time.time() - start:.2f} s")
 
 start = time.time()
 everything = rate(app)
