@@ -48,16 +48,23 @@ pub fn choose(
   var free = weightless(weights)
   proof the_weightless_change_nothing(free, stakes, form, given, open)
 
-  // Those that are put off are tried next, so that they don't hold back a question that's tied to
-  // them. One that makes a difference can't be free, or every later question would seem to.
-  for question, is_put_off in put_off {
-    if not is_put_off or weights[question] == 0 { continue }
-    free.push(question)
-    if frees_a_stake(free, stakes, pair, form, given, open) { _ = free.pop() }
+  // Those that are put off are freed next, so that they don't hold back a question that the bans
+  // tie to them. That's slow, so it's left out if the best candidate makes a difference without
+  // them.
+  ranked = candidates(form.questions, open, weights, put_off)
+  if not skipped.is_empty()
+      and ranked.first() is some(best)
+      and not frees_a_stake(free + [best], stakes, pair, form, given, open) {
+    for question, may_be_tied in involved_in(form.bans.map(ban => ban.when), form.questions) {
+      if not may_be_tied or not put_off[question] or weights[question] == 0 { continue }
+
+      // One that makes a difference can't stay free, or every later question would seem to.
+      free.push(question)
+      if frees_a_stake(free, stakes, pair, form, given, open) { _ = free.pop() }
+    }
   }
 
   spec idle = free
-  ranked = candidates(form.questions, open, weights, put_off)
   prove every question in 0..form.questions.size {
     has_a_choice(question, open) == is_unsettled(question, form, given)
       and is_always_asked(question, open) == is_sure_to_apply(question, form, given)
@@ -336,20 +343,19 @@ fn weigh(questions: [Question], stakes: [Stake]) -> List<Size> {
     (weight != 0) == has_weight(question, stakes, questions)
   }
 
-  involved = stakes.map(stake => involved_in(stake, questions))
+  involved = stakes.map(stake => involved_in(stake.triggers, questions))
   List.filled_by(questions.size, question => involved.count(marks => marks[question]))
 }
 
-fn involved_in(stake: Stake, questions: [Question]) -> List<Bool> {
-  proved require questionnaire.are_in_order(questions), stay_within(stake.triggers, questions.size)
+fn involved_in(triggers: [Condition], questions: [Question]) -> List<Bool> {
+  proved require questionnaire.are_in_order(questions), stay_within(triggers, questions.size)
 
   claim result.size == questions.size
   claim every question, is_involved in result {
-    is_involved
-      == any trigger in stake.triggers { relevance.bears_on(question, trigger, questions) }
+    is_involved == any trigger in triggers { relevance.bears_on(question, trigger, questions) }
   }
 
-  tested = stake.triggers.flat_map(trigger => trigger.tests.map(test => test.question))
+  tested = triggers.flat_map(trigger => trigger.tests.map(test => test.question))
   questionnaire.with_parents(questions, tested)
 }
 

@@ -228,6 +228,18 @@ assert denial.returncode == 1
 assert denial.stdout.splitlines()[1::2] == [f"  q0 = no and q{n} = yes" for n in range(1, 300)]
 print(f"named the contradictions along a chain in {time.time() - start:.2f} s")
 
+# The whole chain waits for q0, and y makes no difference. Nothing ties them, so it takes no search.
+rows = [{"when": {f"q{n}": ["yes"]}, "notice": f"Notice {n % 10}"} for n in range(300)]
+rows.append({"when": {"x": ["yes"], "y": ["no", "yes"]}, "band": "7"})
+with open("form.json", "w") as file:
+    questions = chain + [{"id": id, "text": "?"} for id in "xy"]
+    json.dump({"questions": questions, "regions": [{"name": "R", "bands": BANDS, "rows": rows}]}, file)
+
+start = time.time()
+done = subprocess.run([PROGRAM, "ask", "form.json"], input="skip\n" * 3, stdout=-1, text=True, timeout=10)
+assert done.returncode == 3 and re.findall("# Skipped: (.*)", done.stdout) == ["q0", "x"]
+print(f"skipped the head of a chain in {time.time() - start:.2f} s")
+
 # Each of six topics needs any two of its ten answers changed, so there are 45^6 cheapest plans.
 rows = [
     {"when": {f"q{n}": ["yes"] for n in nine}, "band": "18"}
