@@ -81,6 +81,11 @@ pub fn assess(form: Questionnaire, given: [Answer]) -> Assessment {
 pub fn next_question(form: Questionnaire, given: [Answer], skipped: [Size]) -> Size? {
   require given.all(answer => form.offers(answer))
 
+  claim interview.is_right_to_ask(result, form, given, skipped)
+  claim if result is some(question) { not skipped.has(question) }
+  claim terminates
+  claim never panics except ["deep recursion"]
+
   interview.question_to_ask(form, given, skipped, interview.assess(form, given))
 }
 

@@ -73,6 +73,9 @@ spec fn unskips(question: Int, before: Progress, after: Progress) -> Bool {
 // an answer to any question, which replaces the earlier one, or `QUESTION =`, which withdraws that
 // answer or skip. No question is asked while the answers contradict each other.
 pub fn reply(form: Questionnaire, before: Progress, asked: Size?, line: Str) -> Progress {
+  // The interview's loop has to prove this of every question that it asks.
+  proved require if asked is some(question) { not before.skipped.has(question) }
+
   claim every answer: Answer {
     if gives(line.trim(), answer, form, asked) {
       succeeds and unskips(answer.question, before, result) and every other: Answer {

@@ -10,6 +10,7 @@ import ./outlook { Outlook, band_of, shows }
 import ./questionnaire { Questionnaire, Row }
 import ./relevance
 import ./search { Problem }
+import ./skipping
 
 // `outlooks` and `ratings` have one item for each region. `set_aside` has the answers to follow-ups
 // that may not apply, in the order of the questions. The rest is as it would be without them.
@@ -47,10 +48,29 @@ pub fn question_to_ask(
   skipped: [Size],
   assessment: Assessment,
 ) -> Size? {
+  proved require answers.stay_within(given, form.questions.size), is_right(assessment, form, given)
+
+  claim is_right_to_ask(result, form, given, skipped)
+  claim if assessment is :open(_, next, _) {
+    skipped.has(next) or result == next
+  } else {
+    result is none
+  }
+
+  claim terminates
+  claim never panics except ["deep recursion"]
+
+  spec counts = what_counts(form, given)
+  prove every answer in given {
+    if relevance.is_sure_to_apply(answer.question, form, counts) { counts.has(answer) }
+  } by {
+    counting.the_sure_count(answer, counts, form, given)
+  }
+
   :open(outlooks, next, _) = assessment else return none
   if not skipped.has(next) { return next }
 
-  counted = counting.split(form, answers.in_order(given)).counted
+  counted = counting.split(form, given).counted
   next_question.choose(form, counted, completions.of(form, counted).warmed_up(), outlooks, skipped)
 }
 
@@ -131,6 +151,21 @@ pub proof fn unused_questions_are_skipped(form: Questionnaire, given: [Answer], 
   relevance.the_unused_is_not_worth_asking(unused, form, what_counts(form, given))
 }
 
+// A question is new, worth asking and not skipped. There's none only if the answers contradict each
+// other, or the questions that aren't put off can't change the outcome.
+pub spec fn is_right_to_ask(
+  asked: Size?,
+  form: Questionnaire,
+  given: [Answer],
+  skipped: [Size],
+) -> Bool {
+  counted = what_counts(form, given)
+  if not completions.are_consistent(form, given) { return asked is none }
+  question = asked else return skipping.nothing_else_is_left(form, counted, skipped)
+  relevance.is_worth_asking(question, form, counted, skipped)
+    and every answer in given { answer.question != question }
+}
+
 // Contradictions are about all the answers, and everything else is about those that count.
 pub spec fn is_right(assessment: Assessment, form: Questionnaire, given: [Answer]) -> Bool {
   counted = what_counts(form, given)
@@ -159,7 +194,7 @@ spec fn rests_on(counted: [Answer], assessment: Assessment, form: Questionnaire)
         is_exact(outlooks[index], region.rows, form, counted)
       })
       and (any prospect in outlooks { not prospect.is_final() })
-      and relevance.is_worth_asking(next, form, counted)
+      and relevance.is_worth_asking(next, form, counted, [])
     :final(ratings, _) => ratings.size == form.regions.size
       and every index, region in form.regions {
         is_certain(ratings[index], region.rows, form, counted)

@@ -35,12 +35,15 @@ pub fn choose(
   proved require is_what_is_left(open, form, given), cover_all(outlooks, form, open)
   proved require relevance.is_undecided(form, given)
 
-  claim if result is some(next) { relevance.is_worth_asking(next, form, given) }
+  claim if result is some(next) { relevance.is_worth_asking(next, form, given, skipped) }
+  claim if result is none {
+    not skipped.is_empty() and skipping.nothing_else_is_left(form, given, skipped)
+  }
 
   stakes = stakes_of(form, open, outlooks)
   weights = weigh(form.questions, stakes)
   pair = twins.of(open)
-  put_off = skipping.put_off(form, open, skipped)
+  put_off = skipping.put_off(form, given, open, skipped)
 
   // A question that makes no difference stays free to differ while the later ones are tried.
   // Otherwise two answers that the bans tie together would each look unable to change. Those that
@@ -56,6 +59,8 @@ pub fn choose(
       and ranked.first() is some(best)
       and not frees_a_stake(free + [best], stakes, pair, form, given, open) {
     for question, may_be_tied in involved_in(form.bans.map(ban => ban.when), form.questions) {
+      invariant every each in weightless(weights) { free.has(each) }
+
       if not may_be_tied or not put_off[question] or weights[question] == 0 { continue }
 
       // One that makes a difference can't stay free, or every later question would seem to.
@@ -70,6 +75,12 @@ pub fn choose(
       and is_always_asked(question, open) == is_sure_to_apply(question, form, given)
   }
 
+  prove every question, is_put_off in put_off {
+    if is_put_off and not skipped.has(question) { not is_sure_to_apply(question, form, given) }
+  } by {
+    skipping.what_waits_may_not_apply(question, form, given, skipped)
+  }
+
   for index, question in ranked {
     invariant free == idle + ranked[..index] and not can_change(free, form, given)
 
@@ -80,16 +91,27 @@ pub fn choose(
       prove relevance.matters(question, form, given)
       proof relevance.what_matters_is_unsettled(question, form, given)
       prove is_sure_to_apply(question, form, given)
-          or relevance.only_detours_are_left(form, given) by {
+          or relevance.only_detours_are_left(form, given, skipped) by {
         if not is_sure_to_apply(question, form, given) {
-          relevance.detours_come_last(others, form, given)
+          prove every each in 0..form.questions.size {
+            if is_always_asked(each, open) and has_a_choice(each, open) {
+              others.has(each) or put_off[each]
+            }
+          }
+
+          relevance.detours_come_last(others, form, given, skipped)
         }
       }
 
-      next = leading_to(question, form, given, open)
+      next = leading_to(question, form, given, open, skipped)
       proof what_leads_to_a_stake_is_rated(next, question, stakes, form, given, open)
       return next
     }
+  }
+
+  proof skipping.the_rest_were_tried(free, form, given, skipped)
+  prove not skipped.is_empty() by {
+    if skipped.is_empty() { relevance.some_question_decides(free, form, given) }
   }
 
   none
@@ -447,16 +469,26 @@ fn is_opened(question: Question, open: Problem) -> Bool {
 }
 
 // The question itself if it's sure to apply, or else the parent that has to be asked to find out.
-fn leading_to(wanted: Size, form: Questionnaire, _given: [Answer], open: Problem) -> Size {
+fn leading_to(
+  wanted: Size,
+  form: Questionnaire,
+  _given: [Answer],
+  open: Problem,
+  _skipped: [Size],
+) -> Size {
   proved require is_what_is_left(open, form, _given), is_unsettled(wanted, form, _given)
 
   claim is_sure_to_apply(result, form, _given), is_unsettled(result, form, _given)
   claim questionnaire.descends(form.questions, wanted, result)
   claim if is_sure_to_apply(wanted, form, _given) { result == wanted }
+  claim if _skipped.has(result) { skipping.is_put_off(wanted, form, _given, _skipped) }
 
   var question = wanted
   loop {
     invariant relevance.may_be_asked_and_vary(question, form, _given)
+    invariant if _skipped.has(question) and is_sure_to_apply(question, form, _given) {
+      skipping.is_put_off(wanted, form, _given, _skipped)
+    }
 
     picks = open.solve(left_out(question)) else return question
     parent = form.questions[question].asked_if.tests.first_where(test => not test.passes(picks))

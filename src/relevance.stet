@@ -55,10 +55,13 @@ pub spec fn is_unsettled(question: Int, form: Questionnaire, given: [Answer]) ->
   }
 }
 
-// The outcome can't change unless the answer to a follow-up that may not apply does.
-pub spec fn only_detours_are_left(form: Questionnaire, given: [Answer]) -> Bool {
+// The outcome can't change unless the answer to a skipped question, or to a follow-up that may not
+// apply, does.
+pub spec fn only_detours_are_left(form: Questionnaire, given: [Answer], skipped: [Size]) -> Bool {
   every free: List<Size> {
-    if every question in free { is_sure_to_apply(question, form, given) } {
+    if every question in free {
+      is_sure_to_apply(question, form, given) and not skipped.has(question)
+    } {
       not can_change(free, form, given)
     }
   }
@@ -84,15 +87,27 @@ pub spec fn is_rated(question: Int, form: Questionnaire, given: [Answer]) -> Boo
   }
 }
 
-pub spec fn is_worth_asking(question: Size, form: Questionnaire, given: [Answer]) -> Bool {
+pub spec fn is_worth_asking(
+  question: Size,
+  form: Questionnaire,
+  given: [Answer],
+  skipped: [Size],
+) -> Bool {
   is_sure_to_apply(question, form, given)
+    and not skipped.has(question)
     and is_rated(question, form, given)
     and is_unsettled(question, form, given)
-    and (matters(question, form, given) or is_way_to_one_that_matters(question, form, given))
+    and (matters(question, form, given)
+      or is_way_to_one_that_matters(question, form, given, skipped))
 }
 
-pub spec fn is_way_to_one_that_matters(parent: Size, form: Questionnaire, given: [Answer]) -> Bool {
-  only_detours_are_left(form, given) and any follow_up: Size {
+pub spec fn is_way_to_one_that_matters(
+  parent: Size,
+  form: Questionnaire,
+  given: [Answer],
+  skipped: [Size],
+) -> Bool {
+  only_detours_are_left(form, given, skipped) and any follow_up: Size {
     descends(form.questions, follow_up, parent) and matters(follow_up, form, given)
   }
 }
@@ -118,10 +133,10 @@ pub proof fn the_rest_are_equal(
 }
 
 pub proof fn worth_is_the_same(question: Size, form: Questionnaire, a: [Answer], b: [Answer]) {
-  require is_worth_asking(question, form, a)
+  require is_worth_asking(question, form, a, [])
   require every picks: List<Int> { completes(form, a, picks) == completes(form, b, picks) }
 
-  claim is_worth_asking(question, form, b)
+  claim is_worth_asking(question, form, b, [])
 
   prove every free: List<Size> { can_change(free, form, a) == can_change(free, form, b) }
   prove every each: Size {
@@ -144,15 +159,20 @@ pub proof fn some_question_decides(free: [Size], form: Questionnaire, given: [An
   claim can_change(free, form, given)
 }
 
-pub proof fn detours_come_last(tried: [Size], form: Questionnaire, given: [Answer]) {
+pub proof fn detours_come_last(
+  tried: [Size],
+  form: Questionnaire,
+  given: [Answer],
+  skipped: [Size],
+) {
   require not can_change(tried, form, given)
   require every question in 0..form.questions.size {
     if is_sure_to_apply(question, form, given) and is_unsettled(question, form, given) {
-      tried.has(question)
+      tried.has(question) or skipped.has(question)
     }
   }
 
-  claim only_detours_are_left(form, given)
+  claim only_detours_are_left(form, given, skipped)
 }
 
 // One way to finish asks the question, and another has a different pick for it.
@@ -196,7 +216,7 @@ spec fn ignores(condition: Condition, question: Size) -> Bool {
 pub proof fn the_unused_is_not_worth_asking(unused: Size, form: Questionnaire, given: [Answer]) {
   require is_unused(unused, form)
 
-  claim not is_worth_asking(unused, form, given)
+  claim not is_worth_asking(unused, form, given, [])
 
   prove every follow_up: Size {
     if descends(form.questions, follow_up, unused) { follow_up == unused }
