@@ -1,9 +1,9 @@
 # Age Rating Interview
 
 Works out an app's age rating in several regions from one adaptive questionnaire. From partial
-answers it gives each region's lowest and highest possible rating, and a next question. It skips the
-questions that can no longer affect a rating or a content notice. It finishes with the ratings, the
-notices, and the answers that keep the app out of each younger band. For a developer who needs a
+answers it gives each region's lowest and highest possible rating, and a next question. It leaves out
+the questions that can no longer affect a rating or a content notice. It finishes with the ratings,
+the notices, and the answers that keep the app out of each younger band. For a developer who needs a
 younger band, it works out the fewest answers to change.
 
 It's a Stet library, with a small command that drives it.
@@ -35,6 +35,13 @@ different answers to one question are a contradiction. In `ask`, type an option 
 `QUESTION = OPTION` to correct any answer, or `QUESTION =` to withdraw one. It saves nothing, but
 prints your answers when it ends, and `--answers FILE` starts from such a list. To stop early, end
 the input with Ctrl-D. Ctrl-C prints nothing.
+
+Type `skip` to put off the question that was asked, unless that's one of its options. The interview
+goes on with the most useful of the others, and ends when none is left, even if your ratings aren't
+final. `QUESTION = OPTION` still answers a skipped question, and `QUESTION =` takes the skip back.
+Those that are still skipped follow your answers as comments, so `--answers` starts without them:
+
+    # Skipped: violence
 
 An answer to a follow-up doesn't settle its parents. It *counts* once the answers that count make it
 sure to apply, and is set aside until then, though it can still be part of a contradiction. A report
@@ -75,8 +82,8 @@ no plan, it says `Out of reach, whatever the answers`, or names `keep` answers t
 
 Following a plan can reopen a parent question that your old answers had decided, even the parent of
 a `keep` answer. It can also leave a set-aside answer to correct or withdraw, because that answer
-starts to count or becomes a contradiction. The plan mentions neither, so run `rate` or `ask` on your
-new answers.
+starts to count or becomes a contradiction. The plan mentions neither, so run `rate` or `ask` on
+your new answers.
 
 The exit code is 0 for a plan, 3 for a plan with something to avoid and 4 for goals that are out of
 reach. As with `rate`, it's 1 for contradictory answers and 2 for bad input, which includes keeping
@@ -133,6 +140,11 @@ pub fn status(questionnaire_json: [u8], answers_text: Str) -> Text {
 words. `assess` panics on an answer that the questionnaire doesn't have, so test one that you build
 from outside input with `form.offers(answer)`. `find_dead_rows` lists the rows that can never hold.
 
+To let people skip, keep a list of the skipped questions' positions, and ask the question that
+`next_question(form, answers, skipped)` returns. If that's none, there's nothing to ask, and `assess`
+says whether the answers are blocked, final or still open. `assess` and `describe` know nothing of
+skips, so their next question may be a skipped one.
+
 `reach` takes a questionnaire, the answers and the goals from `parse_goals`. It returns
 `:plan(plan, set_aside)`, `:out_of_reach(keeping, set_aside)` or `:blocked(contradictions)`, which
 `describe_advice` puts into words. A plan has its `changes`, the `pitfalls` to avoid and each
@@ -143,13 +155,18 @@ build yourself with `goals.are_about(form)`.
 The next question is a follow-up of an answered question if one matters, and otherwise the question
 that bears on the most undecided bands and notices. If contradictions tie several such questions
 together, so that none can change alone, a lesser one may be asked first. That's a rule of thumb,
-and doesn't promise the shortest interview.
+and doesn't promise the shortest interview. A question that only makes a difference by way of its
+ties to skipped ones isn't always asked.
 
 Ranges are exact, which takes a search. With 201 questions and 4,000 rows in 10 regions, a question
 takes about 40 ms and the final reasons about half a second. With three times that many, those are
 0.3 s and 10 s. Tables that tangle dozens of questions together like a logic puzzle can take
 exponentially longer. So can one that spells out every combination, including those of a question
 that makes no difference: with 6,561 such rows, choosing a question takes over 20 s.
+
+With up to 120 of those 201 questions skipped, a question takes about twice as long as with none.
+One that needs a search for ties to the skipped ones can take half a second, and far longer if
+contradictions reach into a chain of hundreds of follow-ups that are put off.
 
 `check` makes one search for each row. Those 4,000 rows take about 0.1 s, and 4,000 rows about a
 chain of follow-ups that's 300 deep take about 3 s.
@@ -217,6 +234,15 @@ named question, or to a follow-up of one. If it's a contradiction, it has at lea
 Every call of `assess` ends, and doesn't panic unless it runs out of stack or memory. How long it
 takes isn't proved. That its answers are options of the questionnaire is checked on every call.
 
+**Of `next_question`,** which also chooses the questions in `ask`, these are proved:
+- It never returns a skipped question. If the next question of `assess` isn't skipped, it returns
+  that one, and if the answers are blocked or final, it returns none.
+- All that's said above of the next question holds, except that a parent can be asked while a
+  skipped question could still change the outcome.
+- If it returns none for open ratings, the outcome can't change unless the answer to a skipped
+  question does, or to a follow-up that such an answer could rule out.
+- Like `assess`, it always ends, and doesn't panic on answers that the questionnaire has.
+
 **Of `reach`,** these are proved, for the answers that count:
 - Some app that meets the goals and has the `keep` answers makes exactly the plan's changes, and
   avoids what it says. No such app loses fewer answers, or as few and wins the tie. No `keep` answer
@@ -240,8 +266,10 @@ takes isn't proved. That its answers are options of the questionnaire is checked
   there's such a row, and otherwise 0. The list's order, and what `check` prints, are only tested.
 - The lines of an answers file are accepted just when each is an answer, a comment or blank, and
   they give exactly the answers that they name. Splitting the file into lines is only tested.
-- A line that's typed in `ask` answers, corrects or withdraws just the question that it's about, and
-  leaves the other answers alone. Any other line is refused. The loop around that is only tested.
+- A line that's typed in `ask` answers, corrects, withdraws or skips just the question that it's
+  about, and leaves the other answers and skips alone. Skipping changes no answer, and answering or
+  withdrawing ends that question's skip. Any other line is refused. The question that a line replies
+  to is never a skipped one. The rest of the loop around that, and what it prints, are only tested.
 - `ask` reaches the step that prints your answers even if its input fails. What that prints is only
   tested.
 - An assessment's exit code is 1 if no app could have all the answers, 3 if the outcome can still
@@ -262,11 +290,14 @@ awkward names.
 - No contradiction or reason is listed twice, or has the same answer twice.
 - The rows that `check` names, with their order and wording, and its exit code.
 - All that `rate` prints, with its names of regions, bands, notices and answers, and its exit code.
-- The same for whole sessions of `ask`, with corrections, withdrawals and typing slips. The tests of
-  these two commands draw up to six questions.
+- The same for whole sessions of `ask`, with corrections, withdrawals, skips and typing slips. With
+  nothing skipped, its report is that of `rate`. The tests of these two commands draw up to six
+  questions.
+- The question after some skips doesn't depend on the order of the answers or the skips, or on the
+  answers that are set aside.
 - All that `reach` prints, and its exit code. That covers the order of its lines, which rows and
   parts of rows it leaves out of what to avoid, and that its contradictions are those of `rate`.
 
 **Tested by examples:** which of several useful questions comes first, that a reason names a parent
-and not its follow-up, and the messages for bad input. test/large.py holds whole interviews, makes
-plans and checks the rows, at the size above.
+and not its follow-up, and the messages for bad input. test/large.py holds whole interviews, with and
+without skips, makes plans and checks the rows, at the size above.

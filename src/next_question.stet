@@ -23,8 +23,8 @@ pub spec fn is_what_is_left(open: Problem, form: Questionnaire, given: [Answer])
     and every picks: List<Int> { open.allows(picks) == completes(form, given, picks) }
 }
 
-// `outlooks` has one for each region, and they can't all be final. Returns none if the outcome only
-// depends on questions that are put off.
+// `outlooks` has one for each region, and they can't all be final. It only returns none if the
+// questions that aren't put off can't change the outcome by themselves.
 pub fn choose(
   form: Questionnaire,
   given: [Answer],
@@ -52,8 +52,7 @@ pub fn choose(
   proof the_weightless_change_nothing(free, stakes, form, given, open)
 
   // Those that are put off are freed next, so that they don't hold back a question that the bans
-  // tie to them. That's slow, so it's left out if the best candidate makes a difference without
-  // them.
+  // tie to them. That's slow, so it's left out if the best candidate makes a difference anyway.
   ranked = candidates(form.questions, open, weights, put_off)
   if not skipped.is_empty()
       and ranked.first() is some(best)
