@@ -183,13 +183,14 @@ it gets slow in two ways:
 Tables that are slow for `rate` are slow for `reach` too, since its ranges take the same searches.
 
 ## What's proved, and what's only tested
-A "way to finish" is one that keeps the answers that count and has no contradiction. These are
-proved of `assess`, for every questionnaire and every list of its options as answers. The proofs are
-about the functions in src/, which those in age_rating.stet just call.
+A "way to finish" answers every question that applies, keeps the answers that count and has no
+contradiction. The first four lists are proved of `assess`, for every questionnaire and any answers
+that it offers. The proofs are about the functions in src/, which those in age_rating.stet just
+call. They cover results as data, so all that's printed is only tested.
 
 **Answers that are set aside**
-- The answers that count are the smallest group that has every given answer whose question it makes
-  sure to apply. Exactly the others are returned as set aside.
+- An answer counts just when its question is sure to apply, given the answers that already count.
+  So answers can't make each other count in a circle. Exactly the others are returned as set aside.
 - If the answers are true of an app wherever their questions apply to it, every range covers that
   app, the next question applies to it, and a final rating and its notices are its own.
 
@@ -216,15 +217,15 @@ about the functions in src/, which those in age_rating.stet just call.
   not. At least one group of them is then named. No app could have all of a group, and one could
   have all but any one of its answers.
 - Any two answers that can't both be true are named together, unless one is impossible by itself.
-  If the answers that one of the editors' contradictions asks for can't all be true, a group is made
-  of them.
+  If the answers that match one of the editors' contradictions can't all be true, some or all of
+  them are named as a group.
 - Each group has its true cause. If that's the editors' contradictions, any app with those answers
   would break one that's quoted, and each quote is of one that such an app could break.
 - Withdrawing the named answers and their follow-ups leaves no contradiction.
 - Each younger band has a reason. Each reason is a group of answers that count, which keeps any app
   out of that band, and wouldn't without any one of them.
-- If the answers that count and that an older band's row asks for are enough to make it hold, one of
-  the reasons is made of those answers, or of others that they imply.
+- No row hides behind another. Take a row for an older band, and the answers that count and match
+  it. If they're enough to set it off, some reason has only those answers, or ones that they imply.
 - Withdrawing a band's reasons and their follow-ups lets the app get that band or a younger one,
   unless no app can.
 
@@ -239,17 +240,25 @@ takes isn't proved. That its answers are options of the questionnaire is checked
   that one, and if the answers are blocked or final, it returns none.
 - All that's said above of the next question holds, except that a parent can be asked while a
   skipped question could still change the outcome.
-- If it returns none for open ratings, the outcome can't change unless the answer to a skipped
-  question does, or to a follow-up that such an answer could rule out.
+- If it returns none for open ratings, any two ways to finish that get different outcomes also
+  differ on a skipped question, or on a follow-up that a skipped question could rule out.
 - Like `assess`, it always ends, and doesn't panic on answers that the questionnaire has.
 
+A skip should put off only that question and the follow-ups that wait for it, but just the part above
+is proved. If contradictions tie another question to a skipped one, the interview can end without
+asking it, even when a row tests it and its answer would make the ratings final. REVIEWS.md has an
+example.
+
 **Of `reach`,** these are proved, for the answers that count:
-- Some app that meets the goals and has the `keep` answers makes exactly the plan's changes, and
-  avoids what it says. No such app loses fewer answers, or as few and wins the tie. No `keep` answer
-  is lost.
-- An app that has the remaining answers, as changed, wherever their questions apply, meets the goals
-  just when it avoids what the plan says.
-- Every such app that avoids those is within each range, and some reach each end of it.
+- The plan can be followed: some app makes exactly its changes, avoids what it says, has the `keep`
+  answers and meets the goals.
+- No app that has the `keep` answers and meets the goals loses fewer answers, or loses as few and
+  wins the tie.
+- The plan never changes or withdraws a `keep` answer. One can still stop counting afterwards, if
+  the changes reopen its parent.
+- Take any app that has your answers as the plan leaves them, wherever their questions apply. It
+  meets the goals just when it avoids what the plan says.
+- The apps that follow the plan in that way are all within each range, and some reach each end of it.
 - If the goals are out of reach, no app that has the named `keep` answers meets them, and one that
   had all but any one of them could. If it names none, no app at all meets them.
 - It's blocked just when no app could have all of the given answers. Otherwise it fails just when a
@@ -284,7 +293,9 @@ the questions, only asks for the keys of items in the list.
 **Only tested,** against a model that lists every possible app for random questionnaires of up to
 ten questions. Those have rows with a band, a notice or both, one to six bands in each region, and
 awkward names.
-- Notices are in alphabetical order without repeats, and no quoted contradiction could be left out.
+- Notices are in alphabetical order without repeats. REVIEWS.md has cases that those tests miss,
+  with small, accented or invisible letters.
+- No quoted contradiction could be left out.
 - The answers that are set aside are in the questionnaire's order without repeats. Leaving them out
   doesn't even change which of the useful questions is next, or which of the true reasons are given.
 - No contradiction or reason is listed twice, or has the same answer twice.
