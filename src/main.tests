@@ -116,6 +116,21 @@ test "rate refuses a line that isn't an answer" with scenarios {
   })
 }
 
+test "a null band is refused, and isn't taken for the youngest" with scenarios {
+  with_tool(() => {
+    write_file(
+      "store.json",
+      `
+        {"questions": [{"id": "gambling", "text": "Can people gamble?"}],
+         "regions": [{"name": "North", "bands": ["3", "18"], "rows": [
+          {"when": {"gambling": ["yes"]}, "band": null, "notice": "Gambling"}
+        ]}]}
+        `,
+    )
+    expect rate("gambling = yes\n") == refused(`store.json: "regions[0].rows[0].band": is null`)
+  })
+}
+
 test "a band that no app can get is blamed on the table" with scenarios {
   with_tool(() => {
     region = `{"name": "Strict", "bands": ["3", "7"], "rows": [{"when": {}, "band": "7"}]}`
