@@ -64,6 +64,33 @@ test "a misspelled or repeated field is refused" {
     == `"contradictions[0].when.*, line 7": appears twice`
 }
 
+// The path to every value inside the tree, at any depth.
+fn paths_in(tree: json.Tree) -> List<List<Text>> {
+  members: List<(Text, json.Tree)> = match tree {
+    :list(items) => List.filled_by(items.size, at => ("{at}", items[at]))
+    :object(fields) =>
+      List.filled_by(fields.names.size, at => (fields.names[at], fields.values[at]))
+    else => []
+  }
+
+  var paths = List<List<Text>>()
+  for (step, inner) in members {
+    paths.push([step])
+    for rest in paths_in(inner) { paths.push([step] + rest) }
+  }
+
+  paths
+}
+
+test "a null is refused in place of any value" {
+  whole = json.parse(small).tree()
+  for path in paths_in(whole) {
+    var damaged = copy whole
+    expect damaged.put_at(path.map(step => step[..]), :null)
+    expect refusal(small, damaged.json()).ends_with(": is null")
+  }
+}
+
 test "a questionnaire that nobody could finish is refused" {
   expect refusal(`{"calm": ["yes"], "force": ["hard"]}`, `{"calm": ["yes", "no"]}`)
     == "contradictions: they rule out every way to answer"
