@@ -117,6 +117,7 @@ a question that has no answer that counts.
 - `bands` go from youngest to oldest. An app gets the oldest band of the rows that hold, and all of
   their notices. No row lowers a rating, so for a context that excuses something, leave that context
   out of the harsher row.
+- A `null` is refused anywhere. If a row has no band, or no notice, leave that name out.
 
 ## The library
 Add it to your project with `stet add PATH/TO/THIS/FOLDER editors/age_rating`. age_rating.stet lists

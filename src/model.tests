@@ -351,7 +351,7 @@ pub fn World.json(self) -> Text {
 fn World.rule_json(self, row: Rule, bands: [Text]) -> Text {
   var members: List<(Text, Text)> = [("when", @clauses_json(row.when))]
   if row.band is some(position) { members.push(("band", quoted(bands[position]))) }
-  members.push(("notice", if row.notice is some(notice) { quoted(notice) } else { "null" }))
+  if row.notice is some(notice) { members.push(("notice", quoted(notice))) }
   object(members)
 }
 

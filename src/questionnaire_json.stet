@@ -25,7 +25,11 @@ data QuestionJson is Json {
 
 data BanJson is Json { when: ConditionJson, why: Text }
 data RegionJson is Json { name: Text, bands: List<Text>, rows: List<RowJson> }
-data RowJson is Json { when: ConditionJson, band: Text?, notice: Text? }
+data RowJson { when: ConditionJson, band: Text?, notice: Text? }
+
+// A null may be a cell that an export lost, so it can't pass for a band or a notice that's left
+// out.
+RowJson is Json { null_is_none = false }
 
 // The questionnaire has what the editors wrote, in their order, with positions in place of names.
 spec fn QuestionnaireJson.says(self, form: Questionnaire) -> Bool {
