@@ -866,6 +866,93 @@ test "the interview ends with no next question once only skipped ones are left" 
   })
 }
 
+test "a question that's tied to a skipped one is asked if it can narrow the outcome"
+    with scenarios {
+  with_tool(() => {
+    form_json = `
+      {"questions": [
+        {"id": "spending", "text": "How much can people spend?", "options": ["none", "capped", "unlimited"]},
+        {"id": "purchases", "text": "Are there in-app purchases?"}
+      ], "contradictions": [
+        {"when": {"spending": ["none"], "purchases": ["yes"]}, "why": "Purchases are spending."},
+        {"when": {"spending": ["capped", "unlimited"], "purchases": ["no"]}, "why": "Spending takes purchases."}
+      ], "regions": [{"name": "North", "bands": ["3", "12", "18"], "rows": [
+        {"when": {"spending": ["unlimited"]}, "band": "18"},
+        {"when": {"purchases": ["yes"]}, "notice": "In-app purchases"}
+      ]}]}
+      `
+    prompts = """
+      {how_to_correct}
+      {how_to_skip}
+      [North: 3 to 18]
+      How much can people spend? (spending = none / capped / unlimited)
+      [North: 3 to 18]
+      Are there in-app purchases? (purchases = no / yes)
+      """
+    expect run_ask(form_json, "skip\nno\n") == CommandResult {
+      stdout: """
+        {prompts}
+
+        # Your answers
+        purchases = no
+        # Skipped: spending
+
+        North: 3 (final)
+
+        """,
+    }
+
+    expect run_ask(form_json, "skip\nyes\n") == CommandResult {
+      exit_code: 3,
+      stdout: """
+        {prompts}
+
+        # Your answers
+        purchases = yes
+        # Skipped: spending
+
+        North: 3 to 18 (not final)
+          Notices: In-app purchases
+
+        """,
+    }
+  })
+}
+
+test "one contradiction is enough to make such a question worth asking" with scenarios {
+  with_tool(() => {
+    form_json = `
+      {"questions": [
+        {"id": "violence", "text": "Does the app show violence?"},
+        {"id": "gore", "text": "Does it show gore?"}
+      ], "contradictions": [
+        {"when": {"violence": ["no"], "gore": ["yes"]}, "why": "Gore is violence."}
+      ], "regions": [{"name": "North", "bands": ["3", "18"], "rows": [
+        {"when": {"violence": ["yes"]}, "band": "18"},
+        {"when": {"gore": ["yes"]}, "band": "18"}
+      ]}]}
+      `
+    expect run_ask(form_json, "skip\nyes\n") == CommandResult {
+      stdout: """
+        {how_to_correct}
+        {how_to_skip}
+        {about_violence}
+        [North: 3 to 18]
+        Does it show gore? (gore = no / yes)
+
+        # Your answers
+        gore = yes
+        # Skipped: violence
+
+        North: 18 (final)
+          Kept out of 3 by:
+            gore = yes
+
+        """,
+    }
+  })
+}
+
 test "bad input of any kind exits with 2, and gives no rating" with scenarios {
   with_tool(() => {
     write_file("typo.txt", "fear = loads")
