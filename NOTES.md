@@ -4,7 +4,7 @@
 None.
 
 ## Rules that must always hold
-Rules 1, 2, 5, 6, 14 and 15 speak of the answers that count, and rules 3, 4 and 16 of all my
+Rules 1, 2, 5, 6, 14, 15 and 20 speak of the answers that count, and rules 3, 4 and 16 of all my
 answers.
 
 1. However I finish the interview, my rating is within the range that I was shown, and both ends of
@@ -15,7 +15,7 @@ answers.
 4. If my answers contradict each other, I get no rating, and I'm told which ones clash,
    including every two that can't both be true. If they don't, I'm never blocked.
 5. I'm never asked a question that doesn't apply to my app, that my answers already settle, or that
-   can't affect a rating or a notice.
+   can't affect a rating or a notice. After a skip, one like those in rule 20 counts as able to.
 6. For each younger band, I'm shown answers of mine that really keep the app out of it, with no
    bystanders among them. Every row that my answers set off is behind one of those reasons.
 7. An answer to a question that isn't a follow-up always counts. One to a follow-up counts once the
@@ -43,6 +43,9 @@ answers.
 17. I'm never asked a question while it's skipped, even as a report's next question.
 18. Skipping never adds, changes or withdraws an answer of mine.
 19. If I skip nothing, I get the questions and the report that `rate` gives for my answers.
+20. An interview never runs out of questions while one is left that isn't skipped, is sure to apply,
+    has an answer that would narrow a range or settle a notice, and is tested, itself or through its
+    follow-ups, by a row that could still raise a region's lowest band or give an undecided notice.
 
 ## Other rules that a user would notice
 - Answers that are set aside can't make each other count, even if each would decide the other's

@@ -152,7 +152,7 @@ pub proof fn unused_questions_are_skipped(form: Questionnaire, given: [Answer], 
 }
 
 // A question is new, worth asking and not skipped. There's none only if the answers contradict each
-// other, or the questions that aren't put off can't change the outcome.
+// other, or the questions that aren't put off can neither change the outcome nor narrow it.
 pub spec fn is_right_to_ask(
   asked: Size?,
   form: Questionnaire,

@@ -104,9 +104,10 @@ pub fn World.outcome(self, app: [Int]) -> List<(Int, List<Text>)> {
 
 // Whether the question can affect the outcome. If only skipped questions and follow-ups that may
 // not apply can do that, their parents are worth asking too. Either way, a row that can hold has to
-// test the question or one of its follow-ups.
+// test the question or one of its follow-ups. After a skip, any informative question will do.
 pub fn World.is_worth_asking(self, question: Size, apps: [App], skipped: [Size] = []) -> Bool {
   if skipped.has(question) { return false }
+  if not skipped.is_empty() and @is_informative(question, apps) { return true }
   rows =
     @regions.flat_map(land => land.rules).filter(row => apps.any(app => matches(row.when, app)))
   if not rows.any(row => row.when.any(clause => @descends(clause.question, question))) {
@@ -119,15 +120,49 @@ pub fn World.is_worth_asking(self, question: Size, apps: [App], skipped: [Size] 
     and differences.any(difference => difference.any(each => @descends(each, question)))
 }
 
+// Whether it's sure to apply, has an answer that would narrow a range or settle a notice, and is
+// tested by a row that could still raise a lowest band or give an undecided notice.
+fn World.is_informative(self, question: Size, apps: [App]) -> Bool {
+  if apps.any(app => app[question] < 0) { return false }
+  can_narrow = Set.of(apps.map(app => app[question])).any(option => {
+    left = apps.filter(app => app[question] == option)
+    @regions.any(land => doubt(land.rules, left) != doubt(land.rules, apps))
+  })
+
+  can_narrow and @regions.any(land => {
+    now = doubt(land.rules, apps)
+    land.rules.any(row => {
+      row.when.any(clause => @descends(clause.question, question))
+        and apps.any(app => matches(row.when, app))
+        and ((row.band else 0) > now.lowest or now.undecided.any(name => row.notice == name))
+    })
+  })
+}
+
+// A region's range, and its undecided notices.
+data Doubt { lowest: Int, highest: Int, undecided: List<Text> }
+
+fn doubt(rules: [Rule], apps: [App]) -> Doubt {
+  bands = apps.map(app => band(rules, app)).sorted()
+  shown = apps.map(app => notices(rules, app))
+  undecided = notice_names.filter(name => 0 < shown.count(each => each.has(name)) < apps.size)
+  Doubt { lowest: bands[0], highest: bands[bands.size - 1], undecided }
+}
+
 fn World.has_only_detours(self, apps: [App], skipped: [Size]) -> Bool {
   @smallest_differences(apps).all(difference => {
     difference.any(each => skipped.has(each) or apps.any(app => app[each] < 0))
   })
 }
 
-// Whether the interview may end. Any two apps with different outcomes have to disagree in a skipped
-// question, or in a follow-up that some answer to one rules out.
+// Whether the interview may end. Every informative question has to be skipped. Any two apps with
+// different outcomes have to disagree in a skipped question, or in a follow-up that some answer to
+// one rules out.
 pub fn World.may_end(self, apps: [App], skipped: [Size]) -> Bool {
+  for question in 0..@topics.size {
+    if not skipped.has(question) and @is_informative(question, apps) { return false }
+  }
+
   @smallest_differences(apps).all(difference => {
     difference.any(each => skipped.any(other => each == other or @waits_for(each, other, apps)))
   })

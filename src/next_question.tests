@@ -193,3 +193,21 @@ test "an interview with skips only gets questions that matter, until the rest ar
 
   expect world.may_end(world.apps(replies), skipped)
 }
+
+// Few questionnaires tie two useful questions together, so this tries many in each run.
+test "whichever one question isn't skipped, it's asked if it's informative" (seed: u64) {
+  var rng = random.new(seed)
+  for _ in 0..10 {
+    world = model.world(edit rng)
+    form = questionnaire.parse(world.json())
+    apps = world.apps([])
+    questions = List.filled_by(world.topics.size, question => Size(question))
+    for left in questions {
+      skipped = questions.filter(question => question != left)
+      match next(form, [], skipped) {
+        some(question) => expect world.is_worth_asking(question, apps, skipped)
+        none => expect world.may_end(apps, skipped)
+      }
+    }
+  }
+}

@@ -2,8 +2,9 @@
 import ./answers { Answer }
 import ./completions { completes }
 import ./conditions { Condition, Test, not_asked }
+import ./narrowing
 import ./outlook
-import ./questionnaire { Question, Questionnaire, descends }
+import ./questionnaire { Question, Questionnaire, Row, descends }
 import ./twins { differ_only_in }
 
 pub spec fn same_outcome(form: Questionnaire, a: [Int], b: [Int]) -> Bool {
@@ -87,6 +88,43 @@ pub spec fn is_rated(question: Int, form: Questionnaire, given: [Answer]) -> Boo
   }
 }
 
+// It's the condition of a row that can still hold, and would then raise its region's lowest band or
+// give an undecided notice.
+pub spec fn is_at_stake(
+  when: Condition,
+  rows: [Row],
+  form: Questionnaire,
+  given: [Answer],
+) -> Bool {
+  (any picks: List<Int> { completes(form, given, picks) and when.holds(picks) })
+    and any row in rows {
+      row.when == when
+        and any picks: List<Int> { completes(form, given, picks) and adds_to(row, rows, picks) }
+    }
+}
+
+// The row has an older band than the table gives these picks, or a notice that it doesn't.
+pub spec fn adds_to(row: Row, rows: [Row], picks: [Int]) -> Bool {
+  row.band > outlook.band_of(rows, picks)
+    or (row.notice is some(notice) and not outlook.shows(rows, notice, picks))
+}
+
+// A row that's at stake tests the question, or a follow-up of it.
+pub spec fn has_a_stake(question: Int, form: Questionnaire, given: [Answer]) -> Bool {
+  any region in form.regions {
+    any when: Condition {
+      is_at_stake(when, region.rows, form, given) and bears_on(question, when, form.questions)
+    }
+  }
+}
+
+// After a skip, such a question is worth asking even if it can't change the outcome alone.
+pub spec fn is_informative(question: Size, form: Questionnaire, given: [Answer]) -> Bool {
+  is_sure_to_apply(question, form, given)
+    and narrowing.can_narrow(question, form, given)
+    and has_a_stake(question, form, given)
+}
+
 pub spec fn is_worth_asking(
   question: Size,
   form: Questionnaire,
@@ -98,6 +136,7 @@ pub spec fn is_worth_asking(
     and is_rated(question, form, given)
     and is_unsettled(question, form, given)
     and (matters(question, form, given)
+      or (not skipped.is_empty() and is_informative(question, form, given))
       or is_way_to_one_that_matters(question, form, given, skipped))
 }
 

@@ -36,13 +36,17 @@ spec fn is_refused(test: Test, picks: [Int]) -> Bool {
   picks.get(test.question) != not_asked and not test.passes(picks)
 }
 
-// The outcome can't change unless the answer to a question that's put off does.
+// Every informative question is skipped, and the outcome can't change unless the answer to one
+// that's put off does.
 pub spec fn nothing_else_is_left(form: Questionnaire, given: [Answer], skipped: [Size]) -> Bool {
-  every free: List<Size> {
-    if every question in free { not is_put_off(question, form, given, skipped) } {
-      not relevance.can_change(free, form, given)
+  (every question: Size {
+    if relevance.is_informative(question, form, given) { skipped.has(question) }
+  })
+    and every free: List<Size> {
+      if every question in free { not is_put_off(question, form, given, skipped) } {
+        not relevance.can_change(free, form, given)
+      }
     }
-  }
 }
 
 pub proof fn the_rest_were_tried(
