@@ -60,6 +60,8 @@ answers.
   again. Changing an answer, and not withdrawing it, may bring up a new reason.
 - Of two questions that the editors' contradictions tie together, just one is asked, unless it's
   skipped. One that no table tests, either itself or through its follow-ups, is never asked.
+- A skip only changes the choice of question while the one that I'd otherwise get is skipped. Then
+  a question like those in rule 20 is ranked with the others, and doesn't wait until they run out.
 - A follow-up is put off with a skipped question for as long as that question's answer could rule it
   out. It isn't listed as skipped.
 - An interview that runs out of questions before its ratings are final ends at once, with the ranges,

@@ -156,8 +156,9 @@ build yourself with `goals.are_about(form)`.
 The next question is a follow-up of an answered question if one matters, and otherwise the question
 that bears on the most undecided bands and notices. If contradictions tie several such questions
 together, so that none can change alone, a lesser one may be asked first. That's a rule of thumb,
-and doesn't promise the shortest interview. A question that only makes a difference by way of its
-ties to skipped ones isn't always asked.
+and doesn't promise the shortest interview. After a skip, a question is also asked if one of its
+answers would narrow a range or settle a notice, so long as a row that still matters tests it or one
+of its follow-ups.
 
 Ranges are exact, which takes a search. With 201 questions and 4,000 rows in 10 regions, a question
 takes about 40 ms and the final reasons about half a second. With three times that many, those are
@@ -239,16 +240,15 @@ takes isn't proved. That its answers are options of the questionnaire is checked
 **Of `next_question`,** which also chooses the questions in `ask`, these are proved:
 - It never returns a skipped question. If the next question of `assess` isn't skipped, it returns
   that one, and if the answers are blocked or final, it returns none.
-- All that's said above of the next question holds, except that a parent can be asked while a
-  skipped question could still change the outcome.
-- If it returns none for open ratings, any two ways to finish that get different outcomes also
-  differ on a skipped question, or on a follow-up that a skipped question could rule out.
+- All that's said above of the next question holds, with two exceptions. A parent can be asked while
+  a skipped question could still change the outcome. And after a skip, an *informative* question
+  counts as one that can affect it. That's one that's sure to apply, has an answer that would narrow
+  a range or settle a notice, and is tested, itself or through its follow-ups, by a row that could
+  still raise a region's lowest band or give an undecided notice.
+- If it returns none for open ratings, every informative question is skipped. Also, any two ways to
+  finish that get different outcomes differ on a skipped question, or on a follow-up that a skipped
+  question could rule out.
 - Like `assess`, it always ends, and doesn't panic on answers that the questionnaire has.
-
-A skip should put off only that question and the follow-ups that wait for it, but just the part above
-is proved. If contradictions tie another question to a skipped one, the interview can end without
-asking it, even when a row tests it and its answer would make the ratings final. REVIEWS.md has an
-example.
 
 **Of `reach`,** these are proved, for the answers that count:
 - The plan can be followed: some app makes exactly its changes, avoids what it says, has the `keep`

@@ -189,10 +189,7 @@ pub spec fn is_right(assessment: Assessment, form: Questionnaire, given: [Answer
 spec fn rests_on(counted: [Answer], assessment: Assessment, form: Questionnaire) -> Bool {
   match assessment {
     :blocked(_) => false
-    :open(outlooks, next, _) => outlooks.size == form.regions.size
-      and (every index, region in form.regions {
-        is_exact(outlooks[index], region.rows, form, counted)
-      })
+    :open(outlooks, next, _) => are_exact(outlooks, form, counted)
       and (any prospect in outlooks { not prospect.is_final() })
       and relevance.is_worth_asking(next, form, counted, [])
     :final(ratings, _) => ratings.size == form.regions.size
@@ -201,6 +198,11 @@ spec fn rests_on(counted: [Answer], assessment: Assessment, form: Questionnaire)
           and is_explained(ratings[index], region.rows, form, counted)
       }
   }
+}
+
+pub spec fn are_exact(outlooks: [Outlook], form: Questionnaire, given: [Answer]) -> Bool {
+  outlooks.size == form.regions.size
+    and every index, region in form.regions { is_exact(outlooks[index], region.rows, form, given) }
 }
 
 // Every way to finish is within the outlook, some way reaches each end of its range, and each

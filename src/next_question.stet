@@ -2,13 +2,16 @@
 //
 // A question is worth asking if there are two ways to finish the interview that differ in a rating
 // or a notice, and agree on every other question that both of them ask. If the bans tie it to
-// others, those may differ too.
+// others, those may differ too. After a skip, it's enough that one of its answers would narrow a
+// range or settle a notice.
 import ./answers { Answer }
 import ./completions { completes }
 import ./conditions { Condition, left_out, not_asked }
+import ./interview
+import ./narrowing
 import ./outlook { Outlook, rates_alike }
 import ./questionnaire { Question, Questionnaire, Row }
-import ./relevance { can_change, is_sure_to_apply, is_unsettled, same_outcome }
+import ./relevance { can_change, is_informative, is_sure_to_apply, is_unsettled, same_outcome }
 import ./search { Problem, avoids, stay_within }
 import ./skipping
 import ./twins
@@ -24,7 +27,7 @@ pub spec fn is_what_is_left(open: Problem, form: Questionnaire, given: [Answer])
 }
 
 // `outlooks` has one for each region, and they can't all be final. It only returns none if the
-// questions that aren't put off can't change the outcome by themselves.
+// questions that aren't put off can't change the outcome by themselves, and none is informative.
 pub fn choose(
   form: Questionnaire,
   given: [Answer],
@@ -32,7 +35,7 @@ pub fn choose(
   outlooks: [Outlook],
   skipped: [Size],
 ) -> Size? {
-  proved require is_what_is_left(open, form, given), cover_all(outlooks, form, open)
+  proved require is_what_is_left(open, form, given), interview.are_exact(outlooks, form, given)
   proved require relevance.is_undecided(form, given)
 
   claim if result is some(next) { relevance.is_worth_asking(next, form, given, skipped) }
@@ -40,7 +43,7 @@ pub fn choose(
     not skipped.is_empty() and skipping.nothing_else_is_left(form, given, skipped)
   }
 
-  stakes = stakes_of(form, open, outlooks)
+  stakes = stakes_of(form, given, open, outlooks)
   weights = weigh(form.questions, stakes)
   pair = twins.of(open)
   put_off = skipping.put_off(form, given, open, skipped)
@@ -82,6 +85,8 @@ pub fn choose(
 
   for index, question in ranked {
     invariant free == idle + ranked[..index] and not can_change(free, form, given)
+    invariant skipped.is_empty()
+      or every done in ranked[..index] { not is_informative(done, form, given) }
 
     spec others = free
     free.push(question)
@@ -106,22 +111,32 @@ pub fn choose(
       proof what_leads_to_a_stake_is_rated(next, question, stakes, form, given, open)
       return next
     }
+
+    // The bans may only let it change along with a skipped question, and so let it decide that one.
+    if not skipped.is_empty()
+        and open.solve(left_out(question)) is none
+        and narrowing.is_possible(question, form, given, open, outlooks) {
+      proof relevance.the_informative_is_worth_asking(question, form, given, skipped)
+      return question
+    }
   }
 
-  proof skipping.the_rest_were_tried(free, form, given, skipped)
   prove not skipped.is_empty() by {
     if skipped.is_empty() { relevance.some_question_decides(free, form, given) }
   }
 
-  none
-}
-
-pub spec fn cover_all(outlooks: [Outlook], form: Questionnaire, open: Problem) -> Bool {
-  outlooks.size == form.regions.size and every index, region in form.regions {
-    every picks: List<Int> {
-      if open.allows(picks) { outlooks[index].covers(region.rows, picks) }
+  prove every question: Size {
+    if is_informative(question, form, given) { skipped.has(question) }
+  } by {
+    if not skipped.has(question) {
+      relevance.the_informative_is_worth_asking(question, form, given, skipped)
+      prove ranked.has(question)
     }
   }
+
+  proof skipping.the_rest_were_tried(free, form, given, skipped)
+
+  none
 }
 
 spec fn go_the_same_way(stakes: [Stake], a: [Int], b: [Int]) -> Bool {
@@ -148,6 +163,10 @@ spec fn are_live(stakes: [Stake], form: Questionnaire, open: Problem) -> Bool {
         and any picks: List<Int> { open.allows(picks) and trigger.holds(picks) }
     }
   }
+}
+
+spec fn is_a_trigger(when: Condition, stakes: [Stake]) -> Bool {
+  any stake in stakes { stake.triggers.has(when) }
 }
 
 spec fn has_weight(question: Int, stakes: [Stake], questions: [Question]) -> Bool {
@@ -207,10 +226,18 @@ proof fn what_leads_to_a_stake_is_rated(
   }
 }
 
-fn stakes_of(form: Questionnaire, open: Problem, outlooks: [Outlook]) -> List<Stake> {
-  proved require cover_all(outlooks, form, open), open.is_over(form.questions.size)
+fn stakes_of(
+  form: Questionnaire,
+  _given: [Answer],
+  open: Problem,
+  outlooks: [Outlook],
+) -> List<Stake> {
+  proved require is_what_is_left(open, form, _given), interview.are_exact(outlooks, form, _given)
 
   claim decide_the_outcome(result, form, open), are_live(result, form, open)
+  claim every question: Int {
+    has_weight(question, result, form.questions) == relevance.has_a_stake(question, form, _given)
+  }
 
   var stakes = List<Stake>()
   for index, prospect in outlooks {
@@ -224,11 +251,74 @@ fn stakes_of(form: Questionnaire, open: Problem, outlooks: [Outlook]) -> List<St
       }
     }
 
+    invariant every when: Condition {
+      is_a_trigger(when, stakes) == any done in 0..index {
+        relevance.is_at_stake(when, form.regions[done].rows, form, _given)
+      }
+    }
+
+    rows = form.regions[index].rows
+    proof the_outlook_shows_the_stakes(prospect, rows, form, _given)
+    prove every when: Condition {
+      if prospect.is_final() { not relevance.is_at_stake(when, rows, form, _given) }
+    }
+
     if prospect.is_final() { continue }
-    stakes.append(stakes_in(reachable(form.regions[index].rows, open), prospect))
+    live = reachable(rows, open)
+    prove every when: Condition {
+      relevance.is_at_stake(when, rows, form, _given)
+        == any row in live { row.when == when and is_in_doubt(row, prospect) }
+    }
+
+    more = stakes_in(live, prospect)
+    prove every when: Condition {
+      is_a_trigger(when, more) == relevance.is_at_stake(when, rows, form, _given)
+    }
+
+    prove every when: Condition {
+      is_a_trigger(when, stakes + more) == (is_a_trigger(when, stakes) or is_a_trigger(when, more))
+    }
+
+    stakes.append(more)
   }
 
   stakes
+}
+
+// The row has a band that the outlook leaves in doubt, or an undecided notice.
+spec fn is_in_doubt(row: Row, prospect: Outlook) -> Bool {
+  prospect.lowest < min(row.band, prospect.highest)
+    or any notice in prospect.undecided_notices { row.notice == notice }
+}
+
+proof fn the_outlook_shows_the_stakes(
+  prospect: Outlook,
+  rows: [Row],
+  form: Questionnaire,
+  given: [Answer],
+) {
+  require interview.is_exact(prospect, rows, form, given)
+
+  claim every when: Condition {
+    relevance.is_at_stake(when, rows, form, given)
+      == ((any picks: List<Int> { completes(form, given, picks) and when.holds(picks) })
+        and any row in rows { row.when == when and is_in_doubt(row, prospect) })
+  }
+
+  prove every row in rows {
+    every a: List<Int> {
+      every b: List<Int> {
+        if prospect.covers(rows, a)
+            and prospect.covers(rows, b)
+            and row.when.holds(a)
+            and relevance.adds_to(row, rows, b) {
+          is_in_doubt(row, prospect)
+        }
+      }
+    }
+  } by {
+    if row.notice is some(notice) { prove outlook.shows(rows, notice, a) }
+  }
 }
 
 // The rows that can still hold.
@@ -237,6 +327,10 @@ fn reachable(rows: [Row], open: Problem) -> List<Row> {
 
   claim every row in result {
     rows.has(row) and any picks: List<Int> { open.allows(picks) and row.when.holds(picks) }
+  }
+
+  claim every row in rows {
+    if any picks: List<Int> { open.allows(picks) and row.when.holds(picks) } { result.has(row) }
   }
 
   claim every picks: List<Int> {
@@ -252,10 +346,9 @@ fn reachable(rows: [Row], open: Problem) -> List<Row> {
 
 // A stake for each band above the lowest that's still possible, and for each undecided notice.
 fn stakes_in(rows: [Row], prospect: Outlook) -> List<Stake> {
-  claim every stake in result {
-    every trigger in stake.triggers {
-      any row in rows { row.when == trigger }
-    }
+  claim every when: Condition {
+    is_a_trigger(when, result)
+      == any row in rows { row.when == when and is_in_doubt(row, prospect) }
   }
 
   claim every a: List<Int> {

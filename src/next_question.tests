@@ -158,6 +158,14 @@ test "a question that's tied to a skipped one is asked, but only if a table test
   expect next_id(tiny(a_and_b, bans, [`{"b": ["yes"]}`]), "", skipped: "b") is none
 }
 
+test "an informative question takes its usual place among the others" {
+  questions = each("abc", "acb").char_list().map(id => "\{\"id\": \"{id}\", \"text\": \"?\"}")
+  triggers: List<Text> = [`{"a": ["yes"]}`, `{"b": ["yes"]}`, `{"c": ["yes"]}`]
+  form = tiny(questions, [`{"a": ["no"], "b": ["yes"]}`], triggers)
+  expect next_id(form, "") == "a"
+  expect next_id(form, "", skipped: "a") == form.questions[1].id
+}
+
 test "a parent that changes nothing is asked, unless its follow-ups wait for a skipped question" {
   parents: List<Text> = [
     `{"id": "b", "text": "?"}`,

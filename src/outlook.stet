@@ -103,7 +103,7 @@ pub fn of(rows: [Row], open: Problem, example: List<Int>) -> Outlook {
 // The conditions that put an app in `band` or an older one.
 pub fn reaching(rows: [Row], band: Int) -> List<Condition> {
   claim every condition in result {
-    any row in rows { row.when == condition }
+    any row in rows { row.when == condition and row.band >= band }
   }
 
   claim every row in rows {
@@ -122,7 +122,11 @@ pub fn reaching(rows: [Row], band: Int) -> List<Condition> {
 // The conditions that give an app this notice.
 pub fn showing(rows: [Row], notice: Text) -> List<Condition> {
   claim every condition in result {
-    any row in rows { row.when == condition }
+    any row in rows { row.when == condition and row.notice == notice }
+  }
+
+  claim every row in rows {
+    if row.notice == notice { result.has(row.when) }
   }
 
   claim every picks: List<Int> {

@@ -189,6 +189,17 @@ pub proof fn what_matters_is_unsettled(question: Size, form: Questionnaire, give
   claim is_unsettled(question, form, given)
 }
 
+pub proof fn the_informative_is_worth_asking(
+  question: Size,
+  form: Questionnaire,
+  given: [Answer],
+  skipped: [Size],
+) {
+  require is_informative(question, form, given), not skipped.is_empty(), not skipped.has(question)
+
+  claim is_worth_asking(question, form, given, skipped)
+}
+
 pub proof fn some_question_decides(free: [Size], form: Questionnaire, given: [Answer]) {
   require is_undecided(form, given)
   require every question in 0..form.questions.size {

@@ -62,6 +62,10 @@ pub proof fn the_rest_were_tried(
     }
   }
 
+  require every question: Size {
+    if relevance.is_informative(question, form, given) { skipped.has(question) }
+  }
+
   claim nothing_else_is_left(form, given, skipped)
 }
 
