@@ -131,6 +131,36 @@ test "a null band is refused, and isn't taken for the youngest" with scenarios {
   })
 }
 
+test "a row gets a reason even if a contradiction decides part of it" with scenarios {
+  with_tool(() => {
+    form_json = `
+      {"questions": [
+        {"id": "children", "text": "Is the app for children?"},
+        {"id": "ads", "text": "Does it show ads?"},
+        {"id": "chat", "text": "Does it have chat?"},
+        {"id": "online", "text": "Does it connect to the internet?"}
+      ], "contradictions": [
+        {"when": {"online": ["no"], "chat": ["yes"]}, "why": "Chat needs an internet connection."}
+      ], "regions": [{"name": "North", "bands": ["3", "12"], "rows": [
+        {"when": {"children": ["yes"], "ads": ["yes"]}, "band": "12"},
+        {"when": {"children": ["yes"], "online": ["yes"]}, "band": "12"},
+        {"when": {"chat": ["yes"]}, "notice": "Chat"}
+      ]}]}
+      `
+    write_file("store.json", form_json)
+    expect rate("children = yes\nads = yes\nchat = yes\n") == CommandResult {
+      stdout: """
+        North: 12 (final)
+          Notices: Chat
+          Kept out of 3 by:
+            children = yes and ads = yes
+            children = yes and chat = yes
+
+        """,
+    }
+  })
+}
+
 test "a band that no app can get is blamed on the table" with scenarios {
   with_tool(() => {
     region = `{"name": "Strict", "bands": ["3", "7"], "rows": [{"when": {}, "band": "7"}]}`
