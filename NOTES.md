@@ -17,7 +17,9 @@ answers.
 5. I'm never asked a question that doesn't apply to my app, that my answers already settle, or that
    can't affect a rating or a notice. After a skip, one like those in rule 20 counts as able to.
 6. For each younger band, I'm shown answers of mine that really keep the app out of it, with no
-   bystanders among them. Every row that my answers set off is behind one of those reasons.
+   bystanders among them. A row is set off if it holds however I finish, even if that's through
+   contradictions. Each such row has a reason from a group of my answers that's just enough to set
+   it off, though the reason may name a parent in place of its follow-up.
 7. An answer to a question that isn't a follow-up always counts. One to a follow-up counts once the
    answers that count make it sure to apply, whether its parents are answered or the editors'
    contradictions decide them. Until then it's set aside: it's kept, I'm told so, and the ranges,

@@ -251,21 +251,68 @@ pub spec fn is_explained(
   }
 }
 
-// If the answers that a row asks for make it hold, one of the reasons is true of every app that has
-// those answers. So no such row hides behind a reason that could be changed without it.
+// If a row holds however the interview is finished, one of the reasons comes from a group that's
+// just enough to set it off. So no row hides behind a reason that could be changed without it. If
+// the answers that the row asks for are enough, one of the reasons follows from those.
 pub spec fn account_for(
   when: Condition,
   reasons: [List<Answer>],
   form: Questionnaire,
   given: [Answer],
 ) -> Bool {
-  if is_set_off(when, form, given) {
-    any reason in reasons { follows_from(when, reason, form, given) }
+  (if set_off(given, when, form) {
+    any reason in reasons { comes_from(when, reason, form, given) }
+  })
+    and if is_set_off_directly(when, form, given) {
+      any reason in reasons { follows_from(when, reason, form, given) }
+    }
+}
+
+// Any app that has these answers meets the condition.
+pub spec fn set_off(group: [Answer], when: Condition, form: Questionnaire) -> Bool {
+  every picks: List<Int> {
+    if completes(form, group, picks) { when.holds(picks) }
   }
 }
 
+// The answers set off the row, and wouldn't without any one of them.
+pub spec fn are_just_enough(group: [Answer], when: Condition, form: Questionnaire) -> Bool {
+  set_off(group, when, form) and every answer in group {
+    any picks: List<Int> {
+      completions.is_complete(form, picks)
+        and answers.agrees_except(answer, group, picks)
+        and not when.holds(picks)
+    }
+  }
+}
+
+// Some of the given answers are just enough to set off the row, and all of the reason's stand for
+// those.
+pub spec fn comes_from(
+  when: Condition,
+  reason: [Answer],
+  form: Questionnaire,
+  given: [Answer],
+) -> Bool {
+  any group: List<Answer> {
+    answers.are_among(group, given)
+      and are_just_enough(group, when, form)
+      and every answer in reason { stands_for(answer, group, form) }
+  }
+}
+
+// The answer is in the group, or is a parent's that the group can't be given without.
+pub spec fn stands_for(answer: Answer, group: [Answer], form: Questionnaire) -> Bool {
+  (any member in group {
+    questionnaire.descends(form.questions, member.question, answer.question)
+  })
+    and every picks: List<Int> {
+      if completes(form, group, picks) { answer.is_kept_by(picks) }
+    }
+}
+
 // Any app that has the answers that the condition asks for meets all of it.
-pub spec fn is_set_off(when: Condition, form: Questionnaire, given: [Answer]) -> Bool {
+pub spec fn is_set_off_directly(when: Condition, form: Questionnaire, given: [Answer]) -> Bool {
   every picks: List<Int> {
     if completions.is_complete(form, picks) and answers.agrees_on(when, given, picks) {
       when.holds(picks)
@@ -486,7 +533,7 @@ fn barrier_to(band: Size, rows: [Row], form: Questionnaire, given: [Answer]) -> 
     + too_old.map(when => blame.behind(when, form.questions, given))
   reasons = blame.groups(form.questions, given, young_enough, leads)
   prove every row in rows {
-    if row.band > band and is_set_off(row.when, form, given) {
+    if row.band > band and is_set_off_directly(row.when, form, given) {
       any reason in reasons { follows_from(row.when, reason, form, given) }
     }
   } by {
@@ -512,7 +559,7 @@ fn setting_off(
   proved require search.stays_within(when, form.questions.size)
 
   claim answers.are_among(result, given), follows_from(when, result, form, given)
-  claim if is_set_off(when, form, given) {
+  claim if is_set_off_directly(when, form, given) {
     every picks: List<Int> {
       if completes(form, result, picks) { when.holds(picks) }
     }

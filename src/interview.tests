@@ -74,6 +74,19 @@ test "the order of the answers, and repeating one, change nothing" (seed: u64, i
     == assess(form, fixtures.from_replies(replies))
 }
 
+fn check_final(form: Questionnaire, world: model.World, replies: [model.Reply], truth: [Int]) {
+  :final(ratings, _) =
+    assess(form, fixtures.from_replies(replies)) else panic("honest, but blocked")
+  expect ratings.map(rating => (Int(rating.band), rating.notices)) == world.outcome(truth)
+  for index, rating in ratings {
+    expect rating.barriers.size == rating.band
+    for band, barrier in rating.barriers {
+      reasons = barrier.reasons.map(reason => fixtures.to_replies(reason))
+      world.check_reasons(reasons, band, world.regions[index].rules, world.counted(replies))
+    }
+  }
+}
+
 test "an interview ends with the app's true ratings, and with reasons that hold up" (
   seed: u64,
   is_large: Bool,
@@ -87,15 +100,22 @@ test "an interview ends with the app's true ratings, and with reasons that hold 
     replies.push((question, truth[question]))
   }
 
-  :final(ratings, _) =
-    assess(form, fixtures.from_replies(replies)) else panic("honest, but blocked")
-  expect ratings.map(rating => (Int(rating.band), rating.notices)) == world.outcome(truth)
-  for index, rating in ratings {
-    expect rating.barriers.size == rating.band
-    for band, barrier in rating.barriers {
-      reasons = barrier.reasons.map(reason => fixtures.to_replies(reason))
-      world.check_reasons(reasons, band, world.regions[index].rules, world.counted(replies))
+  check_final(form, world, replies, truth)
+}
+
+test "the reasons hold up when contradictions decide parts of the rows" (seed: u64) {
+  var rng = random.new(seed)
+  for _ in 0..5 {
+    var world = model.world(edit rng, is_large: true)
+    truth = rng.choice(world.apps([])) else panic("a world has some app")
+    world.tighten_around(edit rng, truth)
+    var replies = List<model.Reply>()
+    for question, option in truth {
+      is_decided = world.apps(replies).all(app => app[question] == option)
+      if option >= 0 and (not is_decided or rng.chance(0.3)) { replies.push((question, option)) }
     }
+
+    check_final(questionnaire.parse(world.json()), world, replies, truth)
   }
 }
 

@@ -241,10 +241,17 @@ pub fn World.check_reasons(
     }
   }
 
-  // Each row that the replies set off has a reason that those replies can't be given without.
   all_apps = @apps([])
+  my_apps = @apps(replies)
   for row in rules {
-    if (row.band else 0) <= younger { continue }
+    if (row.band else 0) <= younger or not my_apps.all(app => matches(row.when, app)) { continue }
+
+    // Each row that the replies set off has a reason, from a group that's just enough for that.
+    expect just_enough(replies, row.when, all_apps).any(group => {
+      reasons.any(reason => reason.all(reply => @stands_for(reply, group)))
+    })
+
+    // If those that it asks for are enough, it has a reason that they can't be given without.
     own = replies.filter(reply => asks_for(row.when, reply))
     alike = all_apps.filter(app => is_true_of(app, own))
     if alike.all(app => matches(row.when, app)) {
@@ -255,6 +262,23 @@ pub fn World.check_reasons(
   // Nothing else stands in the way, unless no app at all can get the band.
   rest = @withdrawing(reasons.flat_map(reason => reason), replies)
   expect @can_get(younger, rules, rest) or reasons == [[]]
+}
+
+// Each group of the replies that makes the clauses match, and wouldn't without any one of them.
+fn just_enough(replies: [Reply], when: [Clause], apps: [App]) -> List<List<Reply>> {
+  var groups: List<List<Reply>> = [[]]
+  for reply in replies { groups += groups.map(group => group + [reply]) }
+  others = apps.filter(app => not matches(when, app))
+  enough = groups.filter(group => not others.any(app => is_true_of(app, group)))
+  enough.filter(
+    group => not group.any(dropped => enough.has(group.filter(reply => reply != dropped)))
+  )
+}
+
+// Whether the reply is in the group, or is a parent's that the group can't be given without.
+fn World.stands_for(self, reply: Reply, group: [Reply]) -> Bool {
+  group.any(member => @descends(member.0, reply.0))
+    and @apps(group).all(app => is_true_of(app, [reply]))
 }
 
 fn World.can_get(self, younger: Int, rules: [Rule], replies: [Reply]) -> Bool {
@@ -309,6 +333,22 @@ fn clauses(edit rng: random.Rng, topics: [Topic], count: Size) -> List<Clause> {
   }
 
   made
+}
+
+// Adds bans by which some of the app's answers decide others, and rows that the app sets off.
+pub fn World.tighten_around(edit self, edit rng: random.Rng, app: [Int]) {
+  facts = List.filled_by(app.size, question => Clause { question, options: [app[question]] })
+    .filter(fact => fact.options != [-1])
+  if facts.size < 2 { return }
+  for _ in 0..3 {
+    pair = rng.sample(facts, 2)
+    decided = pair[1].question
+    others = List.filled_by(@topics[decided].options.size, i => i).filter(i => i != app[decided])
+    if not others.is_empty() { @bans.push([pair[0], Clause { question: decided, options: others }]) }
+    for edit land in @regions {
+      land.rules.push(Rule { when: rng.sample(facts, 2), band: land.bands.size - 1, notice: none })
+    }
+  }
 }
 
 // Some of the true answers about one app, in any order.
