@@ -58,6 +58,8 @@ answers.
 - A notice is shown whenever its row holds, whatever the final band is.
 - A reason names the parent, and not a follow-up, if the parent alone is enough. A follow-up that
   sets off a row by itself is named as well, unless it can't be given without that parent's answer.
+- If several groups of my answers would set off a row, those that the row names are tried first, and
+  earlier answers are preferred.
 - Withdrawing the reasons that are listed for a band, with their follow-ups, makes the band possible
   again. Changing an answer, and not withdrawing it, may bring up a new reason.
 - Of two questions that the editors' contradictions tie together, just one is asked, unless it's

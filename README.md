@@ -226,8 +226,11 @@ call. They cover results as data, so all that's printed is only tested.
 - Withdrawing the named answers and their follow-ups leaves no contradiction.
 - Each younger band has a reason. Each reason is a group of answers that count, which keeps any app
   out of that band, and wouldn't without any one of them.
-- No row hides behind another. Take a row for an older band, and the answers that count and match
-  it. If they're enough to set it off, some reason has only those answers, or ones that they imply.
+- No row hides behind another. Take a row for an older band that holds in every way to finish, even
+  if that's through contradictions. Some group of the answers that count sets it off, and wouldn't
+  without any one of them. Some reason has only answers of that group, or ones that it implies to
+  their parents. If the answers that match the row are enough to set it off, some reason has only
+  those answers, or ones that they imply.
 - Withdrawing a band's reasons and their follow-ups lets the app get that band or a younger one,
   unless no app can.
 

@@ -59,6 +59,11 @@ pub fn behind(condition: Condition, questions: [Question], given: [Answer]) -> L
   proved require search.stays_within(condition, questions.size)
 
   claim answers.are_among(result, given)
+  claim every answer in given {
+    result.has(answer) == any test in condition.tests {
+      questionnaire.descends(questions, test.question, answer.question)
+    }
+  }
 
   involved = questionnaire.with_parents(questions, condition.tests.map(test => test.question))
   given.filter(answer => involved[answer.question])
@@ -218,17 +223,30 @@ pub fn narrow_down(given: [Answer], goal: Problem) -> List<Answer>? {
   claim (result is none) == not rules_out(given, goal)
   claim if result is some(group) { is_to_blame(group, given, goal) }
 
-  if goal.solve(answers.as_condition(given)) is not none { return none }
-  var group = copy given
+  var group = copy given, enough = try suspects(given, goal)
   for index, answer in reverse given {
     invariant every kept in group { given.has(kept) }
+    invariant answers.are_among(enough, group), rules_out(enough, goal)
     invariant every done in given[index..] {
       if group.has(done) { is_needed(done, group, goal) }
     }
 
+    // An answer that the last search didn't blame can be dropped without another.
     others = group.filter(other => other != answer)
-    if goal.solve(answers.as_condition(others)) is none { group = others }
+    if enough.has(answer) { enough = suspects(others, goal) else continue }
+    group = others
   }
 
   group
+}
+
+// Some of the answers that are enough to rule out the goal, or none if even all of them aren't.
+fn suspects(given: [Answer], goal: Problem) -> List<Answer>? {
+  proved require goal.is_over(goal.domains.size), answers.stay_within(given, goal.domains.size)
+
+  claim (result is none) == not rules_out(given, goal)
+  claim if result is some(group) { answers.are_among(group, given) and rules_out(group, goal) }
+
+  :stuck(blamed) = goal.attempt(answers.as_condition(given)) else return none
+  given.filter(answer => blamed.has(answer.question))
 }

@@ -455,7 +455,7 @@ fn assess_counted(
 
   var ratings = List<Rating>()
   for index, region in form.regions {
-    ratings.push(rating_of(outlooks[index], region.rows, form, counted))
+    ratings.push(rating_of(outlooks[index], region.rows, form, counted, example))
   }
 
   :final(ratings, set_aside)
@@ -495,19 +495,31 @@ spec fn is_about(form: Questionnaire, rows: [Row], given: [Answer]) -> Bool {
     and every row in rows { questionnaire.is_about(row.when, form.questions) }
 }
 
-fn rating_of(prospect: Outlook, rows: [Row], form: Questionnaire, given: [Answer]) -> Rating {
-  proved require is_about(form, rows, given)
+fn rating_of(
+  prospect: Outlook,
+  rows: [Row],
+  form: Questionnaire,
+  given: [Answer],
+  example: List<Int>,
+) -> Rating {
+  proved require is_about(form, rows, given), completes(form, given, example)
   proved require prospect.is_final(), is_exact(prospect, rows, form, given)
 
   claim is_certain(result, rows, form, given), is_explained(result, rows, form, given)
 
   var barriers = List<Barrier>()
-  for band in 0..prospect.lowest { barriers.push(barrier_to(band, rows, form, given)) }
+  for band in 0..prospect.lowest { barriers.push(barrier_to(band, rows, form, given, example)) }
   Rating { band: prospect.lowest, notices: prospect.certain_notices, barriers }
 }
 
-fn barrier_to(band: Size, rows: [Row], form: Questionnaire, given: [Answer]) -> Barrier {
-  proved require is_about(form, rows, given)
+fn barrier_to(
+  band: Size,
+  rows: [Row],
+  form: Questionnaire,
+  given: [Answer],
+  example: List<Int>,
+) -> Barrier {
+  proved require is_about(form, rows, given), completes(form, given, example)
   proved require every picks: List<Int> {
     if completes(form, given, picks) { band_of(rows, picks) > band }
   }
@@ -529,47 +541,96 @@ fn barrier_to(band: Size, rows: [Row], form: Questionnaire, given: [Answer]) -> 
       == (completions.is_complete(form, picks) and band_of(rows, picks) <= band)
   }
 
-  leads = too_old.map(when => setting_off(when, form, given, any_app))
+  leads = too_old.map(when => setting_off(when, form, given, any_app, example))
     + too_old.map(when => blame.behind(when, form.questions, given))
   reasons = blame.groups(form.questions, given, young_enough, leads)
   prove every row in rows {
-    if row.band > band and is_set_off_directly(row.when, form, given) {
-      any reason in reasons { follows_from(row.when, reason, form, given) }
-    }
+    if row.band > band { account_for(row.when, reasons, form, given) }
   } by {
     if too_old.find(row.when) is some(index) {
-      prove blame.rules_out(leads[index], young_enough)
-      prove any reason in reasons { answers.are_among(reason, leads[index]) }
+      prove if set_off(given, row.when, form) { blame.rules_out(leads[index], young_enough) }
+      a_lead_accounts_for_its_row(leads[index], row.when, reasons, form, given)
     }
   }
 
   Barrier { reasons }
 }
 
-// The answers that make a row hold, or none if they don't. The parents' answers that those imply
-// are included, so that a reason can name "violence" and not a follow-up that only implies it.
+// If the row is set off, these answers do that too, and any reason among them accounts for it.
+spec fn is_a_lead(lead: [Answer], when: Condition, form: Questionnaire, given: [Answer]) -> Bool {
+  (if set_off(given, when, form) {
+    set_off(lead, when, form) and comes_from(when, lead, form, given)
+  }) and if is_set_off_directly(when, form, given) { follows_from(when, lead, form, given) }
+}
+
+proof fn a_lead_accounts_for_its_row(
+  lead: [Answer],
+  when: Condition,
+  reasons: [List<Answer>],
+  form: Questionnaire,
+  given: [Answer],
+) {
+  require is_a_lead(lead, when, form, given)
+  require if set_off(given, when, form) {
+    any reason in reasons { answers.are_among(reason, lead) }
+  }
+
+  claim account_for(when, reasons, form, given)
+}
+
+// Answers that are just enough to make a row hold, or none if it may not. They're taken from those
+// that the row asks for, if that will do. The parents' answers that they imply are included, so
+// that a reason can name "violence" and not a follow-up that only implies it.
 fn setting_off(
   when: Condition,
   form: Questionnaire,
   given: [Answer],
   any_app: Problem,
+  example: List<Int>,
 ) -> List<Answer> {
-  proved require next_question.is_what_is_left(any_app, form, [])
+  proved require next_question.is_what_is_left(any_app, form, []), completes(form, given, example)
   proved require answers.stay_within(given, form.questions.size)
   proved require search.stays_within(when, form.questions.size)
 
-  claim answers.are_among(result, given), follows_from(when, result, form, given)
-  claim if is_set_off_directly(when, form, given) {
+  claim answers.are_among(result, given), is_a_lead(result, when, form, given)
+
+  // This saves the searches for most rows.
+  if not when.holds(example) { return [] }
+
+  escaping = (copy any_app).avoiding([when])
+  group = blame.narrow_down(answers.meeting(given, when), escaping)
+    else blame.narrow_down(given, escaping)
+    else return []
+  prove are_just_enough(group, when, form)
+  with_implied_parents(group, form, given, any_app)
+}
+
+fn with_implied_parents(
+  group: [Answer],
+  form: Questionnaire,
+  given: [Answer],
+  any_app: Problem,
+) -> List<Answer> {
+  proved require next_question.is_what_is_left(any_app, form, [])
+  proved require answers.stay_within(given, form.questions.size), answers.are_among(group, given)
+
+  claim answers.are_among(group, result), answers.are_among(result, given)
+  claim every answer in result { stands_for(answer, group, form) }
+
+  wanted = answers.as_condition(group)
+  prove every index, member in group { wanted.tests[index].question == member.question }
+  family = blame.behind(wanted, form.questions, given)
+  implied = family.filter(answer => {
+    group.has(answer) or any_app.solve(wanted, unwanted: [answers.as_condition([answer])]) is none
+  })
+
+  prove every answer in implied {
     every picks: List<Int> {
-      if completes(form, result, picks) { when.holds(picks) }
+      if completes(form, group, picks) { answer.is_kept_by(picks) }
     }
+  } by {
+    prove any_app.allows(picks) and wanted.holds(picks)
   }
 
-  own = answers.meeting(given, when)
-  wanted = answers.as_condition(own)
-  if any_app.solve(wanted, unwanted: [when]) is not none { return [] }
-
-  implied = blame.behind(when, form.questions, given)
-    .filter(answer => any_app.solve(wanted, unwanted: [answers.as_condition([answer])]) is none)
-  answers.in_order(own + implied)
+  answers.in_order(group + implied)
 }

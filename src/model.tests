@@ -337,14 +337,18 @@ fn clauses(edit rng: random.Rng, topics: [Topic], count: Size) -> List<Clause> {
 
 // Adds bans by which some of the app's answers decide others, and rows that the app sets off.
 pub fn World.tighten_around(edit self, edit rng: random.Rng, app: [Int]) {
-  facts = List.filled_by(app.size, question => Clause { question, options: [app[question]] })
+  facts = List
+    .filled_by(app.size, question => Clause { question, options: [app[question]] })
     .filter(fact => fact.options != [-1])
   if facts.size < 2 { return }
   for _ in 0..3 {
     pair = rng.sample(facts, 2)
     decided = pair[1].question
     others = List.filled_by(@topics[decided].options.size, i => i).filter(i => i != app[decided])
-    if not others.is_empty() { @bans.push([pair[0], Clause { question: decided, options: others }]) }
+    if not others.is_empty() {
+      @bans.push([pair[0], Clause { question: decided, options: others }])
+    }
+
     for edit land in @regions {
       land.rules.push(Rule { when: rng.sample(facts, 2), band: land.bands.size - 1, notice: none })
     }
