@@ -3,6 +3,7 @@
 import itertools
 import json
 import os
+import random
 import subprocess
 import time
 
@@ -68,8 +69,52 @@ def rate_with_rows_for_pairs(order):
     assert run(form, answers) == (0, [line for r in range(5) for line in [f"R{r}: 12 (final)", *reason]])
 
 
+def drawn_outcome(seed, order):
+    """Draws a questionnaire and answers, and returns what rate and reach say that no order may change."""
+    rng = random.Random(seed)
+    has_parent, has_summary, has_wide_ban, has_pairs, has_rare_rows, has_bans_on_rows = (
+        rng.random() < 0.5 for _ in range(6)
+    )
+    topics = [f"t{n}" for n in range(rng.randrange(24, 41))]
+    questions = [question(id, rng.sample(["no", "yes"], 2)) for id in ["game", "adult", "any"]]
+    questions += about(topics, order, {"game": ["yes"]} if has_parent else None)
+    rows, bans = [{t: ["strong"], f"{t}_often": ["yes"]} for t in topics], []
+    if has_rare_rows:
+        rows += [{t: ["strong"], f"{t}_often": ["no"]} for t in topics]
+    if has_bans_on_rows:
+        bans += [{"any": ["no"], **when} for when in rows]
+    if has_pairs:
+        rows += [{a: PRESENT, b: PRESENT} for a, b in itertools.combinations(topics, 2)]
+    if has_summary:
+        bans += [{"any": ["no"], t: PRESENT} for t in topics] + [{"any": ["yes"], **{t: ["none"] for t in topics}}]
+    if has_wide_ban:
+        bans += [{"adult": ["yes"], **{t: ["none", "mild"] for t in topics}}]
+    form = {
+        "questions": questions,
+        "contradictions": [{"when": when, "why": "No."} for when in bans],
+        "regions": [{"name": "R", "bands": ["3", "12"], "rows": [{"when": when, "band": "12"} for when in rows]}],
+    }
+    answers = rng.choice([
+        {},
+        {"game": "yes", "adult": "yes", "any": rng.choice(["no", "yes"])},
+        {"game": "yes", "adult": "yes", "t0": "strong", "t0_often": "yes"},
+        {"game": "yes", **{t: "none" for t in topics}, **{t: rng.choice(PRESENT) for t in rng.sample(topics, 2)}},
+    ])
+    code, report = run(form, answers)
+    _, plan = run(form, answers, {"at_most": {"R": "3"}})
+    assert code in [0, 1, 3] and plan
+    losses = sum(line.startswith(("Change", "Withdraw")) for line in plan if line != "Change nothing")
+    return code, [line for line in report if not line.startswith("Next question")], losses
+
+
 for job in [plan_around_a_wide_contradiction, rate_with_rows_for_pairs]:
     for order in ORDERS:
         start = time.time()
         job(order)
         print(f"{job.__name__} with {', '.join(order)} took {time.time() - start:.2f} s")
+
+start = time.time()
+for seed in range(60):
+    outcomes = [drawn_outcome(seed, order) for order in ORDERS]
+    assert all(outcome == outcomes[0] for outcome in outcomes), (seed, outcomes)
+print(f"tried every order of the drawn questionnaires in {time.time() - start:.2f} s")
