@@ -315,4 +315,5 @@ awkward names.
 
 **Tested by examples:** which of several useful questions comes first, that a reason names a parent
 and not its follow-up, and the messages for bad input. test/large.py holds whole interviews, with and
-without skips, makes plans and checks the rows, at the size above.
+without skips, makes plans and checks the rows, at the size above. test/orders.py times `rate` and
+`reach` on questionnaires of up to 40 topics, with each topic's options in all six orders.

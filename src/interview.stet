@@ -533,7 +533,7 @@ fn barrier_to(
 
   too_old = outlook.reaching(rows, band + 1)
   any_app = completions.of(form, []).warmed_up()
-  young_enough = (copy any_app).avoiding(too_old).warmed_up()
+  young_enough = (copy any_app).avoiding(too_old).safest_first().warmed_up()
 
   // This step keeps the search for the claims short.
   prove every picks: List<Int> {

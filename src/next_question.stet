@@ -564,28 +564,33 @@ fn is_opened(question: Question, open: Problem) -> Bool {
 fn leading_to(
   wanted: Size,
   form: Questionnaire,
-  _given: [Answer],
+  given: [Answer],
   open: Problem,
   _skipped: [Size],
 ) -> Size {
-  proved require is_what_is_left(open, form, _given), is_unsettled(wanted, form, _given)
+  proved require is_what_is_left(open, form, given), is_unsettled(wanted, form, given)
 
-  claim is_sure_to_apply(result, form, _given), is_unsettled(result, form, _given)
+  claim is_sure_to_apply(result, form, given), is_unsettled(result, form, given)
   claim questionnaire.descends(form.questions, wanted, result)
-  claim if is_sure_to_apply(wanted, form, _given) { result == wanted }
-  claim if _skipped.has(result) { skipping.is_put_off(wanted, form, _given, _skipped) }
+  claim if is_sure_to_apply(wanted, form, given) { result == wanted }
+  claim if _skipped.has(result) { skipping.is_put_off(wanted, form, given, _skipped) }
 
+  if open.solve(left_out(wanted)) is none { return wanted }
+
+  // Which of two parents is asked depends on the solution that's put first. That comes from the
+  // plain search, so that tuning the adaptive one doesn't change anyone's questions.
+  plain = completions.of(form, given).warmed_up(is_adaptive: false)
   var question = wanted
   loop {
-    invariant relevance.may_be_asked_and_vary(question, form, _given)
-    invariant if _skipped.has(question) and is_sure_to_apply(question, form, _given) {
-      skipping.is_put_off(wanted, form, _given, _skipped)
+    invariant relevance.may_be_asked_and_vary(question, form, given)
+    invariant if _skipped.has(question) and is_sure_to_apply(question, form, given) {
+      skipping.is_put_off(wanted, form, given, _skipped)
     }
 
-    picks = open.solve(left_out(question)) else return question
+    :found(picks) = plain.attempt(left_out(question), is_adaptive: false) else return question
     parent = form.questions[question].asked_if.tests.first_where(test => not test.passes(picks))
       else panic("a follow-up is only left out because of a parent")
-    proof relevance.the_parent_varies(question, parent, picks, form, _given)
+    proof relevance.the_parent_varies(question, parent, picks, form, given)
     proof questionnaire.descent_goes_on(form.questions, wanted, question, parent.question)
     question = parent.question
   }

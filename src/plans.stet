@@ -262,7 +262,10 @@ fn plan_for(app: List<Int>, form: Questionnaire, mine: [Answer], rows: [Pitfall]
     }
   }
 
-  changed = completions.of(form, []).requiring(remaining(mine, app)).starting_from(app)
+  changed = completions.of(form, [])
+    .safest_first(rows.map(row => row.when))
+    .requiring(remaining(mine, app))
+    .starting_from(app)
   to_change = changes.of(mine, app)
   prove every other: List<Int> {
     changed.allows(other) == is_changed_app(other, to_change, form, mine)

@@ -56,13 +56,13 @@ pub fn Problem.avoiding(take self, unwanted: [Condition]) -> Problem {
 
 // The same problem, with the picks of one solution put first. Later searches then only have to mend
 // what their own conditions break, which is many times quicker than starting afresh.
-pub fn Problem.warmed_up(take self) -> Problem {
+pub fn Problem.warmed_up(take self, is_adaptive: Bool = true) -> Problem {
   proved require stay_within(@forbidden, @domains.size)
 
   claim every picks: List<Int> { result.allows(picks) == (old self).allows(picks) }
   claim result.domains.size == old @domains.size and result.forbidden == old @forbidden
 
-  example = @solve() else return self
+  :found(example) = @attempt(conditions.always, [], is_adaptive) else return self
   @starting_from(example)
 }
 
@@ -81,13 +81,14 @@ pub fn Problem.starting_from(take self, example: [Int]) -> Problem {
 }
 
 // The same problem, with the picks that the fewest forbidden conditions ask for put first. If much
-// is forbidden, that saves the search from backing out of one topic after another.
-pub fn Problem.safest_first(take self) -> Problem {
+// is forbidden, that saves the search from backing out of one topic after another. `risky` has more
+// conditions to count, which stay allowed.
+pub fn Problem.safest_first(take self, risky: [Condition] = []) -> Problem {
   claim every picks: List<Int> { result.allows(picks) == (old self).allows(picks) }
   claim result.domains.size == old @domains.size and result.forbidden == old @forbidden
 
   var risks = Map<(Size, Int), Int>()
-  for condition in @forbidden {
+  for condition in @forbidden + risky {
     for test in condition.tests {
       for pick in test.choices { risks.increment((test.question, pick)) }
     }
@@ -125,8 +126,14 @@ pub fn Problem.solve(
   }
 }
 
-// Like `solve`, but if there's no solution, it says which of `wanted`'s questions are to blame.
-pub fn Problem.attempt(self, wanted: Condition, unwanted: [Condition] = []) -> Outcome {
+// Like `solve`, but if there's no solution, it says which of `wanted`'s questions are to blame. An
+// adaptive search learns from its dead ends, which can change which solution it finds.
+pub fn Problem.attempt(
+  self,
+  wanted: Condition,
+  unwanted: [Condition] = [],
+  is_adaptive: Bool = true,
+) -> Outcome {
   proved require stay_within(@forbidden, @domains.size), stay_within(unwanted, @domains.size)
   proved require stays_within(wanted, @domains.size)
 
@@ -145,7 +152,8 @@ pub fn Problem.attempt(self, wanted: Condition, unwanted: [Condition] = []) -> O
   var domains = copy @domains
   narrow(edit domains, wanted)
   if domains.find_where(domain => domain.is_empty()) is some(question) { return :stuck([question]) }
-  search(edit domains, @forbidden, unwanted)
+  var failures = Failures { are_counted: is_adaptive }
+  search(edit domains, @forbidden, unwanted, edit failures)
 }
 
 fn narrow(edit domains: List<List<Int>>, condition: Condition) {
@@ -171,6 +179,17 @@ fn narrow(edit domains: List<List<Int>>, condition: Condition) {
 // `blamed` lists questions whose domains alone leave no solution, whatever the others pick.
 pub type Outcome = found(List<Int>) | stuck(blamed: List<Size>)
 
+// How often a search has found no way to avoid each condition. Only an adaptive one keeps count.
+data Failures { are_counted: Bool, counts: Map<Condition, Int> = Map() }
+
+fn Failures.add(edit self, condition: Condition) {
+  if @are_counted { @counts.increment(condition) }
+}
+
+spec fn Failures.are_among(self, forbidden: [Condition], unwanted: [Condition]) -> Bool {
+  every condition, _ in @counts { forbidden.has(condition) or unwanted.has(condition) }
+}
+
 spec fn explains(
   blamed: [Size],
   domains: [List<Int>],
@@ -187,15 +206,21 @@ spec fn explains(
 }
 
 // Guesses the first pick of every domain. If that breaks a condition, it splits one question's
-// domain into the picks that escape the condition and the rest, and tries each half. The second
-// half is skipped if the question had no part in the first one's failure. Without that, every
-// unrelated topic would double the time.
-fn search(edit domains: List<List<Int>>, forbidden: [Condition], unwanted: [Condition]) -> Outcome {
+// domain into the picks that escape the most urgent condition and the rest, and tries each half.
+// The second half is skipped if the question had no part in the first one's failure. Without that,
+// every unrelated topic would double the time.
+fn search(
+  edit domains: List<List<Int>>,
+  forbidden: [Condition],
+  unwanted: [Condition],
+  edit failures: Failures,
+) -> Outcome {
   proved require every domain in domains { not domain.is_empty() }
   proved require stay_within(forbidden, domains.size), stay_within(unwanted, domains.size)
+  proved require failures.are_among(forbidden, unwanted)
   decreases domains.sum(domain => domain.size)
 
-  claim domains == old domains
+  claim domains == old domains, failures.are_among(forbidden, unwanted)
   claim if result is :found(picks) {
     fits(domains, picks) and avoids(forbidden, picks) and avoids(unwanted, picks)
   }
@@ -203,29 +228,65 @@ fn search(edit domains: List<List<Int>>, forbidden: [Condition], unwanted: [Cond
   claim if result is :stuck(blamed) { explains(blamed, domains, forbidden, unwanted) }
 
   guess = domains.map(domain => domain[0])
-  all_broken = holding(forbidden, guess) + holding(unwanted, guess)
-
-  // The condition with the fewest ways out goes first, which finds dead ends and forced moves
-  // early.
-  broken = all_broken.min_by(condition => condition.tests.count(each => can_fail(each, domains)))
-    else return :found(guess)
-  test = broken.tests.first_where(each => can_fail(each, domains))
-    else return :stuck(broken.tests.map(each => each.question))
+  threat = most_urgent(guess, domains, forbidden, unwanted, failures) else return :found(guess)
+  test = threat.tests.first_where(each => can_fail(each, domains)) else {
+    failures.add(threat)
+    return :stuck(threat.tests.map(each => each.question))
+  }
 
   whole = copy domains[test.question]
   domains[test.question] = whole.filter(pick => not test.choices.has(pick))
-  escaping = search(edit domains, forbidden, unwanted)
+  escaping = search(edit domains, forbidden, unwanted, edit failures)
   domains[test.question] = whole
   :stuck(first_blamed) = escaping else return escaping
   if not first_blamed.has(test.question) { return escaping }
 
   domains[test.question] = whole.filter(pick => test.choices.has(pick))
-  staying = search(edit domains, forbidden, unwanted)
+  staying = search(edit domains, forbidden, unwanted, edit failures)
   domains[test.question] = whole
   :stuck(second_blamed) = staying else return staying
   if not second_blamed.has(test.question) { return staying }
 
+  failures.add(threat)
   :stuck(first_blamed + second_blamed.filter(question => not first_blamed.has(question)))
+}
+
+// The condition to split on, or none if the guess breaks none. One that has failed before may be
+// chosen even if the guess avoids it for now.
+fn most_urgent(
+  guess: [Int],
+  domains: [List<Int>],
+  forbidden: [Condition],
+  unwanted: [Condition],
+  failures: Failures,
+) -> Condition? {
+  proved require stay_within(forbidden, domains.size), stay_within(unwanted, domains.size)
+  proved require fits(domains, guess), failures.are_among(forbidden, unwanted)
+
+  claim if result is some(threat) {
+    (forbidden.has(threat) or unwanted.has(threat))
+      and every test in threat.tests { can_pass(test, domains) }
+  } else {
+    avoids(forbidden, guess) and avoids(unwanted, guess)
+  }
+
+  var threats = holding(forbidden, guess) + holding(unwanted, guess)
+  if threats.is_empty() { return none }
+  for failed, _ in failures.counts {
+    if failed.tests.all(test => can_pass(test, domains)) { threats.push(failed) }
+  }
+
+  threats.max_by(threat => urgency(threat, domains, failures))
+}
+
+// Dead ends and forced moves are the most urgent, then the conditions that have failed most, and
+// then those with the fewest ways out. Without the failures, a wide condition that can't be avoided
+// would wait behind all the narrow ones, and fail again for every combination of their picks.
+fn urgency(threat: Condition, domains: [List<Int>], failures: Failures) -> (Int, Int, Int) {
+  proved require stays_within(threat, domains.size)
+
+  ways_out = threat.tests.count(test => can_fail(test, domains))
+  (-min(ways_out, 2), failures.counts.get(threat) else 0, -ways_out)
 }
 
 fn holding(all: [Condition], picks: [Int]) -> List<Condition> {
@@ -234,4 +295,10 @@ fn holding(all: [Condition], picks: [Int]) -> List<Condition> {
 
 fn can_fail(test: Test, domains: [List<Int>]) -> Bool {
   domains[test.question].any(pick => not test.choices.has(pick))
+}
+
+fn can_pass(test: Test, domains: [List<Int>]) -> Bool {
+  proved require test.question < domains.size
+
+  domains[test.question].any(pick => test.choices.has(pick))
 }
