@@ -161,6 +161,38 @@ test "a row gets a reason even if a contradiction decides part of it" with scena
   })
 }
 
+// Rates an app that gets each of the notices.
+fn rate_notices(notices: [Text]) -> CommandResult {
+  rows = notices.map(notice => "\{\"when\": \{\"content\": [\"yes\"]}, \"notice\": \"{notice}\"}")
+  form_json = """
+    \{"questions": [\{"id": "content", "text": "Is there such content?"}],
+    "regions": [\{"name": "North", "bands": ["3"], "rows": [{rows.join(",")}]}]}
+    """
+  write_file("store.json", form_json)
+  rate("content = yes\n")
+}
+
+test "an invisible character can't turn one notice into two" with scenarios {
+  with_tool(() => {
+    rated = rate_notices(["Violence", "Violence\u{200b}"])
+    expect rated.exit_code == 2 and rated.stdout == ""
+    expect rated.stderr.contains(`region "North", row 2`) and rated.stderr.contains("U+200B")
+  })
+}
+
+test "words and emoji keep the invisible characters that they need" with scenarios {
+  with_tool(() => {
+    notices: List<Text> = [
+      "Romance ❤\u{fe0f}",
+      "خرید درون\u{200c}برنامه\u{200c}ای",
+      "ഓണ്\u{200d}ലൈന്\u{200d}",
+      "ความ\u{200b}รุนแรง",
+    ]
+    expect rate_notices(notices)
+      == CommandResult { stdout: "North: 3 (final)\n  Notices: {notices.join(", ")}\n" }
+  })
+}
+
 test "a band that no app can get is blamed on the table" with scenarios {
   with_tool(() => {
     region = `{"name": "Strict", "bands": ["3", "7"], "rows": [{"when": {}, "band": "7"}]}`
