@@ -117,6 +117,66 @@ test "a text can't be invisible, or hide a space or a byte-order mark at either 
   expect refusal(field, text).ends_with(" has to be one line of text, with no space around it")
 }
 
+// Unicode's default-ignorable characters, as inclusive ranges. The joiners, variation selectors and
+// tags may end a text.
+const may_end: List<(u32, u32)> = [
+  (0x180b, 0x180d),
+  (0x180f, 0x180f),
+  (0x200c, 0x200d),
+  (0xfe00, 0xfe0f),
+  (0xe0001, 0xe0001),
+  (0xe0020, 0xe007f),
+  (0xe0100, 0xe01ef),
+]
+
+const may_not_end: List<(u32, u32)> = [
+  (0xad, 0xad),
+  (0x34f, 0x34f),
+  (0x61c, 0x61c),
+  (0x115f, 0x1160),
+  (0x17b4, 0x17b5),
+  (0x180e, 0x180e),
+  (0x200b, 0x200b),
+  (0x200e, 0x200f),
+  (0x202a, 0x202e),
+  (0x2060, 0x206f),
+  (0x3164, 0x3164),
+  (0xfeff, 0xfeff),
+  (0xffa0, 0xffa0),
+  (0xfff0, 0xfff8),
+  (0x1bca0, 0x1bca3),
+  (0x1d173, 0x1d17a),
+  (0xe0000, 0xe0000),
+  (0xe0002, 0xe001f),
+  (0xe0080, 0xe00ff),
+  (0xe01f0, 0xe0fff),
+]
+
+test "no invisible character begins a text, and only those that words need can end one" {
+  for range in may_end + may_not_end {
+    for code in range.0..=range.1 {
+      c = Char.of(code) else panic("it isn't a surrogate")
+      name = "U+{Int(code).hex(4).upper_ascii()}"
+      expect refusal("Fun", "{c}").contains(name) and refusal("Fun", "{c}Fun").contains(name)
+      at_the_end = refusal("Fun", "Fun{c}")
+      expect if may_end.has(range) { at_the_end == "accepted" } else { at_the_end.contains(name) }
+    }
+  }
+}
+
+test "an invisible character is named, at either end of any text" {
+  whole = json.parse(small).tree()
+  for path in paths_in(whole) {
+    var damaged = copy whole
+    steps = path.map(step => step[..])
+    if damaged.edit_at(steps, value => value is :text(_)) != true { continue }
+    for text in ["\u{ad}a", "a\u{ad}"] {
+      expect damaged.put_at(steps, :text(text))
+      expect refusal(small, damaged.json()).contains("U+00AD")
+    }
+  }
+}
+
 test "a text may have such a space or a joiner inside it" {
   expect refusal(`"Calm?"`, each(`"Calme\u00a0?"`, `"a\u200cb"`)) == "accepted"
 }
