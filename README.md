@@ -118,6 +118,13 @@ a question that has no answer that counts.
   their notices. No row lowers a rating, so for a context that excuses something, leave that context
   out of the harsher row.
 - A `null` is refused anywhere. If a row has no band, or no notice, leave that name out.
+- No text can begin or end with an invisible character, which is one that Unicode calls
+  default-ignorable, such as U+200B. But U+200C, U+200D, a variation selector or a tag character may
+  end one, since words and emoji need them.
+- Texts are compared exactly, so those that only look alike are different. Two notices can both show
+  as "Violence" if one has an invisible character inside it, one of those allowed at its end, or a
+  like letter from another alphabet. The same goes for two ways of encoding an accent. `check`
+  doesn't warn of that.
 
 ## The library
 Add it to your project with `stet add PATH/TO/THIS/FOLDER editors/age_rating`. age_rating.stet lists
@@ -298,7 +305,7 @@ the questions, only asks for the keys of items in the list.
 ten questions. Those have rows with a band, a notice or both, one to six bands in each region, and
 awkward names.
 - Notices are in alphabetical order without repeats. REVIEWS.md has cases that those tests miss,
-  with small, accented or invisible letters.
+  with small or accented letters.
 - No quoted contradiction could be left out.
 - The answers that are set aside are in the questionnaire's order without repeats. Leaving them out
   doesn't even change which of the useful questions is next, or which of the true reasons are given.

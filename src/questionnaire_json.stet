@@ -154,7 +154,7 @@ fn read_region(region: RegionJson, questions: [Question]) -> Region {
     if row.band is none and row.notice is none { fail invalid(place, "needs a band or a notice") }
     if row.notice is some(notice) { check_line(place, notice) }
     band = if row.band is some(name) {
-      region.bands.find(name) else fail invalid(place, "there's no band {json.quote(name)}")
+      region.bands.find(name) else fail invalid(place, "there's no band {quoted(name)}")
     } else {
       0
     }
@@ -173,7 +173,7 @@ fn read_condition(place: Str, condition: ConditionJson, earlier: [Question]) -> 
   var tests = List<Test>()
   for id, options in condition {
     question = earlier.find_where(each => each.id == id)
-      else fail invalid(place, "there's no earlier question {json.quote(id)}")
+      else fail invalid(place, "there's no earlier question {quoted(id)}")
     check_names("{place}, {json.quote(id)}", options)
 
     var choices = List<Int>()
@@ -207,9 +207,43 @@ fn check_names(place: Str, names: [Text]) {
 fn check_line(place: Str, text: Str) {
   has_bad_char = text.char_list().any(c => c.is_unsafe_to_print() or c == '\u{feff}')
   if text.is_blank() or text != unicode.trim(text) or has_bad_char {
-    fail invalid(place, "{json.quote(text)} has to be one line of text, with no space around it")
+    fail invalid(place, "{quoted(text)} has to be one line of text, with no space around it")
+  }
+
+  if invisible_end(text) is not none {
+    fail invalid(place, "{quoted(text)} can't begin or end with an invisible character")
   }
 }
+
+// Quotes a text for a message, and points out an end that the reader couldn't see.
+fn quoted(text: Str) -> Text {
+  end = invisible_end(text) else return json.quote(text)
+  "{json.quote(text)} ({end})"
+}
+
+// Describes an invisible character at either end of the text, unless it may belong there.
+fn invisible_end(text: Str) -> Text? {
+  chars = text.char_list()
+  first = try chars.first()
+  last = try chars.last()
+  if unicode.is_default_ignorable(first) { return "with {code_point(first)} at the start" }
+  if unicode.is_default_ignorable(last) and not may_end_a_word(last) {
+    return "with {code_point(last)} at the end"
+  }
+
+  none
+}
+
+// Some words and emoji need a joiner, a variation selector or a tag as their last character.
+fn may_end_a_word(c: Char) -> Bool {
+  is_joiner = c is '\u{200c}' | '\u{200d}'
+  is_selector =
+    c is '\u{180b}'..='\u{180d}' | '\u{180f}' | '\u{fe00}'..='\u{fe0f}' | '\u{e0100}'..='\u{e01ef}'
+  is_tag = c is '\u{e0001}' | '\u{e0020}'..='\u{e007f}'
+  is_joiner or is_selector or is_tag
+}
+
+fn code_point(c: Char) -> Text { "U+{Int(c).hex(4).upper_ascii()}" }
 
 fn invalid(place: Str, problem: Str) -> InvalidQuestionnaire {
   InvalidQuestionnaire { message: "{place}: {problem}" }
