@@ -130,7 +130,6 @@ pub fn choose(
   } by {
     if not skipped.has(question) {
       relevance.the_informative_is_worth_asking(question, form, given, skipped)
-      prove ranked.has(question)
     }
   }
 
