@@ -598,10 +598,16 @@ fn setting_off(
   if not when.holds(example) { return [] }
 
   escaping = (copy any_app).avoiding([when])
-  group = blame.narrow_down(answers.meeting(given, when), escaping)
-    else blame.narrow_down(given, escaping)
-    else return []
+  own = answers.meeting(given, when)
+
+  // The steps here keep the search for the claim short.
+  prove every picks: List<Int> {
+    answers.agrees(own, picks) == answers.agrees_on(when, given, picks)
+  }
+
+  group = blame.narrow_down(own, escaping) else blame.narrow_down(given, escaping) else return []
   prove are_just_enough(group, when, form)
+  prove if is_set_off_directly(when, form, given) { follows_from(when, group, form, given) }
   with_implied_parents(group, form, given, any_app)
 }
 
