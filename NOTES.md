@@ -79,8 +79,8 @@ answers.
 - Ids, options and bands are case-sensitive. A questionnaire with an unknown or repeated name, an
   empty list of choices, a row with neither a band nor a notice, or no way to finish is refused.
   So is a text that's blank, isn't one line, or has any kind of space around it.
-- The variation selectors that may end a text include Mongolian's, and the tag characters are U+E0001
-  and U+E0020 to U+E007F. If both ends of a text are invisible, the refusal names the first.
+- The variation selectors that may end a text include Mongolian's, and the tag characters are
+  U+E0001 and U+E0020 to U+E007F. If both ends of a text are invisible, the refusal names the first.
 - In goals, an empty part or an empty list of notices is accepted, so long as there's a band or a
   notice somewhere. So is a region's oldest band, which every app meets. A `null` is refused.
 - A region gives a notice if one of its rows has it, even a row that can never hold.

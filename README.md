@@ -123,7 +123,7 @@ a question that has no answer that counts.
   end one, since words and emoji need them.
 - Texts are compared exactly, so those that only look alike are different. Two notices can both show
   as "Violence" if one has an invisible character inside it, one of those allowed at its end, or a
-  like letter from another alphabet. The same goes for two ways of encoding an accent. `check`
+  similar letter from another alphabet. The same goes for two ways of encoding an accent. `check`
   doesn't warn of that.
 
 ## The library
@@ -235,8 +235,8 @@ call. They cover results as data, so all that's printed is only tested.
   out of that band, and wouldn't without any one of them.
 - No row hides behind another. Take a row for an older band that holds in every way to finish, even
   if that's through contradictions. Some group of the answers that count sets it off, and wouldn't
-  without any one of them. Some reason has only answers of that group, or ones that it implies to
-  their parents. If the answers that match the row are enough to set it off, some reason has only
+  without any one of them. Some reason has only answers of that group, or their parents' answers
+  that it implies. If the answers that match the row are enough to set it off, some reason has only
   those answers, or ones that they imply.
 - Withdrawing a band's reasons and their follow-ups lets the app get that band or a younger one,
   unless no app can.
