@@ -191,6 +191,15 @@ it gets slow in two ways:
 
 Tables that are slow for `rate` are slow for `reach` too, since its ranges take the same searches.
 
+## Limits
+- Notices are in the order of their characters' codes, which isn't alphabetical for small or
+  accented letters.
+- A bare CR doesn't end a comment in an answers file.
+- A right-to-left mark inside a text is refused.
+- `check` names neither a contradiction that can never hold nor a gap in a table, and a gap means
+  the youngest band.
+- `ask --answers` reads no line if the ratings are already final.
+
 ## What's proved, and what's only tested
 A "way to finish" answers every question that applies, keeps the answers that count and has no
 contradiction. The first four lists are proved of `assess`, for every questionnaire and any answers
@@ -304,8 +313,7 @@ the questions, only asks for the keys of items in the list.
 **Only tested,** against a model that lists every possible app for random questionnaires of up to
 ten questions. Those have rows with a band, a notice or both, one to six bands in each region, and
 awkward names.
-- Notices are in alphabetical order without repeats. REVIEWS.md has cases that those tests miss,
-  with small or accented letters.
+- Notices are in the order of their characters' codes, without repeats.
 - No quoted contradiction could be left out.
 - The answers that are set aside are in the questionnaire's order without repeats. Leaving them out
   doesn't even change which of the useful questions is next, or which of the true reasons are given.
