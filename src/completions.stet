@@ -37,6 +37,12 @@ pub spec fn can_hold(condition: Condition, form: Questionnaire) -> Bool {
   any picks: List<Int> { is_complete(form, picks) and condition.holds(picks) }
 }
 
+// The problem's solutions are the ways in which the interview may still be finished.
+pub spec fn is_what_is_left(open: Problem, form: Questionnaire, given: [Answer]) -> Bool {
+  open.is_over(form.questions.size)
+    and every picks: List<Int> { open.allows(picks) == completes(form, given, picks) }
+}
+
 // The completions that keep the given answers.
 pub fn of(form: Questionnaire, given: [Answer]) -> Problem {
   proved require answers.stay_within(given, form.questions.size)

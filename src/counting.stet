@@ -1,9 +1,8 @@
 // Which answers count. One to a follow-up doesn't show that the follow-up applies, so it's set
 // aside until the answers that count make sure of that.
 import ./answers { Answer }
-import ./completions { completes }
+import ./completions { completes, is_what_is_left }
 import ./conditions { left_out, not_asked }
-import ./next_question { is_what_is_left }
 import ./questionnaire { Questionnaire }
 import ./relevance { is_sure_to_apply }
 

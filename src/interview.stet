@@ -1,7 +1,7 @@
 // The library's entry point: where an interview stands after some answers.
 import ./answers { Answer }
 import ./blame
-import ./completions { completes }
+import ./completions { completes, is_what_is_left }
 import ./conditions { Condition }
 import ./contradictions { Contradiction }
 import ./counting { what_counts }
@@ -189,7 +189,7 @@ pub spec fn is_right(assessment: Assessment, form: Questionnaire, given: [Answer
 spec fn rests_on(counted: [Answer], assessment: Assessment, form: Questionnaire) -> Bool {
   match assessment {
     :blocked(_) => false
-    :open(outlooks, next, _) => are_exact(outlooks, form, counted)
+    :open(outlooks, next, _) => outlook.are_exact(outlooks, form, counted)
       and (any prospect in outlooks { not prospect.is_final() })
       and relevance.is_worth_asking(next, form, counted, [])
     :final(ratings, _) => ratings.size == form.regions.size
@@ -198,31 +198,6 @@ spec fn rests_on(counted: [Answer], assessment: Assessment, form: Questionnaire)
           and is_explained(ratings[index], region.rows, form, counted)
       }
   }
-}
-
-pub spec fn are_exact(outlooks: [Outlook], form: Questionnaire, given: [Answer]) -> Bool {
-  outlooks.size == form.regions.size
-    and every index, region in form.regions { is_exact(outlooks[index], region.rows, form, given) }
-}
-
-// Every way to finish is within the outlook, some way reaches each end of its range, and each
-// undecided notice can go either way.
-pub spec fn is_exact(prospect: Outlook, rows: [Row], form: Questionnaire, given: [Answer]) -> Bool {
-  (every picks: List<Int> {
-    if completes(form, given, picks) { prospect.covers(rows, picks) }
-  })
-    and (any picks: List<Int> {
-      completes(form, given, picks) and band_of(rows, picks) == prospect.lowest
-    })
-    and (any picks: List<Int> {
-      completes(form, given, picks) and band_of(rows, picks) == prospect.highest
-    })
-    and every notice in prospect.undecided_notices {
-      (any picks: List<Int> { completes(form, given, picks) and shows(rows, notice, picks) })
-        and any picks: List<Int> {
-          completes(form, given, picks) and not shows(rows, notice, picks)
-        }
-    }
 }
 
 // Every way to finish gives exactly this band and these notices.
@@ -468,7 +443,7 @@ proof fn an_open_outlook_can_change(
   given: [Answer],
 ) {
   require 0 <= region < form.regions.size,
-    is_exact(prospect, form.regions[region].rows, form, given)
+    outlook.is_exact(prospect, form.regions[region].rows, form, given)
   require not prospect.is_final()
 
   claim relevance.is_undecided(form, given)
@@ -482,10 +457,10 @@ fn outlook_in(
   open: Problem,
   example: List<Int>,
 ) -> Outlook {
-  proved require next_question.is_what_is_left(open, _form, _given), open.allows(example)
+  proved require is_what_is_left(open, _form, _given), open.allows(example)
   proved require outlook.can_search(rows, open)
 
-  claim is_exact(result, rows, _form, _given)
+  claim outlook.is_exact(result, rows, _form, _given)
 
   outlook.of(rows, open, example)
 }
@@ -503,7 +478,7 @@ fn rating_of(
   example: List<Int>,
 ) -> Rating {
   proved require is_about(form, rows, given), completes(form, given, example)
-  proved require prospect.is_final(), is_exact(prospect, rows, form, given)
+  proved require prospect.is_final(), outlook.is_exact(prospect, rows, form, given)
 
   claim is_certain(result, rows, form, given), is_explained(result, rows, form, given)
 
@@ -588,7 +563,7 @@ fn setting_off(
   any_app: Problem,
   example: List<Int>,
 ) -> List<Answer> {
-  proved require next_question.is_what_is_left(any_app, form, []), completes(form, given, example)
+  proved require is_what_is_left(any_app, form, []), completes(form, given, example)
   proved require answers.stay_within(given, form.questions.size)
   proved require search.stays_within(when, form.questions.size)
 
@@ -617,7 +592,7 @@ fn with_implied_parents(
   given: [Answer],
   any_app: Problem,
 ) -> List<Answer> {
-  proved require next_question.is_what_is_left(any_app, form, [])
+  proved require is_what_is_left(any_app, form, [])
   proved require answers.stay_within(given, form.questions.size), answers.are_among(group, given)
 
   claim answers.are_among(group, result), answers.are_among(result, given)

@@ -1,9 +1,7 @@
 // Finds out whether a question has an answer that would narrow a range or settle a notice. If the
 // bans tie it to a skipped question, it may have one although it can't change the outcome alone.
 import ./answers { Answer }
-import ./completions { completes }
-import ./interview
-import ./next_question { is_what_is_left }
+import ./completions { completes, is_what_is_left }
 import ./outlook { Outlook, band_of, shows }
 import ./questionnaire { Questionnaire, Row }
 import ./search { Problem }
@@ -72,7 +70,7 @@ pub fn is_possible(
   outlooks: [Outlook],
 ) -> Bool {
   proved require question < form.questions.size, is_what_is_left(open, form, _given)
-  proved require interview.are_exact(outlooks, form, _given)
+  proved require outlook.are_exact(outlooks, form, _given)
 
   claim result == can_narrow(question, form, _given)
 
@@ -113,8 +111,8 @@ proof fn outlooks_show_it(
   form: Questionnaire,
   given: [Answer],
 ) {
-  require interview.is_exact(now, rows, form, given)
-  require interview.is_exact(later, rows, form, given + [answer])
+  require outlook.is_exact(now, rows, form, given)
+  require outlook.is_exact(later, rows, form, given + [answer])
 
   claim is_narrower(later, now) == narrows_in(rows, answer, form, given)
 

@@ -5,9 +5,8 @@
 // others, those may differ too. After a skip, it's enough that one of its answers would narrow a
 // range or settle a notice.
 import ./answers { Answer }
-import ./completions { completes }
+import ./completions { completes, is_what_is_left }
 import ./conditions { Condition, left_out, not_asked }
-import ./interview
 import ./narrowing
 import ./outlook { Outlook, rates_alike }
 import ./questionnaire { Question, Questionnaire, Row }
@@ -20,12 +19,6 @@ import ./twins
 // It happens if any of the triggers holds.
 data Stake { triggers: List<Condition> }
 
-// The problem's solutions are the ways in which the interview may still be finished.
-pub spec fn is_what_is_left(open: Problem, form: Questionnaire, given: [Answer]) -> Bool {
-  open.is_over(form.questions.size)
-    and every picks: List<Int> { open.allows(picks) == completes(form, given, picks) }
-}
-
 // `outlooks` has one for each region, and they can't all be final. It only returns none if the
 // questions that aren't put off can't change the outcome by themselves, and none is informative.
 pub fn choose(
@@ -35,7 +28,7 @@ pub fn choose(
   outlooks: [Outlook],
   skipped: [Size],
 ) -> Size? {
-  proved require is_what_is_left(open, form, given), interview.are_exact(outlooks, form, given)
+  proved require is_what_is_left(open, form, given), outlook.are_exact(outlooks, form, given)
   proved require relevance.is_undecided(form, given)
 
   claim if result is some(next) { relevance.is_worth_asking(next, form, given, skipped) }
@@ -231,7 +224,7 @@ fn stakes_of(
   open: Problem,
   outlooks: [Outlook],
 ) -> List<Stake> {
-  proved require is_what_is_left(open, form, _given), interview.are_exact(outlooks, form, _given)
+  proved require is_what_is_left(open, form, _given), outlook.are_exact(outlooks, form, _given)
 
   claim decide_the_outcome(result, form, open), are_live(result, form, open)
   claim every question: Int {
@@ -296,7 +289,7 @@ proof fn the_outlook_shows_the_stakes(
   form: Questionnaire,
   given: [Answer],
 ) {
-  require interview.is_exact(prospect, rows, form, given)
+  require outlook.is_exact(prospect, rows, form, given)
 
   claim every when: Condition {
     relevance.is_at_stake(when, rows, form, given)

@@ -1,6 +1,8 @@
 // What one region's rating can still turn out to be.
+import ./answers { Answer }
+import ./completions { completes }
 import ./conditions { Condition }
-import ./questionnaire { Row }
+import ./questionnaire { Questionnaire, Row }
 import ./search { Problem }
 
 // Bands are positions in the region's list. Notices are in alphabetical order.
@@ -44,6 +46,31 @@ pub spec fn Outlook.covers(self, rows: [Row], picks: [Int]) -> Bool {
         @certain_notices.has(notice) or @undecided_notices.has(notice)
       }
     }
+}
+
+// Every way to finish is within the outlook, some way reaches each end of its range, and each
+// undecided notice can go either way.
+pub spec fn is_exact(prospect: Outlook, rows: [Row], form: Questionnaire, given: [Answer]) -> Bool {
+  (every picks: List<Int> {
+    if completes(form, given, picks) { prospect.covers(rows, picks) }
+  })
+    and (any picks: List<Int> {
+      completes(form, given, picks) and band_of(rows, picks) == prospect.lowest
+    })
+    and (any picks: List<Int> {
+      completes(form, given, picks) and band_of(rows, picks) == prospect.highest
+    })
+    and every notice in prospect.undecided_notices {
+      (any picks: List<Int> { completes(form, given, picks) and shows(rows, notice, picks) })
+        and any picks: List<Int> {
+          completes(form, given, picks) and not shows(rows, notice, picks)
+        }
+    }
+}
+
+pub spec fn are_exact(outlooks: [Outlook], form: Questionnaire, given: [Answer]) -> Bool {
+  outlooks.size == form.regions.size
+    and every index, region in form.regions { is_exact(outlooks[index], region.rows, form, given) }
 }
 
 spec fn is_undecided(notice: Text, rows: [Row], open: Problem) -> Bool {

@@ -1,8 +1,7 @@
 // Which questions have to wait, because a developer has skipped them or their parents.
 import ./answers { Answer }
-import ./completions { completes }
+import ./completions { completes, is_what_is_left }
 import ./conditions { Condition, Test, left_out, not_asked }
-import ./next_question { is_what_is_left }
 import ./questionnaire { Questionnaire, descends }
 import ./relevance
 import ./search { Problem }
