@@ -16,6 +16,7 @@ import ./src/outlook
 import ./src/pitfalls
 import ./src/plans
 import ./src/questionnaire
+import ./src/reasons
 import ./src/report
 
 // What the editors supply.
@@ -39,7 +40,7 @@ pub type Contradiction = contradictions.Contradiction
 pub type Cause = contradictions.Cause
 pub type Outlook = outlook.Outlook
 pub type Rating = interview.Rating
-pub type Barrier = interview.Barrier
+pub type Barrier = reasons.Barrier
 
 // What a developer wants, and how to get there.
 pub type Goals = goals.Goals
