@@ -6,6 +6,7 @@ pub module
 
 import ./src/answer_lines
 import ./src/answers
+import ./src/assessments
 import ./src/changes
 import ./src/conditions
 import ./src/contradictions
@@ -35,11 +36,11 @@ pub type Answer = answers.Answer
 pub type InvalidAnswer = answer_lines.InvalidAnswer
 
 // Where the interview stands.
-pub type Assessment = interview.Assessment
+pub type Assessment = assessments.Assessment
 pub type Contradiction = contradictions.Contradiction
 pub type Cause = contradictions.Cause
 pub type Outlook = outlook.Outlook
-pub type Rating = interview.Rating
+pub type Rating = assessments.Rating
 pub type Barrier = reasons.Barrier
 
 // What a developer wants, and how to get there.
@@ -70,7 +71,7 @@ pub fn parse_answers(form: Questionnaire, text: Str) -> List<Answer> fails Inval
 pub fn assess(form: Questionnaire, given: [Answer]) -> Assessment {
   require given.all(answer => form.offers(answer))
 
-  claim interview.is_right(result, form, given)
+  claim assessments.is_right(result, form, given)
   claim terminates
   claim never panics except ["deep recursion"]
 
@@ -82,7 +83,7 @@ pub fn assess(form: Questionnaire, given: [Answer]) -> Assessment {
 pub fn next_question(form: Questionnaire, given: [Answer], skipped: [Size]) -> Size? {
   require given.all(answer => form.offers(answer))
 
-  claim interview.is_right_to_ask(result, form, given, skipped)
+  claim assessments.is_right_to_ask(result, form, given, skipped)
   claim if result is some(question) { not skipped.has(question) }
   claim terminates
   claim never panics except ["deep recursion"]

@@ -1,7 +1,7 @@
 // An interview at a terminal: what to show, and what each typed line does.
 import ./answer_lines
 import ./answers { Answer }
-import ./interview { Assessment }
+import ./assessments { Assessment }
 import ./questionnaire { Questionnaire }
 import ./report
 

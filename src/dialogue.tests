@@ -1,4 +1,5 @@
 import ./fixtures { said }
+import ./interview
 
 // The answers after a line is typed at the prompt that follows `before`.
 fn after(form: Questionnaire, before: Str, line: Str) -> List<Answer> {

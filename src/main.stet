@@ -4,12 +4,13 @@ import io
 import system
 import ./answer_lines
 import ./answers { Answer }
+import ./assessments { Assessment }
 import ./completions
 import ./counting
 import ./dead_rows
 import ./dialogue { Progress }
 import ./goals
-import ./interview { Assessment }
+import ./interview
 import ./plans { Advice }
 import ./questionnaire { Questionnaire }
 import ./relevance

@@ -1,11 +1,11 @@
 // Puts an assessment, some advice, or a row that can never hold, into words.
 import ./answer_lines
 import ./answers { Answer }
+import ./assessments { Assessment, Rating }
 import ./changes { Change }
 import ./conditions { Condition }
 import ./contradictions { Cause, Contradiction }
 import ./dead_rows { DeadRow }
-import ./interview { Assessment, Rating }
 import ./outlook { Outlook }
 import ./plans { Advice, Plan }
 import ./questionnaire { Question, Questionnaire, Region }
