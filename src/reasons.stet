@@ -1,4 +1,8 @@
 // Names the answers that keep an app out of a younger band.
+//
+// Some answers are *enough* for a row if it holds for every app that has them. A row's *own*
+// answers are the given ones that it asks for. A *lead* is a group of answers to look in for a
+// reason.
 import ./answers { Answer }
 import ./blame
 import ./completions { completes, is_what_is_left }
@@ -49,33 +53,33 @@ pub spec fn leave_the_band_open(
   }
 }
 
-// If a row holds however the interview is finished, one of the reasons comes from a group that's
-// just enough to set it off. So no row hides behind a reason that could be changed without it. If
-// the answers that the row asks for are enough, one of the reasons follows from those.
+// If a row holds however the interview is finished, one of the reasons stands for a group that's
+// just enough for it. So no row hides behind a reason that could be changed without it. If the
+// row's own answers are enough, they imply one of the reasons.
 pub spec fn account_for(
   when: Condition,
   reasons: [List<Answer>],
   form: Questionnaire,
   given: [Answer],
 ) -> Bool {
-  (if set_off(given, when, form) {
-    any reason in reasons { comes_from(when, reason, form, given) }
+  (if are_enough(given, when, form) {
+    any reason in reasons { stands_for_just_enough(when, reason, form, given) }
   })
-    and if is_set_off_directly(when, form, given) {
-      any reason in reasons { follows_from(when, reason, form, given) }
+    and if own_answers_are_enough(when, form, given) {
+      any reason in reasons { is_implied_by_own_answers(when, reason, form, given) }
     }
 }
 
 // Any app that has these answers meets the condition.
-pub spec fn set_off(group: [Answer], when: Condition, form: Questionnaire) -> Bool {
+spec fn are_enough(group: [Answer], when: Condition, form: Questionnaire) -> Bool {
   every picks: List<Int> {
     if completes(form, group, picks) { when.holds(picks) }
   }
 }
 
-// The answers set off the row, and wouldn't without any one of them.
-pub spec fn are_just_enough(group: [Answer], when: Condition, form: Questionnaire) -> Bool {
-  set_off(group, when, form) and every answer in group {
+// The answers are enough for the row, and wouldn't be without any one of them.
+spec fn are_just_enough(group: [Answer], when: Condition, form: Questionnaire) -> Bool {
+  are_enough(group, when, form) and every answer in group {
     any picks: List<Int> {
       completions.is_complete(form, picks)
         and answers.agrees_except(answer, group, picks)
@@ -84,9 +88,8 @@ pub spec fn are_just_enough(group: [Answer], when: Condition, form: Questionnair
   }
 }
 
-// Some of the given answers are just enough to set off the row, and all of the reason's stand for
-// those.
-pub spec fn comes_from(
+// Some of the given answers are just enough for the row, and all of the reason's stand for those.
+spec fn stands_for_just_enough(
   when: Condition,
   reason: [Answer],
   form: Questionnaire,
@@ -100,7 +103,7 @@ pub spec fn comes_from(
 }
 
 // The answer is in the group, or is a parent's that the group can't be given without.
-pub spec fn stands_for(answer: Answer, group: [Answer], form: Questionnaire) -> Bool {
+spec fn stands_for(answer: Answer, group: [Answer], form: Questionnaire) -> Bool {
   (any member in group {
     questionnaire.descends(form.questions, member.question, answer.question)
   })
@@ -110,7 +113,7 @@ pub spec fn stands_for(answer: Answer, group: [Answer], form: Questionnaire) -> 
 }
 
 // Any app that has the answers that the condition asks for meets all of it.
-pub spec fn is_set_off_directly(when: Condition, form: Questionnaire, given: [Answer]) -> Bool {
+spec fn own_answers_are_enough(when: Condition, form: Questionnaire, given: [Answer]) -> Bool {
   every picks: List<Int> {
     if completions.is_complete(form, picks) and answers.agrees_on(when, given, picks) {
       when.holds(picks)
@@ -119,7 +122,7 @@ pub spec fn is_set_off_directly(when: Condition, form: Questionnaire, given: [An
 }
 
 // Any app that has the answers that the condition asks for has the whole group too.
-pub spec fn follows_from(
+spec fn is_implied_by_own_answers(
   when: Condition,
   group: [Answer],
   form: Questionnaire,
@@ -166,14 +169,14 @@ pub fn barrier_to(
       == (completions.is_complete(form, picks) and band_of(rows, picks) <= band)
   }
 
-  leads = too_old.map(when => setting_off(when, form, given, any_app, example))
+  leads = too_old.map(when => lead_for(when, form, given, any_app, example))
     + too_old.map(when => blame.behind(when, form.questions, given))
   reasons = blame.groups(form.questions, given, young_enough, leads)
   prove every row in rows {
     if row.band > band { account_for(row.when, reasons, form, given) }
   } by {
     if too_old.find(row.when) is some(index) {
-      prove if set_off(given, row.when, form) { blame.rules_out(leads[index], young_enough) }
+      prove if are_enough(given, row.when, form) { blame.rules_out(leads[index], young_enough) }
       a_lead_accounts_for_its_row(leads[index], row.when, reasons, form, given)
     }
   }
@@ -181,10 +184,36 @@ pub fn barrier_to(
   Barrier { reasons }
 }
 
+// If the given answers are enough for the row, so are these, and any reason among them accounts for
+// it.
+spec fn is_a_lead(lead: [Answer], when: Condition, form: Questionnaire, given: [Answer]) -> Bool {
+  (if are_enough(given, when, form) {
+    are_enough(lead, when, form) and stands_for_just_enough(when, lead, form, given)
+  })
+    and if own_answers_are_enough(when, form, given) {
+      is_implied_by_own_answers(when, lead, form, given)
+    }
+}
+
+proof fn a_lead_accounts_for_its_row(
+  lead: [Answer],
+  when: Condition,
+  reasons: [List<Answer>],
+  form: Questionnaire,
+  given: [Answer],
+) {
+  require is_a_lead(lead, when, form, given)
+  require if are_enough(given, when, form) {
+    any reason in reasons { answers.are_among(reason, lead) }
+  }
+
+  claim account_for(when, reasons, form, given)
+}
+
 // Answers that are just enough to make a row hold, or none if it may not. They're taken from those
 // that the row asks for, if that will do. The parents' answers that they imply are included, so
 // that a reason can name "violence" and not a follow-up that only implies it.
-fn setting_off(
+fn lead_for(
   when: Condition,
   form: Questionnaire,
   given: [Answer],
@@ -210,7 +239,10 @@ fn setting_off(
 
   group = blame.narrow_down(own, escaping) else blame.narrow_down(given, escaping) else return []
   prove are_just_enough(group, when, form)
-  prove if is_set_off_directly(when, form, given) { follows_from(when, group, form, given) }
+  prove if own_answers_are_enough(when, form, given) {
+    is_implied_by_own_answers(when, group, form, given)
+  }
+
   with_implied_parents(group, form, given, any_app)
 }
 
@@ -242,26 +274,4 @@ fn with_implied_parents(
   }
 
   answers.in_order(group + implied)
-}
-
-// If the row is set off, these answers do that too, and any reason among them accounts for it.
-spec fn is_a_lead(lead: [Answer], when: Condition, form: Questionnaire, given: [Answer]) -> Bool {
-  (if set_off(given, when, form) {
-    set_off(lead, when, form) and comes_from(when, lead, form, given)
-  }) and if is_set_off_directly(when, form, given) { follows_from(when, lead, form, given) }
-}
-
-proof fn a_lead_accounts_for_its_row(
-  lead: [Answer],
-  when: Condition,
-  reasons: [List<Answer>],
-  form: Questionnaire,
-  given: [Answer],
-) {
-  require is_a_lead(lead, when, form, given)
-  require if set_off(given, when, form) {
-    any reason in reasons { answers.are_among(reason, lead) }
-  }
-
-  claim account_for(when, reasons, form, given)
 }
