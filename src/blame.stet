@@ -119,7 +119,7 @@ pub spec fn is_listed(first: Answer, second: Answer, all: [List<Answer>], goal: 
 // Groups of the given answers, each of which is enough to rule out the goal. There can be
 // exponentially many, so this looks for one within each of `leads`. It then adds more until
 // withdrawing all that it has named, with their follow-ups, would allow the goal. `given` and each
-// lead have to be in the order of the questions.
+// lead have to be in the order of the questions, but the leads may come in any order.
 pub fn groups(
   questions: [Question],
   given: [Answer],

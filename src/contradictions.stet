@@ -30,10 +30,15 @@ pub fn among(form: Questionnaire, given: [Answer]) -> List<Contradiction> {
 
   banned = form.bans.map(ban => answers.meeting(given, ban.when))
   pairs = blame.pairs(given, finishing)
-  near = finishing.forbidden.map(condition => blame.behind(condition, form.questions, given))
+
+  // No claim needs these leads, but they show more of the contradictions that overlap. The answers
+  // to the questions of one ban or follow-up may contradict each other through other bans, even if
+  // they don't break that one.
+  nearby = finishing.forbidden.map(condition => blame.behind(condition, form.questions, given))
+
   spec ban_leads = banned
   spec pair_leads = pairs
-  groups = blame.groups(form.questions, given, finishing, banned + pairs + near)
+  groups = blame.groups(form.questions, given, finishing, banned + pairs + nearby)
   prove every group in groups { clash(group, form, given) }
   found = groups.map(group => Contradiction { answers: group, cause: cause_of(form, group) })
   prove found.map(each => each.answers) == groups

@@ -60,6 +60,33 @@ test "one of the editors' contradictions is named though its answers are in anot
     == [said(form, "fear=no fear=very"), said(form, "fear=no online=no chat=open")]
 }
 
+test "the answers to a ban that isn't broken can give a contradiction that overlaps another" {
+  form = questionnaire.parse(`
+    {"questions": [
+      {"id": "children", "text": "Is the app for children?"},
+      {"id": "ads", "text": "Does it show ads?"},
+      {"id": "targeted", "text": "Is anything targeted?"},
+      {"id": "tracking", "text": "Does it track people?"}
+    ], "contradictions": [
+      {"when": {"children": ["yes"], "ads": ["yes"], "tracking": ["yes"]}, "why": "Ads for children can't track them."},
+      {"when": {"ads": ["yes"], "targeted": ["yes"], "tracking": ["no"]}, "why": "Targeted ads need tracking."},
+      {"when": {"children": ["no"], "ads": ["yes"], "targeted": ["no"]}, "why": "Ads for adults are always targeted."}
+    ], "regions": [{"name": "North", "bands": ["3", "12"], "rows": [
+      {"when": {"tracking": ["yes"]}, "band": "12"}
+    ]}]}
+    `)
+  expect among(form, said(form, "children=yes ads=yes targeted=yes tracking=yes")) == [
+    Contradiction {
+      answers: said(form, "children=yes ads=yes targeted=yes"),
+      cause: :banned(["Ads for children can't track them.", "Targeted ads need tracking."]),
+    },
+    Contradiction {
+      answers: said(form, "children=yes ads=yes tracking=yes"),
+      cause: :banned(["Ads for children can't track them."]),
+    },
+  ]
+}
+
 test "contradictions agree with the model" (seed: u64, is_large: Bool) {
   var rng = random.new(seed)
   world = model.world(edit rng, is_large)

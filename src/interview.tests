@@ -58,6 +58,28 @@ test "a follow-up that has its own row is a reason, though its parent's answer i
   ]
 }
 
+test "the answers to a row that doesn't hold can give a reason that overlaps another" {
+  form = questionnaire.parse(`
+    {"questions": [
+      {"id": "children", "text": "Is the app for children?"},
+      {"id": "ads", "text": "Does it show ads?"},
+      {"id": "online", "text": "Does it connect to the internet?"},
+      {"id": "chat", "text": "Does it have chat?"}
+    ], "contradictions": [
+      {"when": {"online": ["no"], "chat": ["yes"]}, "why": "Chat needs an internet connection."}
+    ], "regions": [{"name": "North", "bands": ["3", "12"], "rows": [
+      {"when": {"children": ["yes"], "online": ["yes"]}, "band": "12"},
+      {"when": {"children": ["yes"], "ads": ["yes"], "chat": ["yes"]}, "band": "12"}
+    ]}]}
+    `)
+  both: List<List<Answer>> = [
+    said(form, "children=yes online=yes"),
+    said(form, "children=yes chat=yes"),
+  ]
+  expect assess(form, said(form, "children=yes ads=no online=yes chat=yes"))
+    == :final([Rating { band: 1, notices: [], barriers: [Barrier { reasons: both }] }], [])
+}
+
 test "the order of the answers, and repeating one, change nothing" (seed: u64, is_honest: Bool) {
   var rng = random.new(seed)
   world = model.world(edit rng)

@@ -169,15 +169,24 @@ pub fn barrier_to(
       == (completions.is_complete(form, picks) and band_of(rows, picks) <= band)
   }
 
-  leads = too_old.map(when => lead_for(when, form, given, any_app, example))
-    + too_old.map(when => blame.behind(when, form.questions, given))
-  reasons = blame.groups(form.questions, given, young_enough, leads)
+  row_leads = too_old.map(when => lead_for(when, form, given, any_app, example))
+
+  // No claim needs these leads, but they show reasons that overlap a row's own. The answers to the
+  // questions of one row, even one that doesn't hold, may set off another through a contradiction.
+  nearby = too_old.map(when => blame.behind(when, form.questions, given))
+
+  spec lead_of_row = row_leads
+  reasons = blame.groups(form.questions, given, young_enough, row_leads + nearby)
+  prove every lead in lead_of_row { blame.is_followed(lead, reasons, young_enough) }
   prove every row in rows {
     if row.band > band { account_for(row.when, reasons, form, given) }
   } by {
     if too_old.find(row.when) is some(index) {
-      prove if are_enough(given, row.when, form) { blame.rules_out(leads[index], young_enough) }
-      a_lead_accounts_for_its_row(leads[index], row.when, reasons, form, given)
+      prove if are_enough(given, row.when, form) {
+        blame.rules_out(lead_of_row[index], young_enough)
+      }
+
+      a_lead_accounts_for_its_row(lead_of_row[index], row.when, reasons, form, given)
     }
   }
 
