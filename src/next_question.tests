@@ -101,6 +101,40 @@ test "a parent that changes nothing is still asked, if that's the only way to it
   expect next_id(form, "a=x h=no") is none
 }
 
+// Either parent could be asked to find out whether `f` applies. With the last four bans, a search
+// that learns finds a solution in which `b` rules it out, and one that doesn't finds one where `a`
+// does.
+test "which of two parents is asked doesn't depend on what a search learns from its dead ends" {
+  form = questionnaire.parse(`
+    {"questions": [
+      {"id": "b", "text": "?"},
+      {"id": "c", "text": "?"},
+      {"id": "d", "text": "?"},
+      {"id": "a", "text": "?", "options": ["x", "y", "z"]},
+      {"id": "f", "text": "?", "asked_if": {"b": ["yes"], "a": ["y", "z"]}},
+      {"id": "g", "text": "?", "asked_if": {"a": ["x", "y"]}},
+      {"id": "h", "text": "?", "asked_if": {"a": ["z", "x"]}}
+    ], "contradictions": [
+      {"when": {"g": ["yes"], "f": ["no"]}, "why": "no"},
+      {"when": {"f": ["yes"], "g": ["no"]}, "why": "no"},
+      {"when": {"f": ["yes"], "h": ["no"]}, "why": "no"},
+      {"when": {"h": ["yes"], "f": ["no"]}, "why": "no"},
+      {"when": {"h": ["yes"], "g": ["no"]}, "why": "no"},
+      {"when": {"g": ["yes"], "h": ["no"]}, "why": "no"},
+      {"when": {"b": ["no"], "a": ["y", "z"]}, "why": "no"},
+      {"when": {"b": ["yes"], "d": ["no"]}, "why": "no"},
+      {"when": {"d": ["no"], "b": ["no"], "c": ["yes"]}, "why": "no"},
+      {"when": {"d": ["yes"], "c": ["yes"]}, "why": "no"},
+      {"when": {"c": ["no"], "b": ["no"], "d": ["no"]}, "why": "no"}
+    ], "regions": [{"name": "r", "bands": ["3", "7"], "rows": [
+      {"when": {"f": ["yes"]}, "band": "7"},
+      {"when": {"g": ["yes"]}, "band": "7"},
+      {"when": {"h": ["yes"]}, "band": "7"}
+    ]}]}
+    `)
+  expect next_id(form, "") == "a"
+}
+
 test "an honest interview only gets questions that apply and matter, until the outcome is sure" (
   seed: u64,
   is_large: Bool,
