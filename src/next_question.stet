@@ -220,23 +220,29 @@ fn leading_to(
   claim if is_sure_to_apply(wanted, form, given) { result == wanted }
   claim if _skipped.has(result) { skipping.is_put_off(wanted, form, given, _skipped) }
 
-  if open.solve(left_out(wanted)) is none { return wanted }
+  var without = open.solve(left_out(wanted)) else return wanted
 
-  // Which of two parents is asked depends on the solution that's put first. That comes from the
-  // plain search, so that tuning the adaptive one doesn't change anyone's questions.
-  plain = completions.of(form, given).warmed_up(is_adaptive: false)
+  // Which of two parents is asked depends on the solution that leaves their follow-up out. That's
+  // picked by a fixed rule, so that tuning the search doesn't change anyone's questions.
+  var usual = completions.of(form, given)
+  any_way = open.solve() else panic("one way to finish was just found")
+  first = usual.first_solution(conditions.always, any_way)
+  usual = usual.starting_from(first)
+
   var question = wanted
   loop {
     invariant relevance.may_be_asked_and_vary(question, form, given)
-    invariant if _skipped.has(question) and is_sure_to_apply(question, form, given) {
-      skipping.is_put_off(wanted, form, given, _skipped)
-    }
+    invariant usual.allows(without), left_out(question).holds(without)
 
-    :found(picks) = plain.attempt(left_out(question), is_adaptive: false) else return question
-    parent = form.questions[question].asked_if.tests.first_where(test => not test.passes(picks))
+    without = usual.first_solution(left_out(question), without)
+    parent = form.questions[question].asked_if.tests.first_where(test => not test.passes(without))
       else panic("a follow-up is only left out because of a parent")
-    proof relevance.the_parent_varies(question, parent, picks, form, given)
+    proof relevance.the_parent_varies(question, parent, without, form, given)
     proof questionnaire.descent_goes_on(form.questions, wanted, question, parent.question)
     question = parent.question
+
+    // Along a chain of follow-ups, one way to finish leaves out many, which saves their searches.
+    if without[question] == not_asked { continue }
+    without = usual.solve(left_out(question)) else return question
   }
 }

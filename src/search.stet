@@ -56,13 +56,13 @@ pub fn Problem.avoiding(take self, unwanted: [Condition]) -> Problem {
 
 // The same problem, with the picks of one solution put first. Later searches then only have to mend
 // what their own conditions break, which is many times quicker than starting afresh.
-pub fn Problem.warmed_up(take self, is_adaptive: Bool = true) -> Problem {
+pub fn Problem.warmed_up(take self) -> Problem {
   proved require stay_within(@forbidden, @domains.size)
 
   claim every picks: List<Int> { result.allows(picks) == (old self).allows(picks) }
   claim result.domains.size == old @domains.size and result.forbidden == old @forbidden
 
-  :found(example) = @attempt(conditions.always, [], is_adaptive) else return self
+  example = @solve() else return self
   @starting_from(example)
 }
 
@@ -101,7 +101,8 @@ pub fn Problem.safest_first(take self, risky: [Condition] = []) -> Problem {
   self
 }
 
-// A solution in which `wanted` holds and none of `unwanted` does, if there is one.
+// A solution in which `wanted` holds and none of `unwanted` does, if there is one. Which one
+// it is depends on how the search is tuned, so it mustn't decide anything that a user sees.
 pub fn Problem.solve(
   self,
   wanted: Condition = conditions.always,
@@ -126,14 +127,8 @@ pub fn Problem.solve(
   }
 }
 
-// Like `solve`, but if there's no solution, it says which of `wanted`'s questions are to blame. An
-// adaptive search learns from its dead ends, which can change which solution it finds.
-pub fn Problem.attempt(
-  self,
-  wanted: Condition,
-  unwanted: [Condition] = [],
-  is_adaptive: Bool = true,
-) -> Outcome {
+// Like `solve`, but if there's no solution, it says which of `wanted`'s questions are to blame.
+pub fn Problem.attempt(self, wanted: Condition, unwanted: [Condition] = []) -> Outcome {
   proved require stay_within(@forbidden, @domains.size), stay_within(unwanted, @domains.size)
   proved require stays_within(wanted, @domains.size)
 
@@ -152,8 +147,44 @@ pub fn Problem.attempt(
   var domains = copy @domains
   narrow(edit domains, wanted)
   if domains.find_where(domain => domain.is_empty()) is some(question) { return :stuck([question]) }
-  var failures = Failures { are_counted: is_adaptive }
+  var failures = Failures {}
   search(edit domains, @forbidden, unwanted, edit failures)
+}
+
+// The solution in which `wanted` holds that a fixed rule picks, however the search is tuned. It
+// starts from the first pick of every domain, and takes the broken condition with the fewest ways
+// out. It leaves by the first of those if any solution does, and otherwise rules that way out.
+// `example` is any solution in which `wanted` holds, and doesn't affect the result.
+pub fn Problem.first_solution(self, wanted: Condition, take example: List<Int>) -> List<Int> {
+  proved require stay_within(@forbidden, @domains.size), stays_within(wanted, @domains.size)
+  proved require @allows(example), wanted.holds(example)
+
+  claim @allows(result), wanted.holds(result)
+
+  var domains = copy @domains, known = example
+  narrow(edit domains, wanted)
+  loop {
+    decreases domains.sum(domain => domain.size)
+
+    invariant domains.size == @domains.size, fits(domains, known), avoids(@forbidden, known)
+    invariant every picks: List<Int> {
+      if fits(domains, picks) { fits(@domains, picks) and wanted.holds(picks) }
+    }
+
+    guess = domains.map(domain => domain[0])
+    broken = holding(@forbidden, guess).min_by(each => ways_out(each, domains)) else return guess
+    test = broken.tests.first_where(each => can_fail(each, domains))
+      else panic("the known solution avoids the condition")
+
+    if test.passes(known) {
+      var failures = Failures {}
+      escaping = search(edit domains, @forbidden, [Condition { tests: [test] }], edit failures)
+      if escaping is :found(picks) { known = picks }
+    }
+
+    has_to_pass = test.passes(known)
+    domains[test.question].retain(pick => test.choices.has(pick) == has_to_pass)
+  }
 }
 
 fn narrow(edit domains: List<List<Int>>, condition: Condition) {
@@ -179,12 +210,8 @@ fn narrow(edit domains: List<List<Int>>, condition: Condition) {
 // `blamed` lists questions whose domains alone leave no solution, whatever the others pick.
 pub type Outcome = found(List<Int>) | stuck(blamed: List<Size>)
 
-// How often a search has found no way to avoid each condition. Only an adaptive one keeps count.
-data Failures { are_counted: Bool, counts: Map<Condition, Int> = Map() }
-
-fn Failures.add(edit self, condition: Condition) {
-  if @are_counted { @counts.increment(condition) }
-}
+// How often a search has found no way to avoid each condition.
+data Failures { counts: Map<Condition, Int> = Map() }
 
 spec fn Failures.are_among(self, forbidden: [Condition], unwanted: [Condition]) -> Bool {
   every condition, _ in @counts { forbidden.has(condition) or unwanted.has(condition) }
@@ -230,7 +257,7 @@ fn search(
   guess = domains.map(domain => domain[0])
   threat = most_urgent(guess, domains, forbidden, unwanted, failures) else return :found(guess)
   test = threat.tests.first_where(each => can_fail(each, domains)) else {
-    failures.add(threat)
+    failures.counts.increment(threat)
     return :stuck(threat.tests.map(each => each.question))
   }
 
@@ -247,7 +274,7 @@ fn search(
   :stuck(second_blamed) = staying else return staying
   if not second_blamed.has(test.question) { return staying }
 
-  failures.add(threat)
+  failures.counts.increment(threat)
   :stuck(first_blamed + second_blamed.filter(question => not first_blamed.has(question)))
 }
 
@@ -285,8 +312,14 @@ fn most_urgent(
 fn urgency(threat: Condition, domains: [List<Int>], failures: Failures) -> (Int, Int, Int) {
   proved require stays_within(threat, domains.size)
 
-  ways_out = threat.tests.count(test => can_fail(test, domains))
-  (-min(ways_out, 2), failures.counts.get(threat) else 0, -ways_out)
+  ways = ways_out(threat, domains)
+  (-min(ways, 2), failures.counts.get(threat) else 0, -ways)
+}
+
+fn ways_out(condition: Condition, domains: [List<Int>]) -> Size {
+  proved require stays_within(condition, domains.size)
+
+  condition.tests.count(test => can_fail(test, domains))
 }
 
 fn holding(all: [Condition], picks: [Int]) -> List<Condition> {

@@ -1,3 +1,5 @@
+import random
+
 fn all_of(tests: [(Size, Int)]) -> Condition {
   Condition { tests: tests.map(((question, pick)) => Test { question, choices: [pick] }) }
 }
@@ -54,4 +56,38 @@ test "the picks that the fewest conditions ask for can be tried first" {
   expect problem.solve() == [0, 0, 0]
   expect problem.safest_first().solve() == [1, 0, 0]
   expect problem.safest_first(risky: [all_of([(2, 0)])]).solve() == [1, 0, 1]
+}
+
+// The rule of `first_solution`, by trying each way out and backing up if it leads nowhere.
+fn first_by_trial(problem: Problem) -> List<Int>? {
+  guess = problem.domains.map(domain => domain[0])
+  exits = problem.forbidden.filter(condition => condition.holds(guess)).map(condition => {
+    condition.tests.filter(
+      test => not problem.domains[test.question].all(pick => test.choices.has(pick))
+    )
+  })
+
+  fewest = exits.sorted_by(tests => tests.size).first() else return guess
+  exit = try fewest.first()
+  var leaving = copy problem, staying = copy problem
+  leaving.domains[exit.question].retain(pick => not exit.choices.has(pick))
+  staying.domains[exit.question].retain(pick => exit.choices.has(pick))
+  first_by_trial(leaving) else first_by_trial(staying)
+}
+
+test "the first solution follows its rule, whichever example it's given" (seed: u64) {
+  var rng = random.new(seed)
+  var problem = Problem { domains: List.filled(6, [0, 1, 2]), forbidden: [] }
+  for _ in 0..20 {
+    tests = rng.sample([0, 1, 2, 3, 4, 5], rng.between(2, 3)).map(question => {
+      Test { question, choices: rng.sample([0, 1, 2], rng.between(1, 2)) }
+    })
+
+    problem.forbidden.push(Condition { tests })
+    wanted = all_of([(rng.below(6), rng.below(3))])
+    var shuffled = copy problem
+    for edit domain in shuffled.domains { rng.shuffle(edit domain) }
+    expect shuffled.solve(wanted).map(example => problem.first_solution(wanted, example))
+      == first_by_trial((copy problem).requiring(wanted))
+  }
 }
