@@ -7,6 +7,7 @@
 import ./answers { Answer }
 import ./completions { is_what_is_left }
 import ./conditions { left_out, not_asked }
+import ./detours
 import ./narrowing
 import ./outlook { Outlook }
 import ./questionnaire { Question, Questionnaire }
@@ -100,7 +101,7 @@ pub fn choose(
         }
       }
 
-      next = leading_to(question, form, given, open, skipped)
+      next = detours.leading_to(question, form, given, open, skipped)
       proof stakes.what_leads_to_a_stake_is_rated(next, question, at_stake, form, given, open)
       return next
     }
@@ -203,46 +204,4 @@ spec fn is_always_asked(question: Int, open: Problem) -> Bool {
 fn is_opened(question: Question, open: Problem) -> Bool {
   parents = question.asked_if.tests
   not parents.is_empty() and parents.all(test => open.domains[test.question].size == 1)
-}
-
-// The question itself if it's sure to apply, or else the parent that has to be asked to find out.
-fn leading_to(
-  wanted: Size,
-  form: Questionnaire,
-  given: [Answer],
-  open: Problem,
-  _skipped: [Size],
-) -> Size {
-  proved require is_what_is_left(open, form, given), is_unsettled(wanted, form, given)
-
-  claim is_sure_to_apply(result, form, given), is_unsettled(result, form, given)
-  claim questionnaire.descends(form.questions, wanted, result)
-  claim if is_sure_to_apply(wanted, form, given) { result == wanted }
-  claim if _skipped.has(result) { skipping.is_put_off(wanted, form, given, _skipped) }
-
-  var without = open.solve(left_out(wanted)) else return wanted
-
-  // Which of two parents is asked depends on the solution that leaves their follow-up out. That's
-  // picked by a fixed rule, so that tuning the search doesn't change anyone's questions.
-  var usual = completions.of(form, given)
-  any_way = open.solve() else panic("one way to finish was just found")
-  first = usual.first_solution(conditions.always, any_way)
-  usual = usual.starting_from(first)
-
-  var question = wanted
-  loop {
-    invariant relevance.may_be_asked_and_vary(question, form, given)
-    invariant usual.allows(without), left_out(question).holds(without)
-
-    without = usual.first_solution(left_out(question), without)
-    parent = form.questions[question].asked_if.tests.first_where(test => not test.passes(without))
-      else panic("a follow-up is only left out because of a parent")
-    proof relevance.the_parent_varies(question, parent, without, form, given)
-    proof questionnaire.descent_goes_on(form.questions, wanted, question, parent.question)
-    question = parent.question
-
-    // Along a chain of follow-ups, one way to finish leaves out many, which saves their searches.
-    if without[question] == not_asked { continue }
-    without = usual.solve(left_out(question)) else return question
-  }
 }

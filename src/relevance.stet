@@ -1,7 +1,7 @@
 // What it means for a question to be worth asking. This module has only definitions and lemmas.
 import ./answers { Answer }
 import ./completions { completes }
-import ./conditions { Condition, Test, not_asked }
+import ./conditions { Condition, not_asked }
 import ./narrowing
 import ./outlook
 import ./questionnaire { Question, Questionnaire, Row, descends }
@@ -223,32 +223,6 @@ pub proof fn detours_come_last(
   }
 
   claim only_detours_are_left(form, given, skipped)
-}
-
-// One way to finish asks the question, and another has a different pick for it.
-pub spec fn may_be_asked_and_vary(question: Size, form: Questionnaire, given: [Answer]) -> Bool {
-  question < form.questions.size and any a: List<Int> {
-    any b: List<Int> {
-      completes(form, given, a)
-        and completes(form, given, b)
-        and a[question] != not_asked
-        and a[question] != b[question]
-    }
-  }
-}
-
-// If a test leaves out a follow-up that could be asked, that test's question can go either way.
-pub proof fn the_parent_varies(
-  follow_up: Size,
-  test: Test,
-  without: List<Int>,
-  form: Questionnaire,
-  given: [Answer],
-) {
-  require may_be_asked_and_vary(follow_up, form, given), completes(form, given, without)
-  require form.questions[follow_up].asked_if.tests.has(test), not test.passes(without)
-
-  claim may_be_asked_and_vary(test.question, form, given)
 }
 
 pub spec fn is_unused(question: Size, form: Questionnaire) -> Bool {
