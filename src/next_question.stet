@@ -35,33 +35,31 @@ pub fn choose(
   }
 
   at_stake = stakes.of(form, given, open, outlooks)
-  weights = stakes.weigh(form.questions, at_stake)
-  pair = twins.of(open)
+  weights = at_stake.weights
   put_off = skipping.put_off(form, given, open, skipped)
 
   // A question that makes no difference stays free to differ while the later ones are tried.
   // Otherwise two answers that the bans tie together would each look unable to change. Those that
   // bear on no stake are free from the start, so they're never asked in place of one that does.
-  var free = stakes.weightless(weights)
-  proof stakes.the_weightless_change_nothing(free, at_stake, form, given, open)
+  var free = at_stake.weightless(form, given, open)
 
   // Those that are put off are freed next, so that they don't hold back a question that the bans
   // tie to them. That's slow, so it's left out if the best candidate makes a difference anyway.
   ranked = candidates(form.questions, open, weights, put_off)
   if not skipped.is_empty()
       and ranked.first() is some(best)
-      and not stakes.can_turn_on(free + [best], at_stake, pair, form, given, open) {
+      and not at_stake.can_turn_on(free + [best], form, given, open) {
     for question, may_be_tied in stakes.involved_in(
       form.bans.map(ban => ban.when),
       form.questions,
     ) {
-      invariant every each in stakes.weightless(weights) { free.has(each) }
+      invariant every each in at_stake.weightless(form, given, open) { free.has(each) }
 
       if not may_be_tied or not put_off[question] or weights[question] == 0 { continue }
 
       // One that makes a difference can't stay free, or every later question would seem to.
       free.push(question)
-      if stakes.can_turn_on(free, at_stake, pair, form, given, open) { _ = free.pop() }
+      if at_stake.can_turn_on(free, form, given, open) { _ = free.pop() }
     }
   }
 
@@ -84,7 +82,7 @@ pub fn choose(
 
     spec others = free
     free.push(question)
-    if stakes.can_turn_on(free, at_stake, pair, form, given, open) {
+    if at_stake.can_turn_on(free, form, given, open) {
       // The outcome can change with this question free, and couldn't with just the others.
       prove relevance.matters(question, form, given)
       proof relevance.what_matters_is_unsettled(question, form, given)

@@ -10,7 +10,25 @@ import ./twins
 
 // Something that could still go either way: that a region reaches some band, or shows some notice.
 // It happens if any of the triggers holds.
-pub data Stake { triggers: List<Condition> }
+data Stake { triggers: List<Condition> }
+
+// `weights` says how many stakes each question bears on, itself or through its follow-ups. Each
+// solution of `pair` is two ways to finish.
+pub type Stakes { all: List<Stake>, pub readonly weights: List<Size>, pair: Problem }
+
+// These are the stakes that the answers leave, and `open` allows the ways to finish.
+pub spec fn Stakes.are_left(self, form: Questionnaire, given: [Answer], open: Problem) -> Bool {
+  is_what_is_left(open, form, given)
+    and decide_the_outcome(@all, form, open)
+    and are_live(@all, form, open)
+    and @pair.is_over(2 * form.questions.size)
+    and (every both: List<Int> { @pair.allows(both) == twins.is_pair_of(open, both) })
+    and @weights.size == form.questions.size
+    and every question, weight in @weights {
+      (weight != 0) == has_weight(question, @all, form.questions)
+        and (weight != 0) == relevance.has_a_stake(question, form, given)
+    }
+}
 
 spec fn go_the_same_way(stakes: [Stake], a: [Int], b: [Int]) -> Bool {
   every stake in stakes { avoids(stake.triggers, a) == avoids(stake.triggers, b) }
@@ -48,7 +66,93 @@ spec fn has_weight(question: Int, stakes: [Stake], questions: [Question]) -> Boo
   }
 }
 
-pub fn of(
+pub fn of(form: Questionnaire, given: [Answer], open: Problem, outlooks: [Outlook]) -> Stakes {
+  proved require is_what_is_left(open, form, given), outlook.are_exact(outlooks, form, given)
+
+  claim result.are_left(form, given, open)
+
+  all = stakes_in_every_region(form, given, open, outlooks)
+  weights = weigh(form.questions, all)
+  Stakes { all, weights, pair: twins.of(open) }
+}
+
+// The questions that bear on no stake.
+pub fn Stakes.weightless(
+  self,
+  _form: Questionnaire,
+  _given: [Answer],
+  _open: Problem,
+) -> List<Size> {
+  proved require @are_left(_form, _given, _open)
+
+  claim every question: Size {
+    result.has(question) == (question < @weights.size and @weights[question] == 0)
+  }
+
+  claim not can_change(result, _form, _given)
+
+  var found = List<Size>()
+  for question, weight in @weights {
+    if weight == 0 { found.push(question) }
+  }
+
+  proof the_weightless_change_nothing(found, @all, _form, _given, _open)
+  found
+}
+
+// Whether some stake can go either way when just the free questions are answered differently.
+pub fn Stakes.can_turn_on(
+  self,
+  free: [Size],
+  form: Questionnaire,
+  _given: [Answer],
+  open: Problem,
+) -> Bool {
+  spec count = form.questions.size
+
+  proved require @are_left(form, _given, open), every question in free { question < count }
+
+  claim result == can_change(free, form, _given)
+
+  changing = questionnaire.with_follow_ups(form.questions, free)
+  close_pair = (copy @pair).avoiding(twins.disagreements(open, free))
+  prove every both: List<Int> {
+    if close_pair.allows(both) {
+      every question in 0..count {
+        changing[question] or both[question] == both[question + count]
+      }
+    }
+  } by {
+    relevance.the_rest_are_equal(form.questions, free, both[..count], both[count..], count)
+  }
+
+  for index, stake in @all {
+    invariant every both: List<Int> {
+      if close_pair.allows(both) {
+        every done in @all[..index] {
+          avoids(done.triggers, both[..count]) or not avoids(done.triggers, both[count..])
+        }
+      }
+    }
+
+    if twins.can_split(stake.triggers, close_pair, changing) { return true }
+  }
+
+  prove every a: List<Int> {
+    every b: List<Int> {
+      if open.allows(a) and open.allows(b) and twins.differ_only_in(free, a, b) {
+        go_the_same_way(@all, a, b)
+      }
+    }
+  } by {
+    prove (a + b)[..count] == a and (a + b)[count..] == b and close_pair.allows(a + b)
+    prove (b + a)[..count] == b and (b + a)[count..] == a and close_pair.allows(b + a)
+  }
+
+  false
+}
+
+fn stakes_in_every_region(
   form: Questionnaire,
   _given: [Answer],
   open: Problem,
@@ -214,63 +318,7 @@ fn stakes_in(rows: [Row], prospect: Outlook) -> List<Stake> {
   stakes
 }
 
-// Whether some stake can go either way when just the free questions are answered differently.
-pub fn can_turn_on(
-  free: [Size],
-  stakes: [Stake],
-  pair: Problem,
-  form: Questionnaire,
-  _given: [Answer],
-  open: Problem,
-) -> Bool {
-  spec count = form.questions.size
-
-  proved require is_what_is_left(open, form, _given), decide_the_outcome(stakes, form, open)
-  proved require pair.is_over(2 * count), every question in free { question < count }
-  proved require every both: List<Int> { pair.allows(both) == twins.is_pair_of(open, both) }
-
-  claim result == can_change(free, form, _given)
-
-  changing = questionnaire.with_follow_ups(form.questions, free)
-  close_pair = (copy pair).avoiding(twins.disagreements(open, free))
-  prove every both: List<Int> {
-    if close_pair.allows(both) {
-      every question in 0..count {
-        changing[question] or both[question] == both[question + count]
-      }
-    }
-  } by {
-    relevance.the_rest_are_equal(form.questions, free, both[..count], both[count..], count)
-  }
-
-  for index, stake in stakes {
-    invariant every both: List<Int> {
-      if close_pair.allows(both) {
-        every done in stakes[..index] {
-          avoids(done.triggers, both[..count]) or not avoids(done.triggers, both[count..])
-        }
-      }
-    }
-
-    if twins.can_split(stake.triggers, close_pair, changing) { return true }
-  }
-
-  prove every a: List<Int> {
-    every b: List<Int> {
-      if open.allows(a) and open.allows(b) and twins.differ_only_in(free, a, b) {
-        go_the_same_way(stakes, a, b)
-      }
-    }
-  } by {
-    prove (a + b)[..count] == a and (a + b)[count..] == b and close_pair.allows(a + b)
-    prove (b + a)[..count] == b and (b + a)[count..] == a and close_pair.allows(b + a)
-  }
-
-  false
-}
-
-// For each question, how many stakes it bears on, itself or through its follow-ups.
-pub fn weigh(questions: [Question], stakes: [Stake]) -> List<Size> {
+fn weigh(questions: [Question], stakes: [Stake]) -> List<Size> {
   proved require questionnaire.are_in_order(questions)
   proved require every stake in stakes { stay_within(stake.triggers, questions.size) }
 
@@ -283,6 +331,7 @@ pub fn weigh(questions: [Question], stakes: [Stake]) -> List<Size> {
   List.filled_by(questions.size, question => involved.count(marks => marks[question]))
 }
 
+// For each question, whether one of the conditions tests it or one of its follow-ups.
 pub fn involved_in(triggers: [Condition], questions: [Question]) -> List<Bool> {
   proved require questionnaire.are_in_order(questions), stay_within(triggers, questions.size)
 
@@ -295,20 +344,7 @@ pub fn involved_in(triggers: [Condition], questions: [Question]) -> List<Bool> {
   questionnaire.with_parents(questions, tested)
 }
 
-pub fn weightless(weights: [Size]) -> List<Size> {
-  claim every question: Size {
-    result.has(question) == (question < weights.size and weights[question] == 0)
-  }
-
-  var found = List<Size>()
-  for question, weight in weights {
-    if weight == 0 { found.push(question) }
-  }
-
-  found
-}
-
-pub proof fn the_weightless_change_nothing(
+proof fn the_weightless_change_nothing(
   free: [Size],
   stakes: [Stake],
   form: Questionnaire,
@@ -339,13 +375,13 @@ pub proof fn the_weightless_change_nothing(
 pub proof fn what_leads_to_a_stake_is_rated(
   parent: Size,
   question: Size,
-  stakes: [Stake],
+  stakes: Stakes,
   form: Questionnaire,
   given: [Answer],
   open: Problem,
 ) {
-  require is_what_is_left(open, form, given), are_live(stakes, form, open)
-  require has_weight(question, stakes, form.questions)
+  require stakes.are_left(form, given, open), question < form.questions.size
+  require relevance.has_a_stake(question, form, given)
   require questionnaire.descends(form.questions, question, parent)
 
   claim relevance.is_rated(parent, form, given)
