@@ -62,7 +62,7 @@ spec fn is_left(picks: [Int], answer: Answer, form: Questionnaire, given: [Answe
 }
 
 // Tries each option, and compares the outlooks that it would give with the present ones.
-pub fn is_possible(
+pub fn some_answer_narrows(
   question: Size,
   form: Questionnaire,
   _given: [Answer],
