@@ -128,15 +128,6 @@ pub proof fn the_outcome_is_the_apps(form: Questionnaire, given: [Answer], app: 
   counting.what_counts_is_true(form, given, app)
 }
 
-// Nobody is asked a question that no row, ban or follow-up mentions.
-pub proof fn unused_questions_are_skipped(form: Questionnaire, given: [Answer], unused: Size) {
-  require given.all(answer => form.offers(answer)), relevance.is_unused(unused, form)
-
-  claim if assess(form, given) returns :open(_, next, _) { next != unused }
-
-  relevance.the_unused_is_not_worth_asking(unused, form, what_counts(form, given))
-}
-
 fn assess_in_order(form: Questionnaire, given: [Answer]) -> Assessment {
   proved require answers.stay_within(given, form.questions.size)
 

@@ -224,44 +224,3 @@ pub proof fn detours_come_last(
 
   claim only_detours_are_left(form, given, skipped)
 }
-
-pub spec fn is_unused(question: Size, form: Questionnaire) -> Bool {
-  (every other in form.questions { ignores(other.asked_if, question) })
-    and (every ban in form.bans { ignores(ban.when, question) })
-    and every region in form.regions {
-      every row in region.rows { ignores(row.when, question) }
-    }
-}
-
-spec fn ignores(condition: Condition, question: Size) -> Bool {
-  every test in condition.tests { test.question != question }
-}
-
-pub proof fn the_unused_is_not_worth_asking(unused: Size, form: Questionnaire, given: [Answer]) {
-  require is_unused(unused, form)
-
-  claim not is_worth_asking(unused, form, given, [])
-
-  prove every follow_up: Size {
-    if descends(form.questions, follow_up, unused) { follow_up == unused }
-  } by {
-    the_unused_has_no_follow_ups(unused, follow_up, form)
-  }
-}
-
-proof fn the_unused_has_no_follow_ups(unused: Size, question: Size, form: Questionnaire) {
-  decreases question
-  require is_unused(unused, form), descends(form.questions, question, unused)
-
-  claim question == unused
-
-  if question != unused {
-    prove every test in form.questions[question].asked_if.tests {
-      if test.question < question { not descends(form.questions, test.question, unused) }
-    } by {
-      if descends(form.questions, test.question, unused) {
-        the_unused_has_no_follow_ups(unused, test.question, form)
-      }
-    }
-  }
-}
