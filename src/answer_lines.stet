@@ -19,7 +19,7 @@ pub fn show(form: Questionnaire, answer: Answer) -> Text {
   "{question.id} = {question.options[answer.option]}"
 }
 
-// Reads one answer from each line, skipping blank lines and those that start with #. A second
+// Reads one answer from each line, ignoring blank lines and those that start with #. A second
 // answer to a question doesn't replace the first, since the order of the lines would then matter.
 pub fn parse(form: Questionnaire, text: Str) -> List<Answer> {
   parse_lines(form, text.trim_prefix("\u{feff}").lines())
@@ -27,25 +27,26 @@ pub fn parse(form: Questionnaire, text: Str) -> List<Answer> {
 
 fn parse_lines(form: Questionnaire, lines: [Str]) -> List<Answer> {
   claim succeeds == every line in lines {
-    is_skipped(line) or any answer: Answer { spells(line, form, answer) }
+    is_blank_or_comment(line) or any answer: Answer { spells(line, form, answer) }
   }
 
   claim if succeeds {
     every answer: Answer {
       result.has(answer)
-        == any line in lines { not is_skipped(line) and spells(line, form, answer) }
+        == any line in lines { not is_blank_or_comment(line) and spells(line, form, answer) }
     }
   }
 
   var given = List<Answer>()
   for index, line in lines {
     invariant every done in lines[..index] {
-      is_skipped(done) or any answer: Answer { spells(done, form, answer) }
+      is_blank_or_comment(done) or any answer: Answer { spells(done, form, answer) }
     }
 
     invariant every answer: Answer {
-      given.has(answer)
-        == any done in lines[..index] { not is_skipped(done) and spells(done, form, answer) }
+      given.has(answer) == any done in lines[..index] {
+        not is_blank_or_comment(done) and spells(done, form, answer)
+      }
     }
 
     if line.is_blank() or line.trim().starts_with("#") { continue }
@@ -59,7 +60,7 @@ fn parse_lines(form: Questionnaire, lines: [Str]) -> List<Answer> {
   given
 }
 
-spec fn is_skipped(line: Str) -> Bool { line.is_blank() or line.trim().starts_with("#") }
+spec fn is_blank_or_comment(line: Str) -> Bool { line.is_blank() or line.trim().starts_with("#") }
 
 pub fn parse_line(form: Questionnaire, line: Str) -> Answer {
   claim every answer: Answer {

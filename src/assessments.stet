@@ -27,7 +27,7 @@ pub spec fn is_right(assessment: Assessment, form: Questionnaire, given: [Answer
     :blocked(found) => not found.is_empty()
       and (every picks: List<Int> { not completes(form, given, picks) })
       and (every contradiction in found {
-        contradictions.clash(contradiction.answers, form, given)
+        contradictions.is_contradiction(contradiction.answers, form, given)
           and contradictions.is_cause(contradiction.cause, form, contradiction.answers)
       })
       and contradictions.leave_no_other(found, form, given)

@@ -18,7 +18,7 @@ pub fn among(form: Questionnaire, given: [Answer]) -> List<Contradiction> {
   proved require answers.stay_within(given, form.questions.size)
 
   claim result.is_empty() == any picks: List<Int> { completions.completes(form, given, picks) }
-  claim every each in result { clash(each.answers, form, given) }
+  claim every each in result { is_contradiction(each.answers, form, given) }
   claim every each in result { is_cause(each.cause, form, each.answers) }
   claim leave_no_other(result, form, given)
   claim name_every_pair(result, form, given), name_every_ban(result, form, given)
@@ -39,7 +39,7 @@ pub fn among(form: Questionnaire, given: [Answer]) -> List<Contradiction> {
   spec ban_leads = banned
   spec pair_leads = pairs
   groups = blame.groups(form.questions, given, finishing, banned + pairs + nearby)
-  prove every group in groups { clash(group, form, given) }
+  prove every group in groups { is_contradiction(group, form, given) }
   found = groups.map(group => Contradiction { answers: group, cause: cause_of(form, group) })
   prove found.map(each => each.answers) == groups
   proof every_ban_is_named(ban_leads, found, finishing, form, given)
@@ -114,7 +114,7 @@ proof fn every_pair_is_named(
 }
 
 // The group is made of given answers, and is a contradiction with no bystanders.
-pub spec fn clash(group: [Answer], form: Questionnaire, given: [Answer]) -> Bool {
+pub spec fn is_contradiction(group: [Answer], form: Questionnaire, given: [Answer]) -> Bool {
   (every answer in group { given.has(answer) })
     and (every picks: List<Int> { not completions.completes(form, group, picks) })
     and every answer in group {

@@ -21,7 +21,7 @@ test "each contradiction is named with its cause, and the innocent answers aren'
   ]
 }
 
-test "answers can clash through questions that are still unanswered" {
+test "answers can contradict each other through questions that are still unanswered" {
   form = fixtures.sample()
   expect among(form, said(form, "violence=no blood=no")).map(found => found.cause)
     == [:follow_up_does_not_apply]

@@ -193,6 +193,15 @@ test "words and emoji keep the invisible characters that they need" with scenari
   })
 }
 
+test "notices are in the order of their characters' codes" with scenarios {
+  with_tool(() => {
+    expect rate_notices(["Violence", "Échanges en ligne", "eSports betting", "Fear"])
+      == CommandResult {
+        stdout: "North: 3 (final)\n  Notices: Fear, Violence, eSports betting, Échanges en ligne\n",
+      }
+  })
+}
+
 test "a band that no app can get is blamed on the table" with scenarios {
   with_tool(() => {
     region = `{"name": "Strict", "bands": ["3", "7"], "rows": [{"when": {}, "band": "7"}]}`

@@ -26,7 +26,9 @@ pub const option_names: List<Text> = [
 
 const band_names: List<Text> = ["3", "7", "12", "18", "All ages", "PG", "M", "0"]
 const region_names: List<Text> = ["West", "East", "Åland", "north"]
-pub const notice_names: List<Text> = ["Blood", "Fear", "Fear of heights"]  // in alphabetical order
+
+// These are in the order of their characters' codes, as a report lists them.
+pub const notice_names: List<Text> = ["Blood", "Fear", "Fear of heights"]
 
 pub fn matches(clauses: [Clause], app: [Int]) -> Bool {
   clauses.all(clause => clause.options.has(app[clause.question]))
@@ -209,7 +211,7 @@ pub fn World.check_contradiction(self, group: [Reply], whys: [Text], replies: [R
   expect World { ..self, bans: [] }.apps(group).is_empty() == whys.is_empty()
 }
 
-// The groups have every pair that clashes and every ban that's broken, and leave nothing else.
+// The groups have every contradictory pair and every broken ban, and leave nothing else.
 pub fn World.check_all_are_named(self, groups: [List<Reply>], replies: [Reply]) {
   expect has_no_repeats(groups)
   var suspects = @bans.map(ban => replies.filter(reply => asks_for(ban, reply)))

@@ -25,7 +25,7 @@ test "the weightiest question comes first, and an opened topic is finished befor
   expect next_id(form, "language=strong") == "language_frequency"
 }
 
-test "a follow-up is skipped once every rating that it could raise is higher already" {
+test "a follow-up is left out once every rating that it could raise is higher already" {
   form = fixtures.sample()
   rest = "violence=no nudity=no fear=no online=no loot_boxes=no language=strong"
   expect next_id(form, "{rest} gambling=no") == "language_frequency"
@@ -44,7 +44,7 @@ fn tiny(questions: [Text], bans: [Text], triggers: [Text]) -> Questionnaire {
     """)
 }
 
-test "a question is skipped if the table names it, but gives the same band either way" {
+test "a question is left out if the table names it, but gives the same band either way" {
   form = tiny(a_and_b, [], [`{"a": ["no"], "b": ["yes"]}`, `{"a": ["yes"], "b": ["yes"]}`])
   expect next_id(form, "") == "b"
 }

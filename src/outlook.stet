@@ -5,7 +5,8 @@ import ./conditions { Condition }
 import ./questionnaire { Questionnaire, Row }
 import ./search { Problem }
 
-// Bands are positions in the region's list. Notices are in alphabetical order.
+// Bands are positions in the region's list. Notices are in the order of their characters' codes,
+// which isn't alphabetical for small or accented letters.
 pub data Outlook {
   lowest: Size,
   highest: Size,
