@@ -223,7 +223,8 @@ pub fn narrow_down(given: [Answer], goal: Problem) -> List<Answer>? {
   claim (result is none) == not rules_out(given, goal)
   claim if result is some(group) { is_to_blame(group, given, goal) }
 
-  var group = copy given, enough = try suspects(given, goal)
+  :clash(blamed) = try_keeping(given, goal) else return none
+  var group = copy given, enough = blamed
   for index, answer in reverse given {
     invariant every kept in group { given.has(kept) }
     invariant answers.are_among(enough, group), rules_out(enough, goal)
@@ -233,20 +234,30 @@ pub fn narrow_down(given: [Answer], goal: Problem) -> List<Answer>? {
 
     // An answer that the last search didn't blame can be dropped without another.
     others = group.filter(other => other != answer)
-    if enough.has(answer) { enough = suspects(others, goal) else continue }
+    if enough.has(answer) {
+      :clash(fewer) = try_keeping(others, goal) else continue
+      enough = fewer
+    }
+
     group = others
   }
 
   group
 }
 
-// Some of the answers that are enough to rule out the goal, or none if even all of them aren't.
-fn suspects(given: [Answer], goal: Problem) -> List<Answer>? {
+// A solution that keeps all the answers, or else some of them that are enough to rule out the goal.
+pub type Trial = kept(List<Int>) | clash(List<Answer>)
+
+pub fn try_keeping(given: [Answer], goal: Problem) -> Trial {
   proved require goal.is_over(goal.domains.size), answers.stay_within(given, goal.domains.size)
 
-  claim (result is none) == not rules_out(given, goal)
-  claim if result is some(group) { answers.are_among(group, given) and rules_out(group, goal) }
+  claim match result {
+    :kept(picks) => goal.allows(picks) and answers.agrees(given, picks)
+    :clash(clash) => answers.are_among(clash, given) and rules_out(clash, goal)
+  }
 
-  :stuck(blamed) = goal.attempt(answers.as_condition(given)) else return none
-  given.filter(answer => blamed.has(answer.question))
+  match goal.attempt(answers.as_condition(given)) {
+    :found(picks) => :kept(picks)
+    :stuck(blamed) => :clash(given.filter(answer => blamed.has(answer.question)))
+  }
 }

@@ -52,7 +52,7 @@ pub fn any_number(
   loop {
     decreases rest.size
 
-    match try_keeping(fixed + copy rest, goal) {
+    match blame.try_keeping(fixed + copy rest, goal) {
       :kept(picks) => return picks
       :clash(clash) => {
         known.push(clash)
@@ -110,7 +110,7 @@ pub fn at_most(
   if budget < 0 { return none }
   var open = unresolved(known, fixed, loose)
   if open.is_empty() {
-    match try_keeping(fixed + loose, goal) {
+    match blame.try_keeping(fixed + loose, goal) {
       :kept(picks) => return picks
       :clash(clash) => {
         open.push(clash.filter(answer => not fixed.has(answer)))
@@ -150,22 +150,6 @@ fn without(answer: Answer, given: [Answer]) -> List<Answer> {
 
   place = given.find(answer) else panic("it's one of the given answers")
   given[..place] + given[place + 1..]
-}
-
-type Trial = kept(List<Int>) | clash(List<Answer>)
-
-fn try_keeping(given: [Answer], goal: Problem) -> Trial {
-  proved require goal.is_over(goal.domains.size), answers.stay_within(given, goal.domains.size)
-
-  claim match result {
-    :kept(picks) => solves(picks, goal, given)
-    :clash(clash) => answers.are_among(clash, given) and blame.rules_out(clash, goal)
-  }
-
-  match goal.attempt(answers.as_condition(given)) {
-    :found(picks) => :kept(picks)
-    :stuck(blamed) => :clash(given.filter(answer => blamed.has(answer.question)))
-  }
 }
 
 // For each clash that hasn't lost an answer yet, those that it still could.
