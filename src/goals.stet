@@ -2,6 +2,7 @@
 import json { Json }
 import ./outlook { band_of, shows }
 import ./questionnaire { Questionnaire, Row }
+import ./repeats
 
 // `keep` has the questions whose answers must stay. Order and repeats make no difference.
 pub data Goals { at_most: List<BandGoal>, without: List<NoticeGoal>, keep: List<Size> }
@@ -189,11 +190,7 @@ fn find_region(form: Questionnaire, place: Str, name: Text) -> Size {
 }
 
 fn refuse_repeats(place: Str, names: [Text]) {
-  var seen = Set<Text>()
-  for name in names {
-    if seen.has(name) { fail invalid(place, "{json.quote(name)} is listed twice") }
-    seen.add(name)
-  }
+  if repeats.first_in(names) is some(at) { fail invalid(place, repeats.complaint(names[at])) }
 }
 
 fn invalid(place: Str, problem: Str) -> InvalidGoals {

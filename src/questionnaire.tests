@@ -105,6 +105,13 @@ test "a name that couldn't be told apart, or read back from a file of answers, i
     == `regions: "North" is listed twice`
 }
 
+test "of a repeated name and a bad one, the first is named" {
+  expect refusal(`["mild", "hard"]`, `["hard", "hard", ""]`)
+    == `question "force", options: "hard" is listed twice`
+  expect refusal(`["mild", "hard"]`, `["hard", "", "hard"]`)
+    == `question "force", options: "" has to be one line of text, with no space around it`
+}
+
 test "every text has to be one line, so that none can pass for another line of a report" {
   field = each(`"calm"`, `"Calm?"`, `"mild"`, `"That isn't calm."`, `"North"`, `"3"`, `"Fun"`)
   text = each(`""`, `" a"`, `"a "`, `"a\nb"`, `"a\u001b[2Kb"`)

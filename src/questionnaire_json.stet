@@ -4,6 +4,7 @@ part of questionnaire
 
 import json { Json }
 import unicode
+import ./repeats
 
 pub data InvalidQuestionnaire { message: Text }
 
@@ -195,12 +196,11 @@ fn check_names(place: Str, names: [Text]) {
   }
 
   if names.is_empty() { fail invalid(place, "the list is empty") }
-  var seen = Set<Text>()
-  for name in names {
-    check_line(place, name)
-    if seen.has(name) { fail invalid(place, "{json.quote(name)} is listed twice") }
-    seen.add(name)
-  }
+
+  // Of a repeat and a bad text, the one that comes first is named.
+  repeat = repeats.first_in(names)
+  for name in names[..repeat else names.size] { check_line(place, name) }
+  if repeat is some(at) { fail invalid(place, repeats.complaint(names[at])) }
 }
 
 // Every text is shown on one line, and a name has to read back from a line of answers.
