@@ -2,6 +2,7 @@
 import random
 import server/scenarios { CommandResult, run_command, write_file }
 import ./fixtures
+import ./json_text
 import ./model
 import ./plan_model
 import ./reader
@@ -163,12 +164,9 @@ test "a row gets a reason even if a contradiction decides part of it" with scena
 
 // Rates an app that gets each of the notices.
 fn rate_notices(notices: [Text]) -> CommandResult {
-  rows = notices.map(notice => "\{\"when\": \{\"content\": [\"yes\"]}, \"notice\": \"{notice}\"}")
-  form_json = """
-    \{"questions": [\{"id": "content", "text": "Is there such content?"}],
-    "regions": [\{"name": "North", "bands": ["3"], "rows": [{rows.join(",")}]}]}
-    """
-  write_file("store.json", form_json)
+  rows = notices.map(notice => json_text.row(`{"content": ["yes"]}`, notice: notice))
+  region = json_text.region("North", ["3"], rows)
+  write_file("store.json", json_text.form([json_text.yes_or_no("content")], [], [region]))
   rate("content = yes\n")
 }
 
@@ -205,10 +203,7 @@ test "notices are in the order of their characters' codes" with scenarios {
 test "a band that no app can get is blamed on the table" with scenarios {
   with_tool(() => {
     region = `{"name": "Strict", "bands": ["3", "7"], "rows": [{"when": {}, "band": "7"}]}`
-    write_file(
-      "store.json",
-      "\{\"questions\": [\{\"id\": \"a\", \"text\": \"?\"}], \"regions\": [{region}]}",
-    )
+    write_file("store.json", json_text.form([json_text.yes_or_no("a")], [], [region]))
     expect rate("a = no").stdout
       == "Strict: 7 (final)\n  Kept out of 3 by:\n    the region's table, whatever the answers\n"
   })

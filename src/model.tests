@@ -1,6 +1,7 @@
 // A slow, plain model of the rules, for small random questionnaires. It lists every app that could
 // exist, and calls nothing of the library's.
 import random
+import ./json_text { names, object, quoted }
 
 pub data Clause { question: Size, options: List<Int> }
 pub data Topic { id: Text, options: List<Text>, asked_if: List<Clause> }
@@ -409,31 +410,17 @@ pub fn World.json(self) -> Text {
     ]))
   }
 
-  for index, ban in @bans {
-    bans.push(object([("when", @clauses_json(ban)), ("why", quoted("{index}"))]))
-  }
+  for index, ban in @bans { bans.push(json_text.ban(@clauses_json(ban), "{index}")) }
 
   for land in @regions {
-    rows = array(land.rules.map(each => @rule_json(each, land.bands)))
-    regions.push(object([
-      ("name", quoted(land.name)),
-      ("bands", names(land.bands)),
-      ("rows", rows),
-    ]))
+    rows = land.rules.map(row => {
+      json_text.row(@clauses_json(row.when), row.band.map(at => copy land.bands[at]), row.notice)
+    })
+
+    regions.push(json_text.region(land.name, land.bands, rows))
   }
 
-  object([
-    ("questions", array(questions)),
-    ("contradictions", array(bans)),
-    ("regions", array(regions)),
-  ])
-}
-
-fn World.rule_json(self, row: Rule, bands: [Text]) -> Text {
-  var members: List<(Text, Text)> = [("when", @clauses_json(row.when))]
-  if row.band is some(position) { members.push(("band", quoted(bands[position]))) }
-  if row.notice is some(notice) { members.push(("notice", quoted(notice))) }
-  object(members)
+  json_text.form(questions, bans, regions)
 }
 
 fn World.clauses_json(self, all: [Clause]) -> Text {
@@ -441,14 +428,6 @@ fn World.clauses_json(self, all: [Clause]) -> Text {
     topic = @topics[clause.question]
     (topic.id, names(clause.options.map(option => topic.options[option])))
   }))
-}
-
-pub fn quoted(name: Str) -> Text { "\"{name}\"" }
-pub fn names(all: [Text]) -> Text { array(all.map(name => quoted(name))) }
-fn array(items: [Text]) -> Text { "[{items.join(",")}]" }
-
-pub fn object(members: [(Text, Text)]) -> Text {
-  "\{{members.map(((name, value)) => "\"{name}\":{value}").join(",")}}"
 }
 
 test "the drawn questionnaires have every kind of row, region and question" {

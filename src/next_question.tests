@@ -1,5 +1,6 @@
 import random
 import ./fixtures
+import ./json_text { yes_or_no }
 import ./model
 
 // The next question, or none if there's nothing left to ask.
@@ -36,12 +37,10 @@ const a_and_b: List<Text> = [`{"id": "a", "text": "?"}`, `{"id": "b", "text": "?
 
 // A questionnaire with one region, whose older band is reached if any of `triggers` holds.
 fn tiny(questions: [Text], bans: [Text], triggers: [Text]) -> Questionnaire {
-  contradictions = bans.map(ban => "\{\"when\": {ban}, \"why\": \"no\"}").join(",")
-  rows = triggers.map(trigger => "\{\"when\": {trigger}, \"band\": \"7\"}").join(",")
-  questionnaire.parse("""
-    \{"questions": [{questions.join(",")}], "contradictions": [{contradictions}],
-    "regions": [\{"name": "r", "bands": ["3", "7"], "rows": [{rows}]}]}
-    """)
+  region = json_text.region("r", ["3", "7"], triggers.map(when => json_text.row(when, band: "7")))
+  questionnaire.parse(json_text.form(questions, bans.map(when => json_text.ban(when, "no")), [
+    region,
+  ]))
 }
 
 test "a question is left out if the table names it, but gives the same band either way" {
@@ -57,7 +56,7 @@ test "of two answers that can only change together, just one is asked for" {
 }
 
 test "the question that the table tests is asked, and not the details that add up to it" {
-  questions = ["purchases", "items", "tips"].map(id => "\{\"id\": \"{id}\", \"text\": \"?\"}")
+  questions = ["purchases", "items", "tips"].map(id => yes_or_no(id))
   bans: List<Text> = [
     `{"purchases": ["no"], "items": ["yes"]}`,
     `{"purchases": ["no"], "tips": ["yes"]}`,
@@ -85,10 +84,14 @@ fn with_a_detour(parents: List<Text>, triggers: List<Text>) -> Questionnaire {
     `{"id": "g", "text": "?", "asked_if": {"a": ["y", "z"]}}`,
     `{"id": "h", "text": "?", "asked_if": {"a": ["z", "x"]}}`,
   ]
-  var bans = List<Text>()
-  for pair in ["fg", "gf", "gh", "hg", "hf", "fh"] {
-    bans.push("\{\"{pair[..1]}\": [\"yes\"], \"{pair[1..]}\": [\"no\"]}")
-  }
+  bans: List<Text> = [
+    `{"f": ["yes"], "g": ["no"]}`,
+    `{"g": ["yes"], "f": ["no"]}`,
+    `{"g": ["yes"], "h": ["no"]}`,
+    `{"h": ["yes"], "g": ["no"]}`,
+    `{"h": ["yes"], "f": ["no"]}`,
+    `{"f": ["yes"], "h": ["no"]}`,
+  ]
 
   tiny(parents + follow_ups, bans, triggers + [`{"f": ["yes"]}`, `{"g": ["yes"]}`])
 }
@@ -193,7 +196,7 @@ test "a question that's tied to a skipped one is asked, but only if a table test
 }
 
 test "an informative question takes its usual place among the others" {
-  questions = each("abc", "acb").char_list().map(id => "\{\"id\": \"{id}\", \"text\": \"?\"}")
+  questions = each("abc", "acb").char_list().map(id => yes_or_no("{id}"))
   triggers: List<Text> = [`{"a": ["yes"]}`, `{"b": ["yes"]}`, `{"c": ["yes"]}`]
   form = tiny(questions, [`{"a": ["no"], "b": ["yes"]}`], triggers)
   expect next_id(form, "") == "a"

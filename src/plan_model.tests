@@ -1,6 +1,7 @@
 // A slow, plain model of `reach`. Like the model that it builds on, it lists every app that could
 // exist, and calls nothing of the library's.
 import random
+import ./json_text
 import ./model { App, Clause, Reply, World }
 
 // `at_most` and `without` pair a region with a band or a notice.
@@ -139,12 +140,12 @@ pub fn Wish.shuffle(edit self, edit rng: random.Rng) {
 // The wish as a developer would write it.
 pub fn Wish.json(self, world: World) -> Text {
   lands = world.regions
-  bands = @at_most.map(((at, band)) => (lands[at].name, model.quoted(lands[at].bands[band])))
+  bands = @at_most.map(((at, band)) => (lands[at].name, json_text.quoted(lands[at].bands[band])))
   var notices = Map<Text, List<Text>>()
   for (at, notice) in @without { notices.get_or_insert(lands[at].name, []).push(notice) }
-  model.object([
-    ("at_most", model.object(bands)),
-    ("without", model.object(notices.map((name, all) => (name, model.names(all))))),
-    ("keep", model.names(@keep.map(question => world.topics[question].id))),
+  json_text.object([
+    ("at_most", json_text.object(bands)),
+    ("without", json_text.object(notices.map((name, all) => (name, json_text.names(all))))),
+    ("keep", json_text.names(@keep.map(question => world.topics[question].id))),
   ])
 }
