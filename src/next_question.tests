@@ -138,27 +138,6 @@ test "which of two parents is asked doesn't depend on what a search learns from 
   expect next_id(form, "") == "a"
 }
 
-test "an honest interview only gets questions that apply and matter, until the outcome is sure" (
-  seed: u64,
-  is_large: Bool,
-) {
-  var rng = random.new(seed)
-  world = model.world(edit rng, is_large)
-  form = questionnaire.parse(world.json())
-  var replies = world.honest_replies(edit rng)
-  truth = rng.choice(world.apps(replies)) else panic("honest replies fit some app")
-
-  while next(form, fixtures.from_replies(replies)) is some(question) {
-    apps = world.apps(replies)
-    expect apps.all(app => app[question] >= 0)
-    expect apps.any(app => app[question] != truth[question])
-    expect world.is_worth_asking(question, apps)
-    replies.push((question, truth[question]))
-  }
-
-  expect world.apps(replies).all(app => world.outcome(app) == world.outcome(truth))
-}
-
 test "a skipped question gives way to the most useful of the others" {
   form = fixtures.sample()
   expect next_id(form, "", skipped: "gambling") == "violence"
@@ -214,29 +193,59 @@ test "a parent that changes nothing is asked, unless its follow-ups wait for a s
   expect next_id(form, "", skipped: "a b") is none
 }
 
+// Holds an interview about an app that has the replies, and checks each question against the model.
+// Returns the apps that are left at the end, and all that's skipped by then.
+fn hold_interview(
+  edit rng: random.Rng,
+  world: model.World,
+  take replies: List<model.Reply>,
+  take skipped: List<Size>,
+  skip_chance: F64,
+) -> (List<model.App>, List<Size>) {
+  form = questionnaire.parse(world.json())
+  truth = rng.choice(world.apps(replies)) else panic("honest replies fit some app")
+  while next(form, fixtures.from_replies(replies), skipped) is some(question) {
+    apps = world.apps(replies)
+    expect apps.all(app => app[question] >= 0)
+    expect apps.any(app => app[question] != truth[question])
+    expect world.is_worth_asking(question, apps, skipped)
+    if rng.chance(skip_chance) {
+      skipped.push(question)
+    } else {
+      replies.push((question, truth[question]))
+    }
+  }
+
+  left = world.apps(replies)
+  expect left.has(truth)
+  (left, skipped)
+}
+
+test "an honest interview only gets questions that apply and matter, until the outcome is sure" (
+  seed: u64,
+  is_large: Bool,
+) {
+  var rng = random.new(seed)
+  world = model.world(edit rng, is_large)
+  replies = world.honest_replies(edit rng)
+  (left, _) = hold_interview(edit rng, world, replies, skipped: [], skip_chance: 0.0)
+  expect left.all(app => world.outcome(app) == world.outcome(left[0]))
+}
+
 test "an interview with skips only gets questions that matter, until the rest are put off" (
   seed: u64,
   is_large: Bool,
 ) {
   var rng = random.new(seed)
   world = model.world(edit rng, is_large)
-  form = questionnaire.parse(world.json())
-  var replies = if rng.chance(0.5) { [] } else { world.honest_replies(edit rng) }
-  truth = rng.choice(world.apps(replies)) else panic("honest replies fit some app")
+  replies = if rng.chance(0.5) { [] } else { world.honest_replies(edit rng) }
 
   // A caller may skip any question, even one that's answered or doesn't apply.
   var skipped = List<Size>()
   for _ in 0..rng.below(3) { skipped.push(rng.below(world.topics.size)) }
 
-  while next(form, fixtures.from_replies(replies), skipped) is some(question) {
-    apps = world.apps(replies)
-    expect apps.all(app => app[question] >= 0)
-    expect apps.any(app => app[question] != truth[question])
-    expect world.is_worth_asking(question, apps, skipped)
-    if rng.chance(0.5) { skipped.push(question) } else { replies.push((question, truth[question])) }
-  }
-
-  expect world.may_end(world.apps(replies), skipped)
+  (left, all_skipped) = hold_interview(edit rng, world, replies, skipped, skip_chance: 0.5)
+  expect world.may_end(left, all_skipped)
 }
 
 // Few questionnaires tie two useful questions together, so this tries many in each run.
