@@ -1,20 +1,41 @@
 // These tests run the real main on a simulated machine.
 import random
 import server/scenarios { CommandResult, run_command, write_file }
-import ./fixtures
+import ./fixtures { sample_json }
 import ./json_text
 import ./model
 import ./plan_model
 import ./reader
 
-const brawler: [u8] = embed "../sample/brawler.txt"
+const brawler: Str = embed "../sample/brawler.txt"
 
-fn with_tool(scene: fn()) {
-  scenarios.run(main, autostart: false, () => {
-    write_file("store.json", fixtures.sample_json)
-    write_file("brawler.txt", brawler)
-    scene()
-  })
+// The machine starts with no files.
+fn with_tool(scene: fn()) { scenarios.run(main, autostart: false, scene) }
+
+// Each of these writes all the files that its command reads, and runs it.
+fn run_check(form_json: [u8]) -> CommandResult {
+  write_file("form.json", form_json)
+  run_command("check form.json")
+}
+
+fn run_rate(form_json: [u8], answers_text: Str) -> CommandResult {
+  write_file("form.json", form_json)
+  write_file("answers.txt", answers_text)
+  run_command("rate form.json answers.txt")
+}
+
+fn run_ask(form_json: [u8], input: Str, start: Str? = none) -> CommandResult {
+  write_file("form.json", form_json)
+  answers_text = start else return run_command("ask form.json", input: input)
+  write_file("answers.txt", answers_text)
+  run_command("ask form.json --answers answers.txt", input: input)
+}
+
+fn run_reach(form_json: [u8], answers_text: Str, goals_json: Str) -> CommandResult {
+  write_file("form.json", form_json)
+  write_file("answers.txt", answers_text)
+  write_file("goals.json", goals_json)
+  run_command("reach form.json answers.txt goals.json")
 }
 
 fn refused(message: Str) -> CommandResult {
@@ -23,17 +44,11 @@ fn refused(message: Str) -> CommandResult {
 
 test "check accepts the sample, and says what's wrong with a bad file" with scenarios {
   with_tool(() => {
-    expect run_command("check store.json")
-      == CommandResult { stdout: "OK: 17 questions, 3 regions\n" }
-    write_file("empty.json", `{"questions": [], "regions": []}`)
-    expect run_command("check empty.json") == refused("empty.json: questions: the list is empty")
+    expect run_check(sample_json) == CommandResult { stdout: "OK: 17 questions, 3 regions\n" }
+    expect run_check(`{"questions": [], "regions": []}`)
+      == refused("form.json: questions: the list is empty")
     expect run_command("check x") == refused(`"x": no such file or folder`)
   })
-}
-
-fn rate(answers: Str) -> CommandResult {
-  write_file("answers.txt", answers)
-  run_command("rate store.json answers.txt")
 }
 
 const brawler_rating = """
@@ -66,7 +81,7 @@ const brawler_rating = """
 
 test "rate gives ratings, notices and reasons once nothing could change them" with scenarios {
   with_tool(() => {
-    expect run_command("rate store.json brawler.txt") == CommandResult { stdout: brawler_rating }
+    expect run_rate(sample_json, brawler) == CommandResult { stdout: brawler_rating }
   })
 }
 
@@ -74,7 +89,7 @@ test "rate gives ranges and the next question until then" with scenarios {
   with_tool(() => {
     partial =
       "violence = no\nnudity = no\nfear = no\ngambling = simulated\nchat = no\nloot_boxes = no"
-    expect rate("{partial}\npurchases = yes") == CommandResult {
+    expect run_rate(sample_json, "{partial}\npurchases = yes") == CommandResult {
       exit_code: 3,
       stdout: """
         Northland: 18 (not final)
@@ -94,7 +109,10 @@ test "rate gives ranges and the next question until then" with scenarios {
 
 test "rate names contradictory answers together, and gives no rating" with scenarios {
   with_tool(() => {
-    expect rate("chat = open\nfear = no\nblood = yes\nonline = no\nviolence = no\nfear = very")
+    expect run_rate(
+      sample_json,
+      "chat = open\nfear = no\nblood = yes\nonline = no\nviolence = no\nfear = very",
+    )
       == CommandResult {
         exit_code: 1,
         stdout: """
@@ -113,22 +131,21 @@ test "rate names contradictory answers together, and gives no rating" with scena
 
 test "rate refuses a line that isn't an answer" with scenarios {
   with_tool(() => {
-    expect rate("\ndread = no") == refused(`answers.txt: line 2: there's no question "dread"`)
+    expect run_rate(sample_json, "\ndread = no")
+      == refused(`answers.txt: line 2: there's no question "dread"`)
   })
 }
 
 test "a null band is refused, and isn't taken for the youngest" with scenarios {
   with_tool(() => {
-    write_file(
-      "store.json",
+    form_json = `
+      {"questions": [{"id": "gambling", "text": "Can people gamble?"}],
+       "regions": [{"name": "North", "bands": ["3", "18"], "rows": [
+        {"when": {"gambling": ["yes"]}, "band": null, "notice": "Gambling"}
+      ]}]}
       `
-        {"questions": [{"id": "gambling", "text": "Can people gamble?"}],
-         "regions": [{"name": "North", "bands": ["3", "18"], "rows": [
-          {"when": {"gambling": ["yes"]}, "band": null, "notice": "Gambling"}
-        ]}]}
-        `,
-    )
-    expect rate("gambling = yes\n") == refused(`store.json: "regions[0].rows[0].band": is null`)
+    expect run_rate(form_json, "gambling = yes\n")
+      == refused(`form.json: "regions[0].rows[0].band": is null`)
   })
 }
 
@@ -148,8 +165,7 @@ test "a row gets a reason even if a contradiction decides part of it" with scena
         {"when": {"chat": ["yes"]}, "notice": "Chat"}
       ]}]}
       `
-    write_file("store.json", form_json)
-    expect rate("children = yes\nads = yes\nchat = yes\n") == CommandResult {
+    expect run_rate(form_json, "children = yes\nads = yes\nchat = yes\n") == CommandResult {
       stdout: """
         North: 12 (final)
           Notices: Chat
@@ -162,17 +178,16 @@ test "a row gets a reason even if a contradiction decides part of it" with scena
   })
 }
 
-// Rates an app that gets each of the notices.
-fn rate_notices(notices: [Text]) -> CommandResult {
+// A questionnaire that gives each of the notices for `content = yes`.
+fn with_notices(notices: [Text]) -> Text {
   rows = notices.map(notice => json_text.row(`{"content": ["yes"]}`, notice: notice))
   region = json_text.region("North", ["3"], rows)
-  write_file("store.json", json_text.form([json_text.yes_or_no("content")], [], [region]))
-  rate("content = yes\n")
+  json_text.form([json_text.yes_or_no("content")], [], [region])
 }
 
 test "an invisible character can't turn one notice into two" with scenarios {
   with_tool(() => {
-    rated = rate_notices(["Violence", "Violence\u{200b}"])
+    rated = run_rate(with_notices(["Violence", "Violence\u{200b}"]), "content = yes\n")
     expect rated.exit_code == 2 and rated.stdout == ""
     expect rated.stderr.contains(`region "North", row 2`) and rated.stderr.contains("U+200B")
   })
@@ -186,14 +201,17 @@ test "words and emoji keep the invisible characters that they need" with scenari
       "ഓണ്\u{200d}ലൈന്\u{200d}",
       "ความ\u{200b}รุนแรง",
     ]
-    expect rate_notices(notices)
+    expect run_rate(with_notices(notices), "content = yes\n")
       == CommandResult { stdout: "North: 3 (final)\n  Notices: {notices.join(", ")}\n" }
   })
 }
 
 test "notices are in the order of their characters' codes" with scenarios {
   with_tool(() => {
-    expect rate_notices(["Violence", "Échanges en ligne", "eSports betting", "Fear"])
+    expect run_rate(
+      with_notices(["Violence", "Échanges en ligne", "eSports betting", "Fear"]),
+      "content = yes\n",
+    )
       == CommandResult {
         stdout: "North: 3 (final)\n  Notices: Fear, Violence, eSports betting, Échanges en ligne\n",
       }
@@ -203,8 +221,8 @@ test "notices are in the order of their characters' codes" with scenarios {
 test "a band that no app can get is blamed on the table" with scenarios {
   with_tool(() => {
     region = `{"name": "Strict", "bands": ["3", "7"], "rows": [{"when": {}, "band": "7"}]}`
-    write_file("store.json", json_text.form([json_text.yes_or_no("a")], [], [region]))
-    expect rate("a = no").stdout
+    form_json = json_text.form([json_text.yes_or_no("a")], [], [region])
+    expect run_rate(form_json, "a = no").stdout
       == "Strict: 7 (final)\n  Kept out of 3 by:\n    the region's table, whatever the answers\n"
   })
 }
@@ -212,7 +230,7 @@ test "a band that no app can get is blamed on the table" with scenarios {
 test "ask holds a whole interview, and asks again after a typo" with scenarios {
   with_tool(() => {
     typed = "no yes strong no realistic no none open no no no"
-    finished = run_command("ask store.json", input: "maybe\n" + typed.replace(" ", "\n"))
+    finished = run_ask(sample_json, "maybe\n" + typed.replace(" ", "\n"))
     expect finished.exit_code == 0
     expect finished.stderr == "gambling takes no / simulated / real_money, and not \"maybe\"\n"
     expect finished.stdout.starts_with("""
@@ -227,10 +245,10 @@ test "ask holds a whole interview, and asks again after a typo" with scenarios {
 
 test "a contradiction blocks ask until an answer is corrected" with scenarios {
   with_tool(() => {
-    write_file("answers.txt", concat([brawler, "online = no"]))
-    expect run_command("ask store.json --answers answers.txt", input: "fear = no\n").exit_code == 1
+    start = "{brawler}online = no"
+    expect run_ask(sample_json, "fear = no\n", start).exit_code == 1
 
-    corrected = run_command("ask store.json --answers answers.txt", input: "online = yes\n")
+    corrected = run_ask(sample_json, "online = yes\n", start)
     expect corrected.exit_code == 0 and corrected.stdout.ends_with(brawler_rating)
     expect corrected.stdout.starts_with("No rating, because these answers contradict each other:")
   })
@@ -238,7 +256,7 @@ test "a contradiction blocks ask until an answer is corrected" with scenarios {
 
 test "ask prints the answers so far if the input ends early" with scenarios {
   with_tool(() => {
-    stopped = run_command("ask store.json", input: "no\nfear = very\n")
+    stopped = run_ask(sample_json, "no\nfear = very\n")
     expect stopped.exit_code == 3
     expect stopped.stdout.contains(
       "\n# Your answers\nfear = very\ngambling = no\n\nNorthland: 12 to 18"
@@ -264,7 +282,7 @@ const spending_json = `
 
 test "an answer to a follow-up doesn't earn its parent's notice" with scenarios {
   with_tool(() => {
-    rated = rate("""
+    rated = run_rate(sample_json, """
       violence = no
       language = none
       nudity = no
@@ -292,8 +310,7 @@ test "an answer to a follow-up doesn't earn its parent's notice" with scenarios 
 
 test "a follow-up's answer counts only while a contradiction decides its parent" with scenarios {
   with_tool(() => {
-    write_file("store.json", spending_json)
-    expect rate("gambling = no\nloot_boxes = no\n") == CommandResult {
+    expect run_rate(spending_json, "gambling = no\nloot_boxes = no\n") == CommandResult {
       exit_code: 3,
       stdout: """
         Set aside, as it may not apply: loot_boxes = no
@@ -304,26 +321,26 @@ test "a follow-up's answer counts only while a contradiction decides its parent"
         """,
     }
 
-    expect rate("loot_boxes = no\nstakes = low\ngambling = yes\n") == CommandResult {
-      stdout: """
-        North: 18 (final)
-          Notices: In-app purchases
-          Kept out of 3 by:
-            gambling = yes
-          Kept out of 12 by:
-            gambling = yes
+    expect run_rate(spending_json, "loot_boxes = no\nstakes = low\ngambling = yes\n")
+      == CommandResult {
+        stdout: """
+          North: 18 (final)
+            Notices: In-app purchases
+            Kept out of 3 by:
+              gambling = yes
+            Kept out of 12 by:
+              gambling = yes
 
-        """,
-    }
+          """,
+      }
   })
 }
 
 test "ask asks about a parent once the answer that decided it is corrected" with scenarios {
   with_tool(() => {
-    write_file("store.json", spending_json)
-    write_file("answers.txt", "gambling = yes\nloot_boxes = no\n")
+    start = "gambling = yes\nloot_boxes = no\n"
     typed = "gambling = no\nno\nloot_boxes =\n"
-    expect run_command("ask store.json --answers answers.txt", input: typed) == CommandResult {
+    expect run_ask(spending_json, typed, start) == CommandResult {
       stdout: """
         {how_to_correct}
         {how_to_skip}
@@ -347,8 +364,8 @@ test "ask asks about a parent once the answer that decided it is corrected" with
   })
 }
 
-// Replaces the sample with a questionnaire that has a chain of follow-ups, and these regions.
-fn write_regions(regions: Str) {
+// A questionnaire with a chain of follow-ups, and these regions.
+fn with_regions(regions: Str) -> Text {
   start = `
     {"questions": [
       {"id": "violence", "text": "Is there violence?"},
@@ -360,18 +377,18 @@ fn write_regions(regions: Str) {
       {"when": {"online": ["no"], "chat": ["friends", "open"]}, "why": "Chat needs a connection."}
     ], "regions":
     `
-  write_file("store.json", "{start} [{regions}]}")
+  "{start} [{regions}]}"
 }
 
 test "answers that are set aside are listed in order, and can still contradict" with scenarios {
   with_tool(() => {
-    write_regions(`
+    form_json = with_regions(`
       {"name": "North", "bands": ["3", "7", "16"], "rows": [
         {"when": {"violence": ["yes"]}, "band": "7"},
         {"when": {"blood": ["yes"]}, "band": "16"}
       ]}
       `)
-    expect rate("blood = yes\nintensity = strong\nblood = yes\n") == CommandResult {
+    expect run_rate(form_json, "blood = yes\nintensity = strong\nblood = yes\n") == CommandResult {
       exit_code: 3,
       stdout: """
         Set aside, as it may not apply: intensity = strong
@@ -382,7 +399,7 @@ test "answers that are set aside are listed in order, and can still contradict" 
         """,
     }
 
-    expect rate("blood = no\nintensity = mild\n") == CommandResult {
+    expect run_rate(form_json, "blood = no\nintensity = mild\n") == CommandResult {
       exit_code: 1,
       stdout: """
         No rating, because these answers contradict each other:
@@ -404,8 +421,8 @@ const north_with_a_slip = `
 
 test "a rating can be final with an answer set aside, which is never a reason" with scenarios {
   with_tool(() => {
-    write_regions(north_with_a_slip)
-    expect rate("blood = yes\nchat = open\n") == CommandResult {
+    form_json = with_regions(north_with_a_slip)
+    expect run_rate(form_json, "blood = yes\nchat = open\n") == CommandResult {
       stdout: """
         Set aside, as it may not apply: blood = yes
         North: 16 (final)
@@ -419,8 +436,8 @@ test "a rating can be final with an answer set aside, which is never a reason" w
 
 test "check names a row that can never hold" with scenarios {
   with_tool(() => {
-    write_regions(north_with_a_slip)
-    expect run_command("check store.json") == CommandResult {
+    form_json = with_regions(north_with_a_slip)
+    expect run_check(form_json) == CommandResult {
       exit_code: 1,
       stdout: """
         North, row 3 can never hold: violence = no and intensity = mild or strong
@@ -433,7 +450,7 @@ test "check names a row that can never hold" with scenarios {
 
 test "check names such rows by region and row, whatever the cause, and no others" with scenarios {
   with_tool(() => {
-    write_regions(`
+    form_json = with_regions(`
       {"name": "North", "bands": ["3", "7", "16"], "rows": [
         {"when": {"violence": ["yes"]}, "band": "7"},
         {"when": {"intensity": ["strong", "mild"], "violence": ["no"]}, "band": "16"},
@@ -444,7 +461,7 @@ test "check names such rows by region and row, whatever the cause, and no others
         {"when": {"chat": ["no", "open"], "online": ["no"]}, "band": "M"}
       ]}
       `)
-    expect run_command("check store.json") == CommandResult {
+    expect run_check(form_json) == CommandResult {
       exit_code: 1,
       stdout: """
         North, row 2 can never hold: violence = no and intensity = mild or strong
@@ -468,7 +485,8 @@ fn typed_loosely(edit rng: random.Rng, id: Str, option: Str) -> Text {
   line
 }
 
-fn write_world(edit rng: random.Rng, world: model.World, replies: [model.Reply]) {
+// A file of the replies, with comments, blank lines and either kind of line end.
+fn answers_file(edit rng: random.Rng, world: model.World, replies: [model.Reply]) -> Text {
   var text = ""
   for (question, option) in replies {
     topic = world.topics[question]
@@ -476,8 +494,7 @@ fn write_world(edit rng: random.Rng, world: model.World, replies: [model.Reply])
     text.add(["\n", "\r\n", "\n\n", "\n # {topic.id} = {topic.options[0]}\n"][rng.below(4)])
   }
 
-  write_file("store.json", world.json())
-  write_file("answers.txt", text)
+  text
 }
 
 test "rate's report and exit code agree with the model" (seed: u64) with scenarios {
@@ -486,8 +503,7 @@ test "rate's report and exit code agree with the model" (seed: u64) with scenari
     for _ in 0..5 {
       world = model.world(edit rng)
       replies = any_replies(edit rng, world)
-      write_world(edit rng, world, replies)
-      rated = run_command("rate store.json answers.txt")
+      rated = run_rate(world.json(), answers_file(edit rng, world, replies))
       expect rated.exit_code == reader.exit_code(world, replies) and rated.stderr == ""
       reader.check_report(world, replies, rated.stdout.lines())
     }
@@ -499,8 +515,7 @@ test "check names a row just when no app could set it off" (seed: u64, is_large:
   with_tool(() => {
     var rng = random.new(seed)
     world = model.world(edit rng, is_large)
-    write_file("store.json", world.json())
-    checked = run_command("check store.json")
+    checked = run_check(world.json())
     named = reader.dead_row_lines(world)
     if named.is_empty() {
       expect checked.exit_code == 0 and checked.stderr == ""
@@ -653,7 +668,7 @@ test "ask agrees with the model through answers, corrections, withdrawals, skips
     for _ in 0..5 {
       world = model.world(edit rng)
       start = if rng.chance(0.4) { [] } else { any_replies(edit rng, world) }
-      write_world(edit rng, world, start)
+      saved = answers_file(edit rng, world, start)
       var input = List<Typed>()
       for _ in 0..rng.below(16) {
         while has_skips and rng.chance(0.4) { input.push(Typed { line: "skip", intent: :skip }) }
@@ -661,12 +676,7 @@ test "ask agrees with the model through answers, corrections, withdrawals, skips
       }
 
       text = input.map(typed => "{typed.line}\n").join("")
-      check_session(
-        run_command("ask store.json --answers answers.txt", input: text),
-        input,
-        world,
-        start,
-      )
+      check_session(run_ask(world.json(), text, saved), input, world, start)
     }
   })
 }
@@ -677,11 +687,10 @@ test "with nothing skipped, ask has the questions and the report that rate gives
     var rng = random.new(seed)
     world = model.world(edit rng)
     replies = world.honest_replies(edit rng)
-    write_file("store.json", world.json())
     for count in 0..=replies.size {
       typed = replies[..count].map(reply => "{reader.written(world, reply)}\n").join("")
-      rated = rate(typed)
-      expect run_command("ask store.json", input: typed).stdout.ends_with("\n\n{rated.stdout}")
+      rated = run_rate(world.json(), typed)
+      expect run_ask(world.json(), typed).stdout.ends_with("\n\n{rated.stdout}")
       if rated.exit_code == 0 { break }
     }
   })
@@ -689,11 +698,12 @@ test "with nothing skipped, ask has the questions and the report that rate gives
 
 test "the answers that ask prints can be saved, and carried on from" with scenarios {
   with_tool(() => {
-    stopped = run_command("ask store.json", input: "no\nfear = very\nchat = open\nfear =\n").stdout
+    stopped = run_ask(sample_json, "no\nfear = very\nchat = open\nfear =\n").stdout
     (_, some(ending)) = stopped.cut_text("# Your answers\n") else panic("no answers were printed")
     (saved, some(verdict)) = ending.cut_text("\n\n") else panic("no report was printed")
     expect saved == "gambling = no\nchat = open"
-    expect rate("# Your answers\n{saved}\n") == CommandResult { exit_code: 3, stdout: verdict }
+    expect run_rate(sample_json, "# Your answers\n{saved}\n")
+      == CommandResult { exit_code: 3, stdout: verdict }
   })
 }
 
@@ -709,11 +719,6 @@ const either_json = `
 
 const about_violence = "[North: 3 to 18]\nDoes the app show violence? (violence = no / yes)"
 const about_gambling = "[North: 3 to 18]\nCan people gamble? (gambling = no / yes)"
-
-fn run_ask(form_json: Str, input: Str) -> CommandResult {
-  write_file("store.json", form_json)
-  run_command("ask store.json", input: input)
-}
 
 test "a skipped question is listed, even if it no longer matters" with scenarios {
   with_tool(() => {
@@ -883,10 +888,9 @@ test "skip is an answer if it's an option of the question asked" with scenarios 
 
 test "skip is refused while answers contradict, and a saved skip is a comment" with scenarios {
   with_tool(() => {
-    write_file("store.json", either_json)
-    write_file("answers.txt", "gambling = yes\ngambling = no\n# Skipped: violence\n")
+    start = "gambling = yes\ngambling = no\n# Skipped: violence\n"
     typed = "skip\ngambling = no\nno\n"
-    expect run_command("ask store.json --answers answers.txt", input: typed) == CommandResult {
+    expect run_ask(either_json, typed, start) == CommandResult {
       stderr: "expected QUESTION = OPTION\n",
       stdout: """
         No rating, because these answers contradict each other:
@@ -1021,6 +1025,8 @@ test "one contradiction is enough to make such a question worth asking" with sce
 
 test "bad input of any kind exits with 2, and gives no rating" with scenarios {
   with_tool(() => {
+    write_file("store.json", sample_json)
+    write_file("brawler.txt", brawler)
     write_file("typo.txt", "fear = loads")
     write_file("binary.txt", [u8(0xff), 0xfe])
     failed = run_command(
@@ -1078,29 +1084,24 @@ const gory_answers = """
   purchases = no
   """
 
-fn run_reach(answers: Str, goals_json: Str) -> CommandResult {
-  write_file("store.json", two_regions_json)
-  write_file("answers.txt", answers)
-  write_file("goals.json", goals_json)
-  run_command("reach store.json answers.txt goals.json")
-}
-
 test "reach changes the fewest answers, each to the nearest option that will do" with scenarios {
   with_tool(() => {
-    expect run_reach(gory_answers, `{"at_most": {"North": "12"}}`) == CommandResult {
-      stdout: """
-        Change context from realistic to cartoon
-        Change language from strong to mild
-        Then North: 12, South: PG
+    expect run_reach(two_regions_json, gory_answers, `{"at_most": {"North": "12"}}`)
+      == CommandResult {
+        stdout: """
+          Change context from realistic to cartoon
+          Change language from strong to mild
+          Then North: 12, South: PG
 
-        """,
-    }
+          """,
+      }
   })
 }
 
 test "reach works around an answer that has to stay, and withdraws a follow-up" with scenarios {
   with_tool(() => {
-    reached = run_reach(gory_answers, `{"at_most": {"North": "12"}, "keep": ["context"]}`)
+    reached =
+      run_reach(two_regions_json, gory_answers, `{"at_most": {"North": "12"}, "keep": ["context"]}`)
     expect reached == CommandResult {
       stdout: """
         Change intensity from strong to mild
@@ -1116,6 +1117,7 @@ test "reach works around an answer that has to stay, and withdraws a follow-up" 
 test "reach says what to avoid in the questions that have no answer" with scenarios {
   with_tool(() => {
     reached = run_reach(
+      two_regions_json,
       "violence = yes\nintensity = graphic\nblood = yes\npurchases = no\n",
       `{"at_most": {"North": "12"}, "without": {"South": ["Blood"]}}`,
     )
@@ -1136,6 +1138,7 @@ test "reach says what to avoid in the questions that have no answer" with scenar
 test "reach changes a follow-up whose parent a contradiction decided" with scenarios {
   with_tool(() => {
     reached = run_reach(
+      two_regions_json,
       "loot_boxes = yes\ngambling = yes\nviolence = no\n",
       `{"at_most": {"South": "G", "North": "7"}}`,
     )
@@ -1155,6 +1158,7 @@ test "reach changes a follow-up whose parent a contradiction decided" with scena
 test "reach lists an answer that's set aside, and leaves it out of the plan" with scenarios {
   with_tool(() => {
     reached = run_reach(
+      two_regions_json,
       "violence = no\ngambling = no\nloot_boxes = yes\n",
       `{"without": {"North": ["Purchases"]}}`,
     )
@@ -1174,6 +1178,7 @@ test "reach lists an answer that's set aside, and leaves it out of the plan" wit
 test "reach names the kept answers that prevent the goals" with scenarios {
   with_tool(() => {
     reached = run_reach(
+      two_regions_json,
       gory_answers,
       `{"at_most": {"North": "12"}, "keep": ["purchases", "context", "violence", "intensity"]}`,
     )
@@ -1190,8 +1195,8 @@ test "reach refuses bad goals, then contradictions, then keeping what doesn't co
     clashing = "gambling = yes\npurchases = no\n"
     misplaced = `{"without": {"North": ["Blood"]}}`
     never_given = refused(`goals.json: without: "North" never gives the notice "Blood"`)
-    expect run_reach(gory_answers, misplaced) == never_given
-    expect run_reach(clashing, misplaced) == never_given
+    expect run_reach(two_regions_json, gory_answers, misplaced) == never_given
+    expect run_reach(two_regions_json, clashing, misplaced) == never_given
 
     keeping = `{"at_most": {"North": "12"}, "keep": ["loot_boxes"]}`
     blocked = CommandResult {
@@ -1204,26 +1209,22 @@ test "reach refuses bad goals, then contradictions, then keeping what doesn't co
         """,
     }
 
-    expect run_reach(clashing, `{"at_most": {"North": "12"}}`) == blocked
-    expect run_reach(clashing, keeping) == blocked
+    expect run_reach(two_regions_json, clashing, `{"at_most": {"North": "12"}}`) == blocked
+    expect run_reach(two_regions_json, clashing, keeping) == blocked
 
-    expect run_reach(each("", "loot_boxes = no"), keeping)
+    expect run_reach(two_regions_json, each("", "loot_boxes = no"), keeping)
       == refused(`goals.json: keep: "loot_boxes" has no answer that counts`)
-    expect run_command("reach store.json answers.txt x") == refused(`"x": no such file or folder`)
+    expect run_command("reach form.json answers.txt x") == refused(`"x": no such file or folder`)
   })
 }
 
+// The replies don't contradict each other.
 fn check_reach(
   reached: CommandResult,
   world: model.World,
   replies: [model.Reply],
   wish: plan_model.Wish,
 ) {
-  if world.apps(replies).is_empty() {
-    expect reached == run_command("rate store.json answers.txt")
-    return
-  }
-
   if wish.unanswered(world, replies) is some(question) {
     id = world.topics[question].id
     expect reached == refused("goals.json: keep: \"{id}\" has no answer that counts")
@@ -1249,16 +1250,18 @@ test "reach's report and exit code agree with the model, in any order" (seed: u6
       world = model.world(edit rng, is_large: rng.chance(0.3))
       var replies = plan_model.draw_replies(edit rng, world)
       var wish = plan_model.draw_wish(edit rng, world, replies)
-      write_world(edit rng, world, replies)
-      write_file("goals.json", wish.json(world))
-      reached = run_command("reach store.json answers.txt goals.json")
-      check_reach(reached, world, replies, wish)
+      saved = answers_file(edit rng, world, replies)
+      reached = run_reach(world.json(), saved, wish.json(world))
+      if world.apps(replies).is_empty() {
+        expect reached == run_rate(world.json(), saved)
+      } else {
+        check_reach(reached, world, replies, wish)
+      }
 
       rng.shuffle(edit replies)
       wish.shuffle(edit rng)
-      write_world(edit rng, world, replies + replies.first_items(1))
-      write_file("goals.json", wish.json(world))
-      expect run_command("reach store.json answers.txt goals.json") == reached
+      reordered = answers_file(edit rng, world, replies + replies.first_items(1))
+      expect run_reach(world.json(), reordered, wish.json(world)) == reached
     }
   })
 }
