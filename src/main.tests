@@ -1,11 +1,13 @@
 // These tests run the real main on a simulated machine.
 import random
 import server/scenarios { CommandResult, run_command, write_file }
+import ./ask_model { Typed, how_to_correct, how_to_skip }
 import ./fixtures { sample_json }
 import ./json_text
 import ./model
 import ./plan_model
 import ./reader
+import ./writer
 
 const brawler: Str = embed "../sample/brawler.txt"
 
@@ -474,36 +476,13 @@ test "check names such rows by region and row, whatever the cause, and no others
   })
 }
 
-fn any_replies(edit rng: random.Rng, world: model.World) -> List<model.Reply> {
-  if rng.chance(0.7) { world.honest_replies(edit rng) } else { world.careless_replies(edit rng) }
-}
-
-// The reply as someone might type it, with any space around its parts.
-fn typed_loosely(edit rng: random.Rng, id: Str, option: Str) -> Text {
-  var line = ""
-  for part in [id, "=", option, ""] { line.add("{["", " ", " \t"][rng.below(3)]}{part}") }
-  line
-}
-
-// A file of the replies, with comments, blank lines and either kind of line end.
-fn answers_file(edit rng: random.Rng, world: model.World, replies: [model.Reply]) -> Text {
-  var text = ""
-  for (question, option) in replies {
-    topic = world.topics[question]
-    text.add(typed_loosely(edit rng, topic.id, topic.options[option]))
-    text.add(["\n", "\r\n", "\n\n", "\n # {topic.id} = {topic.options[0]}\n"][rng.below(4)])
-  }
-
-  text
-}
-
 test "rate's report and exit code agree with the model" (seed: u64) with scenarios {
   with_tool(() => {
     var rng = random.new(seed)
     for _ in 0..5 {
       world = model.world(edit rng)
-      replies = any_replies(edit rng, world)
-      rated = run_rate(world.json(), answers_file(edit rng, world, replies))
+      replies = world.any_replies(edit rng)
+      rated = run_rate(world.json(), writer.answers_file(edit rng, world, replies))
       expect rated.exit_code == reader.exit_code(world, replies) and rated.stderr == ""
       reader.check_report(world, replies, rated.stdout.lines())
     }
@@ -530,135 +509,6 @@ test "check names a row just when no app could set it off" (seed: u64, is_large:
   })
 }
 
-// What a line is meant to do, unless it's an option of the question that was just asked.
-type Intent = answer(model.Reply) | withdraw(Size) | skip | nothing
-data Typed { line: Text, intent: Intent }
-
-fn type_something(edit rng: random.Rng, world: model.World) -> Typed {
-  question = rng.below(world.topics.size)
-  topic = world.topics[question]
-  option = rng.below(topic.options.size)
-  match rng.below(8) {
-    0 | 1 => Typed {
-      line: typed_loosely(edit rng, topic.id, topic.options[option]),
-      intent: :answer((question, option)),
-    }
-    2 | 3 => Typed { line: typed_loosely(edit rng, topic.id, ""), intent: :withdraw(question) }
-    4 => {
-      slips: List<Text> = ["", "=", "dread =", "dread = no", "{topic.id} = maybe", topic.id]
-      Typed { line: slips[rng.below(slips.size)], intent: :nothing }
-    }
-    else => {
-      name = topic.options[option]
-      if name == "skip" { return Typed { line: " skip ", intent: :skip } }
-
-      // One of the options is "fear =", which is also how that question's answer is withdrawn.
-      lookalike = world.topics.find_where(each => "{each.id} =" == name)
-      Typed {
-        line: " {name} ",
-        intent: if lookalike is some(other) { :withdraw(other) } else { :nothing },
-      }
-    }
-  }
-}
-
-data Said { replies: List<model.Reply>, skipped: List<Size> }
-
-// What has been said after a line is typed, or none if it has to be refused.
-fn after_typing(typed: Typed, asked: Size?, world: model.World, said: Said) -> Said? {
-  var intent = typed.intent
-  if asked is some(question)
-      and world.topics[question].options.find(typed.line.trim()) is some(option) {
-    intent = :answer((question, option))
-  }
-
-  match intent {
-    :answer(reply) => Said {
-      replies: said.replies.filter(other => other.0 != reply.0) + [reply],
-      skipped: said.skipped.filter(other => other != reply.0),
-    }
-    :withdraw(question) => Said {
-      replies: said.replies.filter(other => other.0 != question),
-      skipped: said.skipped.filter(other => other != question),
-    }
-    :skip => Said { ..said, skipped: said.skipped + [try asked] }
-    :nothing => none
-  }
-}
-
-const how_to_correct = "Type QUESTION = OPTION to correct an answer, or QUESTION = to withdraw it."
-const how_to_skip = "Type skip to put a question off."
-
-// Follows ask's output from one prompt to the next, doing to the model what each line should do.
-fn check_session(session: CommandResult, input: [Typed], world: model.World, start: [model.Reply]) {
-  lines = session.stdout.lines()
-  var said = Said { replies: start, skipped: [] }, at = 0, refusals = 0, is_first_question = true
-  if reader.exit_code(world, start) == 3 {
-    expect lines[0] == how_to_correct
-    at = 1
-  }
-
-  var waiting: Str? = none
-  for turn in 0..=input.size {
-    var asked: Size? = none
-    waiting = none
-    match reader.exit_code(world, said.replies) {
-      0 => break
-      1 => {
-        length = lines[at..].find(how_to_correct) else panic("it should say how to correct")
-        reader.check_report(world, said.replies, lines[at..at + length])
-        at += length + 1
-      }
-      else => {
-        counted = world.counted(said.replies)
-        apps = world.apps(counted)
-        if lines[at] == "" {
-          expect world.may_end(apps, said.skipped)
-          break
-        }
-
-        if is_first_question {
-          expect lines[at] == how_to_skip
-          at += 1
-          is_first_question = false
-        }
-
-        expect lines[at] == "[{world.regions.map(land => reader.range(land, apps)).join(", ")}]"
-        waiting = lines[at + 1]
-        asked = reader.question_in(world, counted, lines[at + 1], said.skipped)
-        expect not said.replies.any(reply => asked == reply.0)
-        at += 2
-      }
-    }
-
-    typed = input.get(turn) else break
-    match after_typing(typed, asked, world, said) {
-      some(changed) => said = changed
-      none => refusals += 1
-    }
-  }
-
-  check_ending(lines[at..], waiting, world, said)
-  expect session.exit_code == reader.exit_code(world, said.replies)
-  expect session.stderr.lines().size == refusals
-}
-
-// `waiting` is the prompt of a question at which the input ended.
-fn check_ending(lines: [Str], waiting: Str?, world: model.World, said: Said) {
-  kept = Set.of(said.replies).keys().sorted().map(reply => "{reader.written(world, reply)}\n")
-    + said.skipped.sorted().map(question => "# Skipped: {world.topics[question].id}\n")
-  report_at = kept.size + 3
-  expect lines[..report_at].join("\n") == "\n# Your answers\n{kept.join("")}"
-  if reader.exit_code(world, said.replies) != 3 {
-    return reader.check_report(world, said.replies, lines[report_at..])
-  }
-
-  var expected = reader.summaries(world, world.counted(said.replies))
-  if waiting is some(prompt) { expected.push("Next question: {prompt}") }
-  expect reader.after_set_aside(world, said.replies, lines[report_at..]).join("\n")
-    == expected.join("\n")
-}
-
 test "ask agrees with the model through answers, corrections, withdrawals, skips and slips" (
   seed: u64,
   has_skips: Bool,
@@ -667,16 +517,16 @@ test "ask agrees with the model through answers, corrections, withdrawals, skips
     var rng = random.new(seed)
     for _ in 0..5 {
       world = model.world(edit rng)
-      start = if rng.chance(0.4) { [] } else { any_replies(edit rng, world) }
-      saved = answers_file(edit rng, world, start)
+      start = if rng.chance(0.4) { [] } else { world.any_replies(edit rng) }
+      saved = writer.answers_file(edit rng, world, start)
       var input = List<Typed>()
       for _ in 0..rng.below(16) {
         while has_skips and rng.chance(0.4) { input.push(Typed { line: "skip", intent: :skip }) }
-        input.push(type_something(edit rng, world))
+        input.push(ask_model.type_something(edit rng, world))
       }
 
       text = input.map(typed => "{typed.line}\n").join("")
-      check_session(run_ask(world.json(), text, saved), input, world, start)
+      ask_model.check_session(run_ask(world.json(), text, saved), input, world, start)
     }
   })
 }
@@ -1250,7 +1100,7 @@ test "reach's report and exit code agree with the model, in any order" (seed: u6
       world = model.world(edit rng, is_large: rng.chance(0.3))
       var replies = plan_model.draw_replies(edit rng, world)
       var wish = plan_model.draw_wish(edit rng, world, replies)
-      saved = answers_file(edit rng, world, replies)
+      saved = writer.answers_file(edit rng, world, replies)
       reached = run_reach(world.json(), saved, wish.json(world))
       if world.apps(replies).is_empty() {
         expect reached == run_rate(world.json(), saved)
@@ -1260,7 +1110,7 @@ test "reach's report and exit code agree with the model, in any order" (seed: u6
 
       rng.shuffle(edit replies)
       wish.shuffle(edit rng)
-      reordered = answers_file(edit rng, world, replies + replies.first_items(1))
+      reordered = writer.answers_file(edit rng, world, replies + replies.first_items(1))
       expect run_reach(world.json(), reordered, wish.json(world)) == reached
     }
   })

@@ -398,6 +398,11 @@ pub fn World.careless_replies(self, edit rng: random.Rng) -> List<Reply> {
   replies
 }
 
+// Replies that are usually honest, and otherwise careless.
+pub fn World.any_replies(self, edit rng: random.Rng) -> List<Reply> {
+  if rng.chance(0.7) { @honest_replies(edit rng) } else { @careless_replies(edit rng) }
+}
+
 // The world as the editors would write it.
 pub fn World.json(self) -> Text {
   var questions = List<Text>(), bans = List<Text>(), regions = List<Text>()
