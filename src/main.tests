@@ -2,84 +2,47 @@
 import random
 import server/scenarios { CommandResult, run_command, write_file }
 import ./ask_model { Typed, how_to_correct, how_to_skip }
-import ./fixtures { sample_json }
+import ./fixtures {
+  brawler, brawler_rating, north_with_a_slip, sample_json, spending_json, with_regions,
+}
 import ./json_text
 import ./model
 import ./plan_model
 import ./reader
 import ./writer
 
-const brawler: Str = embed "../sample/brawler.txt"
-
 // The machine starts with no files.
-fn with_tool(scene: fn()) { scenarios.run(main, autostart: false, scene) }
+pub fn with_tool(scene: fn()) { scenarios.run(main, autostart: false, scene) }
 
 // Each of these writes all the files that its command reads, and runs it.
-fn run_check(form_json: [u8]) -> CommandResult {
+pub fn run_check(form_json: [u8]) -> CommandResult {
   write_file("form.json", form_json)
   run_command("check form.json")
 }
 
-fn run_rate(form_json: [u8], answers_text: Str) -> CommandResult {
+pub fn run_rate(form_json: [u8], answers_text: Str) -> CommandResult {
   write_file("form.json", form_json)
   write_file("answers.txt", answers_text)
   run_command("rate form.json answers.txt")
 }
 
-fn run_ask(form_json: [u8], input: Str, start: Str? = none) -> CommandResult {
+pub fn run_ask(form_json: [u8], input: Str, start: Str? = none) -> CommandResult {
   write_file("form.json", form_json)
   answers_text = start else return run_command("ask form.json", input: input)
   write_file("answers.txt", answers_text)
   run_command("ask form.json --answers answers.txt", input: input)
 }
 
-fn run_reach(form_json: [u8], answers_text: Str, goals_json: Str) -> CommandResult {
+pub fn run_reach(form_json: [u8], answers_text: Str, goals_json: Str) -> CommandResult {
   write_file("form.json", form_json)
   write_file("answers.txt", answers_text)
   write_file("goals.json", goals_json)
   run_command("reach form.json answers.txt goals.json")
 }
 
-fn refused(message: Str) -> CommandResult {
+pub fn refused(message: Str) -> CommandResult {
   CommandResult { exit_code: 2, stderr: "age-rating: {message}\n" }
 }
-
-test "check accepts the sample, and says what's wrong with a bad file" with scenarios {
-  with_tool(() => {
-    expect run_check(sample_json) == CommandResult { stdout: "OK: 17 questions, 3 regions\n" }
-    expect run_check(`{"questions": [], "regions": []}`)
-      == refused("form.json: questions: the list is empty")
-    expect run_command("check x") == refused(`"x": no such file or folder`)
-  })
-}
-
-const brawler_rating = """
-  Northland: 16 (final)
-    Notices: Open chat, Violence
-    Kept out of 3 by:
-      violence = yes
-      chat = open
-    Kept out of 7 by:
-      violence_intensity = strong
-      chat = open
-    Kept out of 12 by:
-      violence_intensity = strong and violence_context = realistic
-  Westmark: Teen (final)
-    Notices: Users interact, Violence
-    Kept out of Everyone by:
-      violence_intensity = strong
-    Kept out of 10+ by:
-      violence_intensity = strong
-  Southport: M (final)
-    Notices: Online chat, Violence
-    Kept out of G by:
-      violence_intensity = strong
-      violence_context = realistic
-      chat = open
-    Kept out of PG by:
-      violence_intensity = strong
-
-  """
 
 test "rate gives ratings, notices and reasons once nothing could change them" with scenarios {
   with_tool(() => {
@@ -266,22 +229,6 @@ test "ask prints the answers so far if the input ends early" with scenarios {
   })
 }
 
-const spending_json = `
-  {"questions": [
-    {"id": "gambling", "text": "Can people gamble for real money?"},
-    {"id": "stakes", "text": "How high are the stakes?", "options": ["low", "high"], "asked_if": {"gambling": ["yes"]}},
-    {"id": "purchases", "text": "Can people spend real money?"},
-    {"id": "loot_boxes", "text": "Can they pay for random items?", "asked_if": {"purchases": ["yes"]}}
-  ], "contradictions": [
-    {"when": {"gambling": ["yes"], "purchases": ["no"]}, "why": "Gambling is spending."}
-  ], "regions": [{"name": "North", "bands": ["3", "12", "18"], "rows": [
-    {"when": {"gambling": ["yes"]}, "band": "18"},
-    {"when": {"stakes": ["high"]}, "notice": "High stakes"},
-    {"when": {"loot_boxes": ["yes"]}, "band": "12"},
-    {"when": {"purchases": ["yes"]}, "notice": "In-app purchases"}
-  ]}]}
-  `
-
 test "an answer to a follow-up doesn't earn its parent's notice" with scenarios {
   with_tool(() => {
     rated = run_rate(sample_json, """
@@ -366,22 +313,6 @@ test "ask asks about a parent once the answer that decided it is corrected" with
   })
 }
 
-// A questionnaire with a chain of follow-ups, and these regions.
-fn with_regions(regions: Str) -> Text {
-  start = `
-    {"questions": [
-      {"id": "violence", "text": "Is there violence?"},
-      {"id": "intensity", "text": "How intense is it?", "options": ["mild", "strong"], "asked_if": {"violence": ["yes"]}},
-      {"id": "blood", "text": "Is blood shown?", "asked_if": {"intensity": ["strong"]}},
-      {"id": "online", "text": "Is it online?"},
-      {"id": "chat", "text": "Is there chat?", "options": ["no", "friends", "open"]}
-    ], "contradictions": [
-      {"when": {"online": ["no"], "chat": ["friends", "open"]}, "why": "Chat needs a connection."}
-    ], "regions":
-    `
-  "{start} [{regions}]}"
-}
-
 test "answers that are set aside are listed in order, and can still contradict" with scenarios {
   with_tool(() => {
     form_json = with_regions(`
@@ -413,14 +344,6 @@ test "answers that are set aside are listed in order, and can still contradict" 
   })
 }
 
-const north_with_a_slip = `
-  {"name": "North", "bands": ["3", "16"], "rows": [
-    {"when": {"chat": ["open"]}, "band": "16"},
-    {"when": {"blood": ["yes"]}, "band": "16"},
-    {"when": {"intensity": ["strong", "mild"], "violence": ["no"]}, "band": "16"}
-  ]}
-  `
-
 test "a rating can be final with an answer set aside, which is never a reason" with scenarios {
   with_tool(() => {
     form_json = with_regions(north_with_a_slip)
@@ -436,46 +359,6 @@ test "a rating can be final with an answer set aside, which is never a reason" w
   })
 }
 
-test "check names a row that can never hold" with scenarios {
-  with_tool(() => {
-    form_json = with_regions(north_with_a_slip)
-    expect run_check(form_json) == CommandResult {
-      exit_code: 1,
-      stdout: """
-        North, row 3 can never hold: violence = no and intensity = mild or strong
-        Not OK: 1 row can never hold
-
-        """,
-    }
-  })
-}
-
-test "check names such rows by region and row, whatever the cause, and no others" with scenarios {
-  with_tool(() => {
-    form_json = with_regions(`
-      {"name": "North", "bands": ["3", "7", "16"], "rows": [
-        {"when": {"violence": ["yes"]}, "band": "7"},
-        {"when": {"intensity": ["strong", "mild"], "violence": ["no"]}, "band": "16"},
-        {"when": {"intensity": ["mild"]}, "band": "7"},
-        {"when": {"blood": ["yes"], "violence": ["no"]}, "notice": "Blood"}
-      ]}, {"name": "South", "bands": ["G", "M"], "rows": [
-        {"when": {"chat": ["open", "friends"], "online": ["no"]}, "band": "M"},
-        {"when": {"chat": ["no", "open"], "online": ["no"]}, "band": "M"}
-      ]}
-      `)
-    expect run_check(form_json) == CommandResult {
-      exit_code: 1,
-      stdout: """
-        North, row 2 can never hold: violence = no and intensity = mild or strong
-        North, row 4 can never hold: violence = no and blood = yes
-        South, row 1 can never hold: online = no and chat = friends or open
-        Not OK: 3 rows can never hold
-
-        """,
-    }
-  })
-}
-
 test "rate's report and exit code agree with the model" (seed: u64) with scenarios {
   with_tool(() => {
     var rng = random.new(seed)
@@ -485,26 +368,6 @@ test "rate's report and exit code agree with the model" (seed: u64) with scenari
       rated = run_rate(world.json(), writer.answers_file(edit rng, world, replies))
       expect rated.exit_code == reader.exit_code(world, replies) and rated.stderr == ""
       reader.check_report(world, replies, rated.stdout.lines())
-    }
-  })
-}
-
-test "check names a row just when no app could set it off" (seed: u64, is_large: Bool)
-    with scenarios {
-  with_tool(() => {
-    var rng = random.new(seed)
-    world = model.world(edit rng, is_large)
-    checked = run_check(world.json())
-    named = reader.dead_row_lines(world)
-    if named.is_empty() {
-      expect checked.exit_code == 0 and checked.stderr == ""
-      expect checked.stdout.lines() is [line] and line.starts_with("OK: ")
-    } else {
-      rows = if named.size == 1 { "row" } else { "rows" }
-      expect checked == CommandResult {
-        exit_code: 1,
-        stdout: "{named.join("\n")}\nNot OK: {named.size} {rows} can never hold\n",
-      }
     }
   })
 }
