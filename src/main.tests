@@ -1,11 +1,7 @@
-// These tests run the real main on a simulated machine.
-import random
+// Runs the real main on a simulated machine. Each command has its own file of tests, such as
+// rate.tests.
 import server/scenarios { CommandResult, run_command, write_file }
-import ./ask_model { Typed, how_to_correct, how_to_skip }
-import ./fixtures { brawler, brawler_rating, sample_json, spending_json }
-import ./model
-import ./reader
-import ./writer
+import ./fixtures { brawler, sample_json }
 
 // The machine starts with no files.
 pub fn with_tool(scene: fn()) { scenarios.run(main, autostart: false, scene) }
@@ -38,119 +34,6 @@ pub fn run_reach(form_json: [u8], answers_text: Str, goals_json: Str) -> Command
 
 pub fn refused(message: Str) -> CommandResult {
   CommandResult { exit_code: 2, stderr: "age-rating: {message}\n" }
-}
-
-test "ask holds a whole interview, and asks again after a typo" with scenarios {
-  with_tool(() => {
-    typed = "no yes strong no realistic no none open no no no"
-    finished = run_ask(sample_json, "maybe\n" + typed.replace(" ", "\n"))
-    expect finished.exit_code == 0
-    expect finished.stderr == "gambling takes no / simulated / real_money, and not \"maybe\"\n"
-    expect finished.stdout.starts_with("""
-      Type QUESTION = OPTION to correct an answer, or QUESTION = to withdraw it.
-      Type skip to put a question off.
-      [Northland: 3 to 18, Westmark: Everyone to Adults, Southport: G to R18]
-      Can people gamble in the app? (gambling = no / simulated / real_money)
-      """)
-    expect finished.stdout.ends_with(brawler_rating)
-  })
-}
-
-test "a contradiction blocks ask until an answer is corrected" with scenarios {
-  with_tool(() => {
-    start = "{brawler}online = no"
-    expect run_ask(sample_json, "fear = no\n", start).exit_code == 1
-
-    corrected = run_ask(sample_json, "online = yes\n", start)
-    expect corrected.exit_code == 0 and corrected.stdout.ends_with(brawler_rating)
-    expect corrected.stdout.starts_with("No rating, because these answers contradict each other:")
-  })
-}
-
-test "ask prints the answers so far if the input ends early" with scenarios {
-  with_tool(() => {
-    stopped = run_ask(sample_json, "no\nfear = very\n")
-    expect stopped.exit_code == 3
-    expect stopped.stdout.contains(
-      "\n# Your answers\nfear = very\ngambling = no\n\nNorthland: 12 to 18"
-    )
-  })
-}
-
-test "ask asks about a parent once the answer that decided it is corrected" with scenarios {
-  with_tool(() => {
-    start = "gambling = yes\nloot_boxes = no\n"
-    typed = "gambling = no\nno\nloot_boxes =\n"
-    expect run_ask(spending_json, typed, start) == CommandResult {
-      stdout: """
-        {how_to_correct}
-        {how_to_skip}
-        [North: 18]
-        How high are the stakes? (stakes = low / high)
-        [North: 3 to 12]
-        Can people spend real money? (purchases = no / yes)
-        No rating, because these answers contradict each other:
-          purchases = no and loot_boxes = no
-            A follow-up is answered, though it doesn't apply.
-        {how_to_correct}
-
-        # Your answers
-        gambling = no
-        purchases = no
-
-        North: 3 (final)
-
-        """,
-    }
-  })
-}
-
-test "ask agrees with the model through answers, corrections, withdrawals, skips and slips" (
-  seed: u64,
-  has_skips: Bool,
-) with scenarios {
-  with_tool(() => {
-    var rng = random.new(seed)
-    for _ in 0..5 {
-      world = model.world(edit rng)
-      start = if rng.chance(0.4) { [] } else { world.any_replies(edit rng) }
-      saved = writer.answers_file(edit rng, world, start)
-      var input = List<Typed>()
-      for _ in 0..rng.below(16) {
-        while has_skips and rng.chance(0.4) { input.push(Typed { line: "skip", intent: :skip }) }
-        input.push(ask_model.type_something(edit rng, world))
-      }
-
-      text = input.map(typed => "{typed.line}\n").join("")
-      ask_model.check_session(run_ask(world.json(), text, saved), input, world, start)
-    }
-  })
-}
-
-test "with nothing skipped, ask has the questions and the report that rate gives" (seed: u64)
-    with scenarios {
-  with_tool(() => {
-    var rng = random.new(seed)
-    world = model.world(edit rng)
-    replies = world.honest_replies(edit rng)
-    for count in 0..=replies.size {
-      typed = replies[..count].map(reply => "{reader.written(world, reply)}\n").join("")
-      rated = run_rate(world.json(), typed)
-      expect run_ask(world.json(), typed).stdout.ends_with("\n\n{rated.stdout}")
-      if rated.exit_code == 0 { break }
-    }
-  })
-}
-
-test "the answers that ask prints can be saved, and carried on from" with scenarios {
-  with_tool(() => {
-    stopped = run_ask(sample_json, "no\nfear = very\nchat = open\nfear =\n").stdout
-    (_, some(ending)) = stopped.cut_text("# Your answers\n") else panic("no answers were printed")
-    (saved, some(verdict)) = ending.cut_text("\n\n") else panic("no report was printed")
-    expect saved == "gambling = no\nchat = open"
-    expect run_rate(sample_json, "# Your answers\n{saved}\n")
-      == CommandResult { exit_code: 3, stdout: verdict }
-  })
 }
 
 test "bad input of any kind exits with 2, and gives no rating" with scenarios {
