@@ -24,6 +24,46 @@ test "ask holds a whole interview, and asks again after a typo" with scenarios {
   })
 }
 
+test "ask takes a detour through a parent that changes nothing by itself" with scenarios {
+  with_tool(() => {
+    form_json = `
+      {"questions": [
+        {"id": "device", "text": "What does it run on?", "options": ["phone", "desktop", "console"]},
+        {"id": "text_chat", "text": "Can people chat by text?", "asked_if": {"device": ["phone", "desktop"]}},
+        {"id": "voice_chat", "text": "Can people chat by voice?", "asked_if": {"device": ["desktop", "console"]}},
+        {"id": "party_chat", "text": "Can people chat in a party?", "asked_if": {"device": ["console", "phone"]}}
+      ], "contradictions": [
+        {"when": {"text_chat": ["yes"], "voice_chat": ["no"]}, "why": "An app has every kind of chat, or none."},
+        {"when": {"text_chat": ["yes"], "party_chat": ["no"]}, "why": "An app has every kind of chat, or none."},
+        {"when": {"voice_chat": ["yes"], "text_chat": ["no"]}, "why": "An app has every kind of chat, or none."},
+        {"when": {"voice_chat": ["yes"], "party_chat": ["no"]}, "why": "An app has every kind of chat, or none."},
+        {"when": {"party_chat": ["yes"], "text_chat": ["no"]}, "why": "An app has every kind of chat, or none."},
+        {"when": {"party_chat": ["yes"], "voice_chat": ["no"]}, "why": "An app has every kind of chat, or none."}
+      ], "regions": [{"name": "North", "bands": ["3", "12"], "rows": [
+        {"when": {"text_chat": ["yes"]}, "band": "12"},
+        {"when": {"voice_chat": ["yes"]}, "band": "12"}
+      ]}]}
+      `
+    expect run_ask(form_json, "phone\nno\n") == CommandResult {
+      stdout: """
+        {how_to_correct}
+        {how_to_skip}
+        [North: 3 to 12]
+        What does it run on? (device = phone / desktop / console)
+        [North: 3 to 12]
+        Can people chat by text? (text_chat = no / yes)
+
+        # Your answers
+        device = phone
+        text_chat = no
+
+        North: 3 (final)
+
+        """,
+    }
+  })
+}
+
 test "a contradiction blocks ask until an answer is corrected" with scenarios {
   with_tool(() => {
     start = "{brawler}online = no"
@@ -57,6 +97,23 @@ test "ask asks about a parent once the answer that decided it is corrected" with
         purchases = no
 
         North: 3 (final)
+
+        """,
+    }
+  })
+}
+
+test "ask reads no line if the ratings are already final" with scenarios {
+  with_tool(() => {
+    expect run_ask(fixtures.chat_json, "chat = no\n", start: "chat = yes\n") == CommandResult {
+      stdout: """
+
+        # Your answers
+        chat = yes
+
+        North: 12 (final)
+          Kept out of 3 by:
+            chat = yes
 
         """,
     }

@@ -2,7 +2,7 @@
 import random
 import server/scenarios { CommandResult, run_command }
 import ./fixtures { north_with_a_slip, sample_json, with_regions }
-import ./main { refused, run_check, with_tool }
+import ./main { refused, run_check, run_rate, with_tool }
 import ./model
 import ./reader
 
@@ -52,6 +52,24 @@ test "check names such rows by region and row, whatever the cause, and no others
 
         """,
     }
+  })
+}
+
+test "check names neither a contradiction that can never hold nor a gap in a table" with scenarios {
+  with_tool(() => {
+    form_json = `
+      {"questions": [
+        {"id": "violence", "text": "Is there violence?"},
+        {"id": "intensity", "text": "How intense is it?", "options": ["mild", "strong"], "asked_if": {"violence": ["yes"]}}
+      ], "contradictions": [
+        {"when": {"violence": ["no"], "intensity": ["strong"]}, "why": "That is violence."}
+      ], "regions": [{"name": "North", "bands": ["3", "12"], "rows": [
+        {"when": {"intensity": ["mild"]}, "band": "12"}
+      ]}]}
+      `
+    expect run_check(form_json) == CommandResult { stdout: "OK: 2 questions, 1 region\n" }
+    expect run_rate(form_json, "violence = yes\nintensity = strong\n").stdout
+      == "North: 3 (final)\n"
   })
 }
 

@@ -98,3 +98,10 @@ pub const north_with_a_slip = `
     {"when": {"intensity": ["strong", "mild"], "violence": ["no"]}, "band": "16"}
   ]}
   `
+
+pub const chat_json = `
+  {"questions": [{"id": "chat", "text": "Does it have open chat?"}],
+   "regions": [{"name": "North", "bands": ["3", "12"], "rows": [
+    {"when": {"chat": ["yes"]}, "band": "12"}
+  ]}]}
+  `

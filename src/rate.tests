@@ -209,13 +209,10 @@ fn with_notices(notices: [Text]) -> Text {
 
 test "notices are in the order of their characters' codes" with scenarios {
   with_tool(() => {
-    expect run_rate(
-      with_notices(["Violence", "Échanges en ligne", "eSports betting", "Fear"]),
-      "content = yes\n",
-    )
-      == CommandResult {
-        stdout: "North: 3 (final)\n  Notices: Fear, Violence, eSports betting, Échanges en ligne\n",
-      }
+    form_json = with_notices(["Violence", "Échanges en ligne", "eSports betting", "Fear"])
+    expect run_rate(form_json, "content = yes\n") == CommandResult {
+      stdout: "North: 3 (final)\n  Notices: Fear, Violence, eSports betting, Échanges en ligne\n",
+    }
   })
 }
 
@@ -240,6 +237,13 @@ test "an invisible character can't turn one notice into two" with scenarios {
   })
 }
 
+test "a right-to-left mark inside a text is refused" with scenarios {
+  with_tool(() => {
+    rated = run_rate(with_notices(["אלימות\u{200f} קשה"]), "content = yes\n")
+    expect rated.exit_code == 2 and rated.stderr.contains("has to be one line of text")
+  })
+}
+
 test "a null band is refused, and isn't taken for the youngest" with scenarios {
   with_tool(() => {
     form_json = `
@@ -257,6 +261,19 @@ test "rate refuses a line that isn't an answer" with scenarios {
   with_tool(() => {
     expect run_rate(sample_json, "\ndread = no")
       == refused(`answers.txt: line 2: there's no question "dread"`)
+  })
+}
+
+test "a bare CR doesn't end a comment" with scenarios {
+  with_tool(() => {
+    expect run_rate(fixtures.chat_json, "# My app\rchat = yes\r") == CommandResult {
+      exit_code: 3,
+      stdout: """
+        North: 3 to 12 (not final)
+        Next question: Does it have open chat? (chat = no / yes)
+
+        """,
+    }
   })
 }
 

@@ -150,6 +150,20 @@ test "reach names the kept answers that prevent the goals" with scenarios {
   })
 }
 
+test "reach blames no kept answer if no app at all meets the goals" with scenarios {
+  with_tool(() => {
+    form_json = `
+      {"questions": [{"id": "chat", "text": "Does it have open chat?"}],
+       "regions": [{"name": "North", "bands": ["3", "7", "12"], "rows": [
+        {"when": {}, "band": "7"},
+        {"when": {"chat": ["yes"]}, "band": "12"}
+      ]}]}
+      `
+    expect run_reach(form_json, "chat = yes\n", `{"at_most": {"North": "3"}, "keep": ["chat"]}`)
+      == CommandResult { exit_code: 4, stdout: "Out of reach, whatever the answers\n" }
+  })
+}
+
 test "reach refuses bad goals, then contradictions, then keeping what doesn't count"
     with scenarios {
   with_tool(() => {
