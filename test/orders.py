@@ -1,19 +1,12 @@
 #!/usr/bin/env python3
 """Checks that the built program, $PROGRAM, is quick whatever order the options are listed in."""
 import itertools
-import json
-import os
 import random
-import subprocess
-import time
 
-PROGRAM = os.environ["PROGRAM"]
+from program import question, run, timed
+
 ORDERS = list(itertools.permutations(["none", "mild", "strong"]))
 PRESENT = ["mild", "strong"]
-
-
-def question(id, options=("no", "yes"), asked_if=None):
-    return {"id": id, "text": "?", "options": options, "asked_if": asked_if or {}}
 
 
 def about(topics, order, asked_if=None):
@@ -23,18 +16,6 @@ def about(topics, order, asked_if=None):
         for t in topics
         for each in [question(t, order, asked_if), question(f"{t}_often", asked_if={t: PRESENT})]
     ]
-
-
-def run(form, answers, goals=None):
-    """Runs reach if there are goals, and otherwise rate. Returns the exit code and the lines."""
-    files = {"form.json": json.dumps(form), "answers.txt": "".join(f"{id} = {to}\n" for id, to in answers.items())}
-    if goals:
-        files["goals.json"] = json.dumps(goals)
-    for name, text in files.items():
-        with open(name, "w") as file:
-            file.write(text)
-    done = subprocess.run([PROGRAM, "reach" if goals else "rate", *files], stdout=-1, text=True, timeout=10)
-    return done.returncode, done.stdout.splitlines()
 
 
 def plan_around_a_wide_contradiction(order):
@@ -53,7 +34,7 @@ def plan_around_a_wide_contradiction(order):
     plan = ["Change adult from yes to no", "Change t0 from strong to mild"]
     plan += [f"Avoid {t} = strong and {t}_often = {often}" for t in topics[1:] for often in ["no", "yes"]]
     answers = {"adult": "yes", "t0": "strong", "t0_often": "yes"}
-    assert run(form, answers, {"at_most": {"North": "3"}}) == (3, plan + ["Then North: 3"])
+    assert run("reach", form, answers, {"at_most": {"North": "3"}}) == (3, plan + ["Then North: 3"])
 
 
 def rate_with_rows_for_pairs(order):
@@ -66,7 +47,7 @@ def rate_with_rows_for_pairs(order):
     }
     answers = {"game": "yes", **{t: "none" for t in topics}, "t38": "mild", "t39": "mild"}
     reason = ["  Kept out of 3 by:", "    t38 = mild and t39 = mild"]
-    assert run(form, answers) == (0, [line for r in range(5) for line in [f"R{r}: 12 (final)", *reason]])
+    assert run("rate", form, answers) == (0, [line for r in range(5) for line in [f"R{r}: 12 (final)", *reason]])
 
 
 def drawn_outcome(seed, order):
@@ -100,8 +81,8 @@ def drawn_outcome(seed, order):
         {"game": "yes", "adult": "yes", "t0": "strong", "t0_often": "yes"},
         {"game": "yes", **{t: "none" for t in topics}, **{t: rng.choice(PRESENT) for t in rng.sample(topics, 2)}},
     ])
-    code, report = run(form, answers)
-    _, plan = run(form, answers, {"at_most": {"R": "3"}})
+    code, report = run("rate", form, answers)
+    _, plan = run("reach", form, answers, {"at_most": {"R": "3"}})
     assert code in [0, 1, 3] and plan
     losses = sum(line.startswith(("Change", "Withdraw")) for line in plan if line != "Change nothing")
     return code, [line for line in report if not line.startswith("Next question")], losses
@@ -109,12 +90,10 @@ def drawn_outcome(seed, order):
 
 for job in [plan_around_a_wide_contradiction, rate_with_rows_for_pairs]:
     for order in ORDERS:
-        start = time.time()
-        job(order)
-        print(f"{job.__name__} with {', '.join(order)} took {time.time() - start:.2f} s")
+        with timed(f"{job.__name__} with {', '.join(order)}"):
+            job(order)
 
-start = time.time()
-for seed in range(60):
-    outcomes = [drawn_outcome(seed, order) for order in ORDERS]
-    assert all(outcome == outcomes[0] for outcome in outcomes), (seed, outcomes)
-print(f"tried every order of the drawn questionnaires in {time.time() - start:.2f} s")
+with timed("every order of the drawn questionnaires"):
+    for seed in range(60):
+        outcomes = [drawn_outcome(seed, order) for order in ORDERS]
+        assert all(outcome == outcomes[0] for outcome in outcomes), (seed, outcomes)
