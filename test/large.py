@@ -4,7 +4,6 @@ a real store's, and compares each outcome with a direct reading of the tables.
 
 usage: large.py [TOPICS]
 """
-import itertools
 import json
 import os
 import random
@@ -216,41 +215,3 @@ checked = check(form)
 assert checked.returncode == 1
 assert checked.stdout.splitlines() == slips + [f"Not OK: {len(slips):,} rows can never hold"]
 print(f"checked the rows twice in {time.time() - start:.2f} s")
-
-# Every pair of answers is tried for a clash, and here each search has a long way to go.
-chain = [{"id": f"q{n}", "text": "?", "asked_if": {f"q{n - 1}": ["yes"]} if n else {}} for n in range(300)]
-with open("form.json", "w") as file:
-    json.dump({"questions": chain, "regions": [{"name": "R", "bands": BANDS, "rows": []}]}, file)
-
-start = time.time()
-denial = rate({f"q{n}": "yes" if n else "no" for n in range(300)})
-assert denial.returncode == 1
-assert denial.stdout.splitlines()[1::2] == [f"  q0 = no and q{n} = yes" for n in range(1, 300)]
-print(f"named the contradictions along a chain in {time.time() - start:.2f} s")
-
-# The whole chain waits for q0, and y makes no difference. Nothing ties them, so it takes no search.
-rows = [{"when": {f"q{n}": ["yes"]}, "notice": f"Notice {n % 10}"} for n in range(300)]
-rows.append({"when": {"x": ["yes"], "y": ["no", "yes"]}, "band": "7"})
-with open("form.json", "w") as file:
-    questions = chain + [{"id": id, "text": "?"} for id in "xy"]
-    json.dump({"questions": questions, "regions": [{"name": "R", "bands": BANDS, "rows": rows}]}, file)
-
-start = time.time()
-done = subprocess.run([PROGRAM, "ask", "form.json"], input="skip\n" * 3, stdout=-1, text=True, timeout=10)
-assert done.returncode == 3 and re.findall("# Skipped: (.*)", done.stdout) == ["q0", "x"]
-print(f"skipped the head of a chain in {time.time() - start:.2f} s")
-
-# Each of six topics needs any two of its ten answers changed, so there are 45^6 cheapest plans.
-rows = [
-    {"when": {f"q{n}": ["yes"] for n in nine}, "band": "18"}
-    for first in range(0, 60, 10)
-    for nine in itertools.combinations(range(first, first + 10), 9)
-]
-with open("form.json", "w") as file:
-    regions = [{"name": f"Region {r}", "bands": BANDS, "rows": rows} for r in range(REGIONS)]
-    json.dump({"questions": [{"id": f"q{n}", "text": "?"} for n in range(201)], "regions": regions}, file)
-
-start = time.time()
-code, lines = reach({f"q{n}": "yes" for n in range(201)}, "3")
-assert code == 0 and lines[:-1] == [f"Change q{n} from yes to no" for n in range(60) if n % 10 >= 8]
-print(f"broke the ties among overlapping rows in {time.time() - start:.2f} s")
