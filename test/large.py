@@ -1,40 +1,39 @@
 #!/usr/bin/env python3
-"""Holds whole interviews through the built program, $PROGRAM, on a questionnaire that's larger than
-a real store's, and compares each outcome with a direct reading of the tables.
+"""Runs ask, rate, reach and check of the built program, $PROGRAM, on a questionnaire that's larger
+than a real store's, and compares what they print with a direct reading of its tables.
 
 usage: large.py [TOPICS]
 """
-import json
-import os
+import copy
 import random
 import re
 import subprocess
 import sys
-import time
 
-PROGRAM = os.environ["PROGRAM"]
+from program import command_line, question, run, timed
+
 TOPICS = int(sys.argv[1]) if len(sys.argv) > 1 else 40
-REGIONS = 10
+REGIONS = [f"Region {r}" for r in range(10)]
 BANDS = ["3", "7", "12", "16", "18"]
-rng = random.Random(1)
 
+
+# The questionnaire, and apps that answer it
 
 def make_questions():
-    questions = [{"id": "audience", "text": "?", "options": ["children", "teens", "anyone"]}]
+    questions = [question("audience", ["children", "teens", "anyone"])]
     for t in range(TOPICS):
         present = {f"topic{t}": ["yes"]}
-        for name, options, asked_if in [
-            ("topic", ["yes", "no"], {}),
-            ("intensity", ["mild", "moderate", "strong"], present),
-            ("frequency", ["rarely", "often"], present),
-            ("context", ["realistic", "cartoon", "educational"], present),
-            ("detail", ["yes", "no"], {f"intensity{t}": ["strong"]}),
-        ]:
-            questions.append({"id": f"{name}{t}", "text": "?", "options": options, "asked_if": asked_if})
+        questions += [
+            question(f"topic{t}", ["yes", "no"]),
+            question(f"intensity{t}", ["mild", "moderate", "strong"], present),
+            question(f"frequency{t}", ["rarely", "often"], present),
+            question(f"context{t}", ["realistic", "cartoon", "educational"], present),
+            question(f"detail{t}", ["yes", "no"], {f"intensity{t}": ["strong"]}),
+        ]
     return questions
 
 
-def make_rows():
+def make_rows(rng):
     rows = []
     for t in range(TOPICS):
         for level, intensity in enumerate(["mild", "moderate", "strong"]):
@@ -53,24 +52,37 @@ def make_rows():
     return rows
 
 
-def holds(condition, app):
-    return all(app.get(question) in options for question, options in condition.items())
+def make_form(rng):
+    return {
+        "questions": make_questions(),
+        "contradictions": [
+            {"when": {f"context{t}": ["educational"], f"topic{t + 1}": ["no"]}, "why": f"Rule {t}."}
+            for t in range(TOPICS - 1)
+        ],
+        "regions": [{"name": name, "bands": BANDS, "rows": make_rows(rng)} for name in REGIONS],
+    }
 
 
-def make_app(share_of_topics):
+def make_app(rng, form, share_of_topics):
     app = {}
-    for question in form["questions"]:
-        if question["id"].startswith("topic"):
-            app[question["id"]] = "yes" if rng.random() < share_of_topics else "no"
-        elif holds(question.get("asked_if", {}), app):
-            app[question["id"]] = rng.choice(question["options"])
+    for each in form["questions"]:
+        if each["id"].startswith("topic"):
+            app[each["id"]] = "yes" if rng.random() < share_of_topics else "no"
+        elif holds(each["asked_if"], app):
+            app[each["id"]] = rng.choice(each["options"])
     for ban in form["contradictions"]:
         if holds(ban["when"], app):
             app[next(id for id in ban["when"] if id.startswith("context"))] = "cartoon"
     return app
 
 
-def expected_lines(app):
+# A direct reading of the tables
+
+def holds(condition, app):
+    return all(app.get(id) in options for id, options in condition.items())
+
+
+def expected_lines(form, app):
     lines = []
     for region in form["regions"]:
         rows = [row for row in region["rows"] if holds(row["when"], app)]
@@ -81,59 +93,66 @@ def expected_lines(app):
     return lines
 
 
-def converse(reply):
-    """Types reply(question) at each prompt, and returns the exit code, the questions and the other lines."""
-    child = subprocess.Popen([PROGRAM, "ask", "form.json"], stdin=-1, stdout=-1, text=True)
+def gets(band, form, app):
+    rows = [row for region in form["regions"] for row in region["rows"]]
+    return all(int(row.get("band", "3")) <= int(band) for row in rows if holds(row["when"], app))
+
+
+# ask
+
+def converse(form, reply):
+    """Types reply(id) at each prompt, and returns the exit code, the ids asked and the other lines."""
+    child = subprocess.Popen(command_line("ask", form), stdin=subprocess.PIPE, stdout=subprocess.PIPE, text=True)
     asked, lines = [], []
     for line in child.stdout:
-        if question := re.match(r"\? \((\w+) = ", line):
-            assert question[1] not in asked
-            asked.append(question[1])
-            print(reply(question[1]), file=child.stdin, flush=True)
+        if prompt := re.match(r"\? \((\w+) = ", line):
+            assert prompt[1] not in asked
+            asked.append(prompt[1])
+            print(reply(prompt[1]), file=child.stdin, flush=True)
         else:
             lines.append(line.rstrip("\n"))
     return child.wait(), asked, lines
 
 
-def interview(app):
-    code, asked, lines = converse(lambda question: app[question])
+def interview(form, app):
+    code, _, lines = converse(form, lambda id: app[id])
     assert code == 0
-    assert [line for line in lines if line.startswith(("Region", "  Notices"))] == expected_lines(app), lines
-    return len(asked)
+    assert [line for line in lines if line.startswith(("Region", "  Notices"))] == expected_lines(form, app), lines
 
 
-def interview_skipping(app, prefixes):
-    code, asked, lines = converse(lambda question: "skip" if question.startswith(prefixes) else app[question])
-    skipped = [question for question in app if question in asked and question.startswith(prefixes)]
+def interview_skipping(form, app, prefixes):
+    code, asked, lines = converse(form, lambda id: "skip" if id.startswith(prefixes) else app[id])
+    skipped = [id for id in app if id in asked and id.startswith(prefixes)]
     assert [line for line in lines if line.startswith("# Skipped")] == [f"# Skipped: {id}" for id in skipped]
     assert code == 3 and not lines[-1].startswith("Next question")
     # Each topic's intensity has a notice of its own, so only a skip can leave that undecided.
     assert all(f"topic{t}" in skipped or f"intensity{t}" in skipped for t in range(TOPICS))
-    return len(skipped), len(asked)
 
 
-def write_answers(app):
-    with open("answers.txt", "w") as file:
-        file.writelines(f"{question} = {option}\n" for question, option in app.items())
+# rate
+
+def rate(form, answers):
+    """There's no time limit, since the reasons are slow with many more topics."""
+    return run("rate", form, answers, timeout=None)
 
 
-def rate(app):
-    write_answers(app)
-    return subprocess.run([PROGRAM, "rate", "form.json", "answers.txt"], stdout=-1, text=True)
+def rate_every_answer(form, app):
+    code, lines = rate(form, app)
+    assert code == 0
+    assert [line for line in lines if not line.startswith(("    ", "  Kept"))] == expected_lines(form, app)
 
 
-def reach(app, band, keep=()):
-    """Aims for the band in every region, and returns the exit code and the lines."""
-    write_answers(app)
-    with open("goals.json", "w") as file:
-        json.dump({"at_most": {f"Region {r}": band for r in range(REGIONS)}, "keep": list(keep)}, file)
-    done = subprocess.run([PROGRAM, "reach", "form.json", "answers.txt", "goals.json"], stdout=-1, text=True, timeout=10)
-    return done.returncode, done.stdout.splitlines()
+def deny_every_topic(form, app):
+    code, lines = rate(form, {id: "no" if id.startswith("topic") else option for id, option in app.items()})
+    assert code == 1
+    assert all(any(line.startswith(f"  topic{t} = no and intensity{t} = ") for line in lines) for t in range(TOPICS))
 
 
-def gets(band, app):
-    rows = [row for region in form["regions"] for row in region["rows"]]
-    return all(int(row.get("band", "3")) <= int(band) for row in rows if holds(row["when"], app))
+# reach
+
+def reach(form, answers, band, keep=()):
+    """Aims for the band in every region."""
+    return run("reach", form, answers, {"at_most": {name: band for name in REGIONS}, "keep": list(keep)})
 
 
 def following(plan, app):
@@ -147,71 +166,73 @@ def following(plan, app):
     return changed
 
 
-def check(questionnaire):
-    with open("checked.json", "w") as file:
-        json.dump(questionnaire, file)
-    return subprocess.run([PROGRAM, "check", "checked.json"], stdout=-1, text=True, timeout=10)
+def follow_a_plan(form, app, band):
+    code, plan = reach(form, app, band)
+    changed = following(plan[:-1], app)
+    assert code == 0 and gets(band, form, changed), plan
+    code, report = rate(form, changed)
+    assert code == 0
+    assert plan[-1] == "Then " + ", ".join(re.findall(r"(Region .*) \(final\)", "\n".join(report)))
 
 
-form = {
-    "questions": make_questions(),
-    "contradictions": [
-        {"when": {f"context{t}": ["educational"], f"topic{t + 1}": ["no"]}, "why": f"Rule {t}."}
-        for t in range(TOPICS - 1)
-    ],
-    "regions": [{"name": f"Region {r}", "bands": BANDS, "rows": make_rows()} for r in range(REGIONS)],
-}
-with open("form.json", "w") as file:
-    json.dump(form, file)
+def keep_every_answer(form, app):
+    code, [line] = reach(form, app, "12", keep=app)
+    assert code == 4 and line.startswith("Out of reach while keeping ")
 
-for share in [0, 0.1, 1]:
-    app, start = make_app(share), time.time()
-    asked = interview(app)
-    print(f"asked {asked} of {len(app)} questions in {time.time() - start:.2f} s")
 
-for prefixes in [("topic", "audience"), ("intensity",), ("intensity", "frequency", "context")]:
-    start = time.time()
-    skipped, asked = interview_skipping(app, prefixes)
-    print(f"skipped {skipped} of {asked} questions in {time.time() - start:.2f} s")
+def list_what_to_avoid(form):
+    code, lines = reach(form, {}, "3")
+    assert code == 3 and lines[0] == "Change nothing" and len(set(lines)) == len(lines)
+    assert lines[-1] == "Then " + ", ".join(f"{name}: 3" for name in REGIONS)
 
-start = time.time()
-everything = rate(app)
-assert everything.returncode == 0
-assert [line for line in everything.stdout.splitlines() if not line.startswith(("    ", "  Kept"))] == expected_lines(app)
-print(f"rated {len(app)} answers in {time.time() - start:.2f} s")
 
-start = time.time()
-denial = rate({question: "no" if question.startswith("topic") else option for question, option in app.items()})
-assert denial.returncode == 1
-assert all(f"  topic{t} = no and intensity{t} = " in denial.stdout for t in range(TOPICS))
-print(f"named the contradictions in {time.time() - start:.2f} s")
+# check
 
-for share, band in [(0.1, "3"), (0.2, "7"), (0.3, "12"), (1, "16"), (1, "12")]:
-    app, start = make_app(share), time.time()
-    code, lines = reach(app, band)
-    changed = following(lines[:-1], app)
-    assert code == 0 and gets(band, changed), lines
-    print(f"planned {len(lines) - 1} changes in {time.time() - start:.2f} s")
-    rated = rate(changed)
-    assert rated.returncode == 0
-    assert lines[-1] == "Then " + ", ".join(re.findall(r"(Region .*) \(final\)", rated.stdout))
+def check_with_and_without_slips(form):
+    code, _ = run("check", form)
+    assert code == 0
 
-start = time.time()
-code, [line] = reach(app, "12", keep=app)
-assert code == 4 and line.startswith("Out of reach while keeping ")
-code, lines = reach({}, "3")
-assert code == 3 and lines[0] == "Change nothing" and len(set(lines)) == len(lines)
-assert lines[-1] == "Then " + ", ".join(f"Region {r}: 3" for r in range(REGIONS))
-print(f"kept every answer, and then listed {len(lines) - 2} things to avoid, in {time.time() - start:.2f} s")
+    # In a copy, each row about a topic's detail also asks for that topic to be absent.
+    spoiled, slips = copy.deepcopy(form), []
+    for region in spoiled["regions"]:
+        conditions = [row["when"] for row in region["rows"]]
+        for t in range(TOPICS):
+            place = conditions.index({f"detail{t}": ["yes"]})
+            conditions[place][f"topic{t}"] = ["no"]
+            slips.append(f"{region['name']}, row {place + 1} can never hold: topic{t} = no and detail{t} = yes")
+    assert run("check", spoiled) == (1, slips + [f"Not OK: {len(slips):,} rows can never hold"])
 
-start = time.time()
-assert check(form).returncode == 0
-slips = []
-for region in form["regions"]:
-    for t in range(TOPICS):
-        region["rows"][10 * t + 7]["when"][f"topic{t}"] = ["no"]
-        slips.append(f"{region['name']}, row {10 * t + 8} can never hold: topic{t} = no and detail{t} = yes")
-checked = check(form)
-assert checked.returncode == 1
-assert checked.stdout.splitlines() == slips + [f"Not OK: {len(slips):,} rows can never hold"]
-print(f"checked the rows twice in {time.time() - start:.2f} s")
+
+def main():
+    rng = random.Random(1)
+    form = make_form(rng)
+    apps = {share: make_app(rng, form, share) for share in [0, 0.1, 1]}
+    with_every_topic = apps[1]
+
+    for share, app in apps.items():
+        with timed(f"an interview with {share:.0%} of the topics"):
+            interview(form, app)
+    for prefixes in [("topic", "audience"), ("intensity",), ("intensity", "frequency", "context")]:
+        with timed(f"an interview that skips {', '.join(prefixes)}"):
+            interview_skipping(form, with_every_topic, prefixes)
+
+    with timed("rating every answer"):
+        rate_every_answer(form, with_every_topic)
+    with timed("naming the contradictions"):
+        deny_every_topic(form, with_every_topic)
+
+    aims = [(0.1, "3"), (0.2, "7"), (0.3, "12"), (1, "16"), (1, "12")]
+    too_old = {(share, band): make_app(rng, form, share) for share, band in aims}
+    for (share, band), app in too_old.items():
+        with timed(f"following a plan for {band} with {share:.0%} of the topics"):
+            follow_a_plan(form, app, band)
+    with timed("keeping every answer"):
+        keep_every_answer(form, too_old[1, "12"])
+    with timed("listing what to avoid"):
+        list_what_to_avoid(form)
+
+    with timed("checking the rows twice"):
+        check_with_and_without_slips(form)
+
+
+main()
