@@ -22,6 +22,7 @@ pub fn leading_to(
   claim questionnaire.descends(form.questions, wanted, result)
   claim if is_sure_to_apply(wanted, form, given) { result == wanted }
   claim if _skipped.has(result) { skipping.is_put_off(wanted, form, given, _skipped) }
+  claim never panics except ["deep recursion"]
 
   var without = open.solve(left_out(wanted)) else return wanted
 

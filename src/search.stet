@@ -160,6 +160,8 @@ pub fn Problem.first_solution(self, wanted: Condition, take example: List<Int>) 
   proved require @allows(example), wanted.holds(example)
 
   claim @allows(result), wanted.holds(result)
+  claim terminates
+  claim never panics except ["deep recursion"]
 
   var domains = copy @domains, known = example
   narrow(edit domains, wanted)
@@ -171,8 +173,10 @@ pub fn Problem.first_solution(self, wanted: Condition, take example: List<Int>) 
       if fits(domains, picks) { fits(@domains, picks) and wanted.holds(picks) }
     }
 
+    prove every domain in domains { not domain.is_empty() }
     guess = domains.map(domain => domain[0])
     broken = holding(@forbidden, guess).min_by(each => ways_out(each, domains)) else return guess
+    prove @forbidden.has(broken) and broken.holds(guess) and not broken.holds(known)
     test = broken.tests.first_where(each => can_fail(each, domains))
       else panic("the known solution avoids the condition")
 
@@ -183,7 +187,9 @@ pub fn Problem.first_solution(self, wanted: Condition, take example: List<Int>) 
     }
 
     has_to_pass = test.passes(known)
-    domains[test.question].retain(pick => test.choices.has(pick) == has_to_pass)
+    half = domains[test.question].filter(pick => test.choices.has(pick) == has_to_pass)
+    prove half.size < domains[test.question].size
+    domains[test.question] = half
   }
 }
 
