@@ -46,9 +46,14 @@ count, as rule 7 says.
 
 ## Other rules that a user would notice
 ### Answers and contradictions
+- Answers that are set aside can't make each other count, even if each would decide the other's
+  parent. A report lists them first, in the questionnaire's order.
 - One contradiction blocks every region, even one whose table doesn't use those answers. Correcting
   it can uncover another of three or more answers that it was hiding.
 - Changing a parent to "no" also takes withdrawing its follow-ups.
+- If the answers that match one of the editors' contradictions can't all be true, some or all of
+  them are named as a group. A group only quotes the contradictions that it needs.
+- Withdrawing the named answers, with their follow-ups, leaves no contradiction.
 
 ### Reasons
 - Two interviews about one app may ask different questions, and so give different reasons for the
@@ -57,13 +62,19 @@ count, as rule 7 says.
   sets off a row by itself is named as well, unless it can't be given without that parent's answer.
 - If several groups of my answers would set off a row, those that the row names are tried first, and
   earlier answers are preferred.
-- Changing an answer that's a reason, and not withdrawing it, may bring up a new reason.
+- Withdrawing the reasons that are listed for a band, with their follow-ups, makes the band possible
+  again, unless no app can get it. Changing an answer, and not withdrawing it, may bring up a new
+  reason.
 
 ### Questions and skips
+- The next question is a follow-up of an answered question if one matters, and otherwise the one
+  that bears on the most undecided bands and notices. If contradictions tie several together, so that
+  none can change alone, a lesser one may be asked first.
 - Of two questions that the editors' contradictions tie together, just one is asked, unless it's
-  skipped.
-- After a skip, an informative question is ranked with the others, and doesn't wait until they run
-  out.
+  skipped. One that no table tests, either itself or through its follow-ups, is never asked.
+- If only follow-ups that may not apply can change the outcome, their parent is asked to find out.
+- A skip only changes the choice of question while the one that I'd otherwise get is skipped. Then
+  an informative question is ranked with the others, and doesn't wait until they run out.
 - A follow-up is put off with a skipped question for as long as that question's answer could rule it
   out. It isn't listed as skipped.
 - An interview that runs out of questions before its ratings are final ends at once, with the ranges,
@@ -71,19 +82,28 @@ count, as rule 7 says.
 - `skip` is case-sensitive, and may have spaces around it.
 - In `ask`, a line that's exactly an option of the question just asked is that answer, even if it
   looks like a correction or a withdrawal.
+- `ask` prints my answers even if its input fails.
 
 ### The questionnaire
 - A notice is shown whenever its row holds, whatever the final band is.
-- A count in the last line of `check` has commas, as in "1,200 rows". A row's number doesn't.
+- `check` lists rows by region and then by row. A count in its last line has commas, as in
+  "1,200 rows". A row's number doesn't.
 - Ids, options and bands are case-sensitive. A questionnaire with an unknown or repeated name, an
   empty list of choices, a row with neither a band nor a notice, or no way to finish is refused.
   So is a text that's blank, isn't one line, or has any kind of space around it.
 - The variation selectors that may end a text include Mongolian's, and the tag characters are
   U+E0001 and U+E0020 to U+E007F. If both ends of a text are invisible, the refusal names the first.
 
-### Goals
-- An empty part or an empty list of notices is accepted, so long as there's a band or a notice
-  somewhere. So is a region's oldest band, which every app meets. A `null` is refused.
+### Goals and plans
+- An answer is lost if it changes or stops applying. Of the plans that lose the fewest, the one that
+  favors my earlier answers wins: leaving one is best, then the nearest option (the earlier, if two
+  are equally near), and last withdrawing it.
+- A plan only tells me to avoid what would break a goal. It ends with every region's exact range
+  once I've followed it.
+- If goals are out of reach, each `keep` answer that's named is needed to put them there. None is
+  named if no app at all meets them.
+- In goals, an empty part or an empty list of notices is accepted, so long as there's a band or a
+  notice somewhere. So is a region's oldest band, which every app meets. A `null` is refused.
 - A region gives a notice if one of its rows has it, even a row that can never hold.
 - Of several mistakes in the goals, just one is named. Of several `keep` questions with no answer
   that counts, it's the first in the questionnaire.
