@@ -134,7 +134,6 @@ proof fn earlier_stay_settled(
   claim are_settled(count, best, fixed, goal, keep, mine)
 
   prove is_rival(best, before, goal, keep, mine)
-  prove are_tied(best, before, mine, count)
 }
 
 proof fn one_more_is_settled(

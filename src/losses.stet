@@ -78,6 +78,7 @@ pub fn fewest(
   claim are_clashes(known, goal), is_cheapest(result, goal, fixed, loose)
 
   for budget in 0..count(loose, example) {
+    // Every smaller budget has been tried, so the first solution that's found is the cheapest.
     invariant every picks: List<Int> {
       if solves(picks, goal, fixed) { of(loose, picks) >= budget }
     }

@@ -212,6 +212,7 @@ fn first_useful(
 
   var free = copy idle
   for place, question in ranked {
+    // None of those that were tried so far is useful.
     invariant free == idle + ranked[..place] and not can_change(free, form, given)
     invariant skipped.is_empty()
       or every done in ranked[..place] { not is_informative(done, form, given) }
