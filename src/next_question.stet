@@ -122,6 +122,13 @@ fn candidates(
       }
     }
 
+    // This step keeps the search for the invariants short.
+    prove if is_unsettled(index, form, _given) {
+      any a in domain {
+        any b in domain { a != b and a != not_asked and b != not_asked }
+      }
+    }
+
     if put_off[index] { continue }
     if weights[index] == 0 or domain.count(pick => pick != not_asked) < 2 { continue }
     if open.solve(left_out(index)) is none { ready.push(index) } else { waiting.push(index) }
